@@ -1,0 +1,18 @@
+# Notes
+
+## Open questions
+- **Should an append that can't fit cost everyone their runways?** SPEC.md says that an append is
+  refused only after every unused runway has been reclaimed. That's taken literally, even when it's
+  plain beforehand that they won't be enough. Refusing at once would keep files in fewer pieces.
+- **Are "busy", "quiet" and "idle" measured by the clock?** SPEC.md doesn't say. Here they're
+  measured against the volume's own traffic, so nothing shrinks while nobody writes.
+- **Should a volume outlive its program?** The blocks are "simulated", so they're kept in memory.
+
+## Rules that must always hold
+1. Runways never overlap each other or anyone's data, so I read back exactly what I appended.
+2. My append is refused for space only after every unused runway has been reclaimed, and only if it
+   still doesn't fit. A refused append writes nothing.
+3. Runways are reclaimed starting with the longest idle file, and no more of them than are needed.
+4. Dropping the front of my file leaves every remaining byte at its original offset.
+5. No block is lost: each is free, in one runway, or holds a byte that can still be read.
+6. My runway doubles while I'm busy and shrinks while I'm quiet, so my file stays in few pieces.

@@ -1,0 +1,3 @@
+// A file system for thousands of log files that grow at once, on simulated blocks.
+
+pub module

@@ -10,6 +10,8 @@ pub fn Piece.end(self) -> Size { @offset + @size }
 // its own offset, so that cutting off the front doesn't affect the others.
 pub type Layout { pub readonly pieces: Deque<Piece> = Deque() }
 
+pub fn Layout.new() -> Layout { Layout {} }
+
 // The first offset that has no place on the disk yet, or none if the layout is empty.
 pub fn Layout.end(self) -> Size? { (try @pieces.last()).end() }
 

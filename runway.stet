@@ -1,3 +1,107 @@
 // A file system for thousands of log files that grow at once, on simulated blocks.
 
 pub module
+
+import idmap { Id, NamedIdMap }
+import ./file { File }
+import ./free_space { FreeSpace }
+import ./layout
+
+// Refers to a file until it's removed. Use it only with the volume that it came from.
+pub type FileId { key: Id<File> }
+
+FileId is Equal
+
+pub type Piece = layout.Piece
+pub type BlockSize = Size where it >= 1
+
+// A call that fails leaves every file's contents as they were.
+pub type Problem =
+  | name_taken
+  | no_such_file
+  | no_space
+  | before_start(Size)  // This holds the first offset that the file still has.
+  | past_end(Size)      // This holds the file's end.
+  | backward_range
+
+Problem is Shown {
+  fn text(self) -> Text {
+    match self {
+      :name_taken => "a file already has that name"
+      :no_such_file => "there's no such file"
+      :no_space => "the volume has no space for the append"
+      :before_start(start) => "the file has nothing before offset {start}"
+      :past_end(end) => "the file ends at offset {end}"
+      :backward_range => "the range ends before it starts"
+    }
+  }
+}
+
+// Inside the package everything is measured in bytes. Space is only ever allocated and released in
+// whole blocks, so every gap and every piece of a layout is aligned to them.
+pub type Volume {
+  pub readonly block_size: BlockSize,
+  disk: List<u8>,
+  free: FreeSpace,
+  files: NamedIdMap<Text, File> = NamedIdMap(),
+}
+
+// Makes an empty volume, whose blocks are all kept in memory.
+pub fn Volume.new(block_count: Size, block_size: BlockSize = 4096) -> Volume {
+  disk = List.filled(block_count * block_size, u8(0))
+  Volume { block_size, free: FreeSpace(disk.size), disk }
+}
+
+// Makes an empty file, which takes no blocks until it's appended to.
+pub fn Volume.create(edit self, name: Str) -> FileId fails Problem {
+  key = @files.add(name, File()) else fail Problem.name_taken
+  FileId { key }
+}
+
+pub fn Volume.find(self, name: Str) -> FileId? { FileId { key: try @files.find(name) } }
+
+// Lists the files' names, in no particular order.
+pub fn Volume.names(self) -> List<Text> { @files.by_id.ids().map(key => copy @files.name_of(key)) }
+
+// Adds all of `bytes` to the end of a file, or none of them. Returns the offset where they start.
+pub fn Volume.append(edit self, id: FileId, bytes: [u8]) -> ignorable Size fails Problem {
+  edit file = @files.get(id.key) else fail Problem.no_such_file
+  offset = file.end
+  if bytes.is_empty() { return offset }
+
+  if bytes.size > file.room() {
+    if file.space_needed(bytes.size, @block_size) > @free.total { fail Problem.no_space }
+    file.grow(edit @free, bytes.size, @block_size)
+  }
+
+  file.write(edit @disk, bytes)
+  offset
+}
+
+// Returns a copy of the bytes in `from..to`.
+pub fn Volume.read(self, id: FileId, from: Int, to: Int) -> List<u8> fails Problem {
+  var bytes = List<u8>()
+  @scan(id, from, to, part => bytes.extend(part))
+  bytes
+}
+
+// Lends `visit` the bytes in `from..to`, a piece at a time and without copying them.
+pub fn Volume.scan<E>(self, id: FileId, from: Int, to: Int, visit: fn([u8]) fails E)
+    fails E | Problem {
+  @each_piece(id, from, to, piece => visit(@disk[piece.address..piece.address + piece.size]))
+}
+
+// Says where `from..to` is on the disk. Reading it takes one seek for each piece.
+pub fn Volume.pieces(self, id: FileId, from: Int, to: Int) -> List<Piece> fails Problem {
+  var pieces = List<Piece>()
+  @each_piece(id, from, to, piece => pieces.push(piece))
+  pieces
+}
+
+fn Volume.each_piece<E>(self, id: FileId, from: Int, to: Int, visit: fn(Piece) fails E) {
+  file = @files.get(id.key) else fail Problem.no_such_file
+  if to < from { fail Problem.backward_range }
+  if from < file.start { fail Problem.before_start(file.start) }
+  if to > file.end { fail Problem.past_end(file.end) }
+  file.layout.each_piece(from, to, visit)
+}

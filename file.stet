@@ -1,0 +1,48 @@
+// One file: which offsets it has, and the blocks that it owns.
+import ./free_space { FreeSpace }
+import ./layout { Layout }
+
+// The file's bytes are at `start..end`, and the layout covers the blocks that they touch.
+pub type File {
+  pub readonly start: Size = 0,
+  pub readonly end: Size = 0,
+  pub readonly layout: Layout = Layout(),
+}
+
+pub fn File.new() -> File { File {} }
+
+// How many bytes can be appended before the file needs more blocks.
+pub fn File.room(self) -> Size { (@layout.end() else @end) - @end }
+
+// How much free space it takes to append `size` bytes, when they don't fit in the file's room.
+pub fn File.space_needed(self, size: Size, block_size: Size) -> Size {
+  (@end + size).round_up(block_size) - @first_unplaced(block_size)
+}
+
+// Makes room for `size` more bytes. There has to be enough free space.
+pub fn File.grow(edit self, edit free: FreeSpace, size: Size, block_size: Size) {
+  needed_end = (@end + size).round_up(block_size)
+  var offset = @first_unplaced(block_size)
+  while offset < needed_end {
+    span = free.allocate(needed_end - offset, preferred: @layout.end_address())
+      else panic("the caller checked that there's enough free space")
+
+    @layout.extend(offset, span)
+    offset += span.size
+  }
+}
+
+// Appends bytes that fit in the file's room.
+pub fn File.write(edit self, edit disk: [u8], bytes: [u8]) {
+  @layout.each_piece(@end, @end + bytes.size, piece => {
+    part = bytes[piece.offset - @end..piece.end() - @end]
+    disk[piece.address..piece.address + piece.size].copy_from(part)
+  })
+
+  @end += bytes.size
+}
+
+// The offset of the next block that the file needs.
+fn File.first_unplaced(self, block_size: Size) -> Size {
+  @layout.end() else (@end - @end % block_size)
+}

@@ -1,0 +1,55 @@
+test "files that grow in turn each read back their own bytes" {
+  var volume = Volume(8, block_size: 4)
+  router = volume.create("router")
+  switch = volume.create("switch")
+  expect volume.append(router, "link ") == 0
+  expect volume.append(switch, "fan stopped") == 0
+  expect volume.append(router, "down") == 5
+  expect volume.read(router, 0, 9) == "link down".bytes
+  expect volume.read(switch, 4, 8) == "stop".bytes
+}
+
+test "a name belongs to one file" {
+  var volume = Volume(1)
+  router = volume.create("router")
+  expect volume.create("router") fails :name_taken
+  expect volume.find("router") == router and volume.find("switch") is none
+  expect volume.names() == ["router"]
+}
+
+test "a read has to be inside the file" {
+  var volume = Volume(1)
+  log = volume.create("log")
+  volume.append(log, "abc")
+  expect volume.read(log, 3, 3).is_empty()
+  expect volume.read(log, 0, 4) fails :past_end(3)
+  expect volume.read(log, 0, Int.max_value()) fails :past_end(3)
+  expect volume.read(log, Int.min_value(), 1) fails :before_start(0)
+  expect volume.read(log, 2, 1) fails :backward_range
+}
+
+test "an append that doesn't fit writes nothing, and the last byte of the disk can be used" {
+  var volume = Volume(2, block_size: 4)
+  log = volume.create("log")
+  volume.append(log, "abc")
+  expect volume.append(log, "defghi") fails :no_space
+  expect volume.append(log, "DEFGH") == 3
+  expect volume.read(log, 0, 8) == "abcDEFGH".bytes
+  expect volume.pieces(log, 0, 8) == [Piece { offset: 0, address: 0, size: 8 }]
+}
+
+test "a volume with no blocks only takes empty appends" {
+  var volume = Volume(0)
+  log = volume.create("log")
+  expect volume.append(log, "") == 0
+  expect volume.append(log, "a") fails :no_space
+}
+
+data Stopped {}
+
+test "a scan passes on its visitor's failure" {
+  var volume = Volume(1)
+  log = volume.create("log")
+  volume.append(log, "abc")
+  expect volume.scan(log, 0, 3, _ => fail Stopped {}) fails Stopped {}
+}

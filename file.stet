@@ -42,6 +42,21 @@ pub fn File.write(edit self, edit disk: [u8], bytes: [u8]) {
   @end += bytes.size
 }
 
+// Forgets the bytes before `offset`. If that leaves none, the file gives up all of its blocks, even
+// one that it had only partly filled.
+pub fn File.drop_front(edit self, edit free: FreeSpace, offset: Size, block_size: Size) {
+  require @start <= offset <= @end
+
+  @start = offset
+  kept_from = if offset == @end {
+    @first_unplaced(block_size)
+  } else {
+    offset - offset % block_size
+  }
+
+  while @layout.cut_front(kept_from) is some(span) { free.release(span) }
+}
+
 // The offset of the next block that the file needs.
 fn File.first_unplaced(self, block_size: Size) -> Size {
   @layout.end() else (@end - @end % block_size)

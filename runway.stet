@@ -46,6 +46,9 @@ pub type Volume {
   files: NamedIdMap<Text, File> = NamedIdMap(),
 }
 
+// A file's bytes are at `start..end`.
+pub data Status { start: Size, end: Size, piece_count: Size }
+
 // Makes an empty volume, whose blocks are all kept in memory.
 pub fn Volume.new(block_count: Size, block_size: BlockSize = 4096) -> Volume {
   disk = List.filled(block_count * block_size, u8(0))
@@ -63,6 +66,17 @@ pub fn Volume.find(self, name: Str) -> FileId? { FileId { key: try @files.find(n
 // Lists the files' names, in no particular order.
 pub fn Volume.names(self) -> List<Text> { @files.by_id.ids().map(key => copy @files.name_of(key)) }
 
+// Deletes a file, and frees its blocks and its name.
+pub fn Volume.remove(edit self, id: FileId) fails Problem {
+  var file = @files.remove(id.key) else fail Problem.no_such_file
+  file.drop_front(edit @free, file.end, @block_size)
+}
+
+pub fn Volume.status(self, id: FileId) -> Status fails Problem {
+  file = @files.get(id.key) else fail Problem.no_such_file
+  Status { start: file.start, end: file.end, piece_count: file.layout.pieces.size }
+}
+
 // Adds all of `bytes` to the end of a file, or none of them. Returns the offset where they start.
 pub fn Volume.append(edit self, id: FileId, bytes: [u8]) -> ignorable Size fails Problem {
   edit file = @files.get(id.key) else fail Problem.no_such_file
@@ -76,6 +90,14 @@ pub fn Volume.append(edit self, id: FileId, bytes: [u8]) -> ignorable Size fails
 
   file.write(edit @disk, bytes)
   offset
+}
+
+// Forgets the bytes before `offset`, and frees the blocks that held nothing else. The rest keep
+// their offsets. It does nothing if those bytes have been dropped already.
+pub fn Volume.drop_front(edit self, id: FileId, offset: Int) fails Problem {
+  edit file = @files.get(id.key) else fail Problem.no_such_file
+  if offset > file.end { fail Problem.past_end(file.end) }
+  if offset > file.start { file.drop_front(edit @free, offset, @block_size) }
 }
 
 // Returns a copy of the bytes in `from..to`.

@@ -53,3 +53,53 @@ test "a scan passes on its visitor's failure" {
   volume.append(log, "abc")
   expect volume.scan(log, 0, 3, _ => fail Stopped {}) fails Stopped {}
 }
+
+test "dropping the front keeps later offsets, and frees blocks for other files" {
+  var volume = Volume(3, block_size: 4)
+  log = volume.create("log")
+  other = volume.create("other")
+  volume.append(log, "0123456789")
+  volume.drop_front(log, 3)
+  expect volume.append(other, "x") fails :no_space
+  volume.drop_front(log, 6)
+  expect volume.append(other, "wxyz") == 0
+  expect volume.read(log, 6, 10) == "6789".bytes
+  expect volume.read(log, 5, 10) fails :before_start(6)
+  expect volume.append(log, "ab") == 10
+}
+
+test "a drop can be repeated, but can't go past the end" {
+  var volume = Volume(1)
+  log = volume.create("log")
+  volume.append(log, "abc")
+  volume.drop_front(log, 2)
+  volume.drop_front(log, 1)
+  volume.drop_front(log, Int.min_value())
+  expect volume.drop_front(log, 4) fails :past_end(3)
+  expect volume.read(log, 2, 3) == "c".bytes
+}
+
+test "a file that's dropped to its end holds no block, and goes on from the same offset" {
+  var volume = Volume(1, block_size: 4)
+  log = volume.create("log")
+  other = volume.create("other")
+  volume.append(log, "ab")
+  volume.drop_front(log, 2)
+  volume.append(other, "wxyz")
+  volume.remove(other)
+  expect volume.append(log, "cd") == 2
+  expect volume.read(log, 2, 4) == "cd".bytes
+}
+
+test "a removed file's id doesn't reach the file that takes its name" {
+  var volume = Volume(1)
+  first = volume.create("log")
+  volume.remove(first)
+  second = volume.create("log")
+  expect volume.append(first, "a") fails :no_such_file
+  expect volume.read(first, 0, 0) fails :no_such_file
+  expect volume.drop_front(first, 0) fails :no_such_file
+  expect volume.status(first) fails :no_such_file
+  expect volume.remove(first) fails :no_such_file
+  expect volume.find("log") == second
+}

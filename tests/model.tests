@@ -1,0 +1,118 @@
+// Compares a volume with a plain version that's written from SPEC.md, using only the public calls.
+import random
+import runway { FileId, Volume }
+
+// The plain version keeps every byte that was ever appended, and has no disk.
+data PlainFile { id: FileId, name: Text, history: List<u8> = [], start: Size = 0 }
+
+type Trial {
+  volume: Volume,
+  block_count: Size,
+  block_size: Size,
+  files: List<PlainFile>,
+  rng: random.Rng = random.new(1),
+}
+
+fn Trial.new(block_count: Size, block_size: Size, file_count: Size) -> Trial {
+  var volume = Volume(block_count, block_size), files = List<PlainFile>()
+  for number in 0..file_count {
+    name = "device {number}"
+    files.push(PlainFile { id: volume.create(name), name })
+  }
+
+  Trial { volume, block_count, block_size, files }
+}
+
+// Counts the blocks that the offsets `start..end` touch.
+fn Trial.blocks_touched(self, start: Size, end: Size) -> Int {
+  if start == end { 0 } else { (end - 1) / @block_size - start / @block_size + 1 }
+}
+
+fn Trial.data_blocks(self) -> Int {
+  @files.sum(file => @blocks_touched(file.start, file.history.size))
+}
+
+fn Trial.append(edit self, which: Size, size: Size) {
+  PlainFile { id, start, .. } = @files[which]
+  end = @files[which].history.size
+  bytes = @rng.bytes(size)
+  new_blocks = @blocks_touched(start, end + size) - @blocks_touched(start, end)
+  if @data_blocks() + new_blocks > @block_count {
+    expect @volume.append(id, bytes) fails :no_space
+  } else {
+    expect @volume.append(id, bytes) == end
+    @files[which].history.extend(bytes)
+  }
+}
+
+fn Trial.drop_front(edit self, which: Size, size: Size) {
+  edit file = @files[which]
+  file.start = min(file.start + size, file.history.size)
+  @volume.drop_front(file.id, file.start)
+}
+
+fn Trial.recreate(edit self, which: Size) {
+  edit file = @files[which]
+  @volume.remove(file.id)
+  file = PlainFile { id: @volume.create(file.name), name: file.name }
+}
+
+// Expects every file to have the right bytes, and no block to have two owners.
+fn Trial.audit(self) {
+  var owners = List.filled(@block_count, 0)
+  for file in @files {
+    end = file.history.size
+    status = @volume.status(file.id)
+    expect status.start == file.start and status.end == end
+    expect @volume.read(file.id, file.start, end) == file.history[file.start..]
+
+    pieces = @volume.pieces(file.id, file.start, end)
+    expect status.piece_count == pieces.size
+    for piece in pieces {
+      last_block = (piece.address + piece.size - 1) / @block_size
+      for block in piece.address / @block_size..=last_block { owners[block] += 1 }
+    }
+  }
+
+  expect owners.all(count => count <= 1)
+  expect owners.sum() == @data_blocks()
+}
+
+type Which = Int where 0 <= it < 4
+type Amount = Int where 0 <= it <= 20
+type Step = append(Which, Amount) | drop_front(Which, Amount) | recreate(Which)
+type BlockCount = Int where 0 <= it <= 24
+type SmallBlock = Int where 1 <= it <= 5
+
+test "a volume agrees with the plain version" (
+  block_count: BlockCount,
+  block_size: SmallBlock,
+  steps: List<Step>,
+) {
+  var trial = Trial(block_count, block_size, 4)
+  for step in steps {
+    match step {
+      :append(which, size) => trial.append(which, size)
+      :drop_front(which, size) => trial.drop_front(which, size)
+      :recreate(which) => trial.recreate(which)
+    }
+
+    trial.audit()
+  }
+}
+
+// Generated lists are short, so this one keeps a volume near full for long enough to age it.
+test "they still agree after a long run of busy and quiet writers" {
+  var rng = random.new(each(0..3)), trial = Trial(each(40, 200), each(1, 3), 12)
+  for _ in 0..1500 {
+    which = rng.below(rng.between(1, 12))
+    match rng.below(100) {
+      0 => trial.recreate(which)
+      1 => trial.append(which, rng.below(300))
+      2..=14 => trial.drop_front(which, rng.below(40))
+      else => trial.append(which, rng.below(7))
+    }
+
+    trial.audit()
+  }
+}

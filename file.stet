@@ -1,12 +1,17 @@
 // One file: which offsets it has, and the blocks that it owns.
 import ./free_space { FreeSpace }
-import ./layout { Layout }
+import ./layout { Layout, Piece }
 
-// The file's bytes are at `start..end`, and the layout covers the blocks that they touch.
+// The file's bytes are at `start..end`, and the layout covers the blocks that they touch. Any
+// blocks that it has beyond those are the runway, which is always the tail of the last piece.
 pub type File {
   pub readonly start: Size = 0,
   pub readonly end: Size = 0,
   pub readonly layout: Layout = Layout(),
+
+  // The volume keeps these, by its own clock.
+  pub last_append: Size = 0,
+  pub queued_at: Size? = none,  // The file's key in the idle queue.
 }
 
 pub fn File.new() -> File { File {} }
@@ -14,17 +19,31 @@ pub fn File.new() -> File { File {} }
 // How many bytes can be appended before the file needs more blocks.
 pub fn File.room(self) -> Size { (@layout.end() else @end) - @end }
 
+pub fn File.runway(self, block_size: Size) -> Piece? {
+  last = try @layout.pieces.last()
+  offset = @end.round_up(block_size)
+  if offset == last.end() { return none }
+  Piece { offset, address: last.address + (offset - last.offset), size: last.end() - offset }
+}
+
+// Frees whatever the runway has beyond its first `kept` bytes.
+pub fn File.trim_runway(edit self, edit free: FreeSpace, kept: Size, block_size: Size) {
+  if @layout.cut_back(@end.round_up(block_size) + kept) is some(span) { free.release(span) }
+}
+
 // How much free space it takes to append `size` bytes, when they don't fit in the file's room.
 pub fn File.space_needed(self, size: Size, block_size: Size) -> Size {
   (@end + size).round_up(block_size) - @first_unplaced(block_size)
 }
 
-// Makes room for `size` more bytes. There has to be enough free space.
+// Makes room for `size` more bytes. There has to be enough free space for those, but the runway
+// after them is cut short if the last gap that's used has no more to give.
 pub fn File.grow(edit self, edit free: FreeSpace, size: Size, block_size: Size) {
   needed_end = (@end + size).round_up(block_size)
+  wanted_end = needed_end + block_size
   var offset = @first_unplaced(block_size)
   while offset < needed_end {
-    span = free.allocate(needed_end - offset, preferred: @layout.end_address())
+    span = free.allocate(wanted_end - offset, preferred: @layout.end_address())
       else panic("the caller checked that there's enough free space")
 
     @layout.extend(offset, span)

@@ -3,6 +3,7 @@
 pub module
 
 import idmap { Id, NamedIdMap }
+import sorted { SortedMap }
 import ./file { File }
 import ./free_space { FreeSpace }
 import ./layout
@@ -44,10 +45,20 @@ pub type Volume {
   disk: List<u8>,
   free: FreeSpace,
   files: NamedIdMap<Text, File> = NamedIdMap(),
+
+  // How many bytes have ever been appended. It's the volume's only clock.
+  traffic: Size = 0,
+
+  // Has each file that has a runway, under the time of one of its appends. Later appends leave the
+  // entry alone, to stay fast, so it's brought up to date when it reaches the front.
+  idle_queue: SortedMap<Size, Id<File>> = SortedMap(),
 }
 
-// A file's bytes are at `start..end`.
-pub data Status { start: Size, end: Size, piece_count: Size }
+// A file's bytes are at `start..end`. Its runway is the whole blocks that are set aside after them.
+pub data Status { start: Size, end: Size, piece_count: Size, runway: Piece? }
+
+// These add up to the number of blocks in the volume.
+pub data Usage { data_blocks: Size, runway_blocks: Size, free_blocks: Size }
 
 // Makes an empty volume, whose blocks are all kept in memory.
 pub fn Volume.new(block_count: Size, block_size: BlockSize = 4096) -> Volume {
@@ -70,25 +81,40 @@ pub fn Volume.names(self) -> List<Text> { @files.by_id.ids().map(key => copy @fi
 pub fn Volume.remove(edit self, id: FileId) fails Problem {
   var file = @files.remove(id.key) else fail Problem.no_such_file
   file.drop_front(edit @free, file.end, @block_size)
+  if file.queued_at is some(time) { _ = @idle_queue.remove(time) }
 }
 
 pub fn Volume.status(self, id: FileId) -> Status fails Problem {
   file = @files.get(id.key) else fail Problem.no_such_file
-  Status { start: file.start, end: file.end, piece_count: file.layout.pieces.size }
+  Status {
+    start: file.start,
+    end: file.end,
+    piece_count: file.layout.pieces.size,
+    runway: file.runway(@block_size),
+  }
+}
+
+// Counts the blocks of each kind, by looking at every file.
+pub fn Volume.usage(self) -> Usage {
+  in_runways = @files.by_id.values.sum(file => file.runway(@block_size)?.size else 0)
+  Usage {
+    data_blocks: (@disk.size - @free.total - in_runways) / @block_size,
+    runway_blocks: in_runways / @block_size,
+    free_blocks: @free.total / @block_size,
+  }
 }
 
 // Adds all of `bytes` to the end of a file, or none of them. Returns the offset where they start.
 pub fn Volume.append(edit self, id: FileId, bytes: [u8]) -> ignorable Size fails Problem {
-  edit file = @files.get(id.key) else fail Problem.no_such_file
-  offset = file.end
+  current = @files.get(id.key) else fail Problem.no_such_file
+  offset = current.end
   if bytes.is_empty() { return offset }
+  if bytes.size > current.room() { @make_room(id.key, bytes.size) }
 
-  if bytes.size > file.room() {
-    if file.space_needed(bytes.size, @block_size) > @free.total { fail Problem.no_space }
-    file.grow(edit @free, bytes.size, @block_size)
-  }
-
+  edit file = @files.at(id.key)
   file.write(edit @disk, bytes)
+  file.last_append = @traffic
+  @traffic += bytes.size
   offset
 }
 
@@ -126,4 +152,37 @@ fn Volume.each_piece<E>(self, id: FileId, from: Int, to: Int, visit: fn(Piece) f
   if from < file.start { fail Problem.before_start(file.start) }
   if to > file.end { fail Problem.past_end(file.end) }
   file.layout.each_piece(from, to, visit)
+}
+
+// Gives a file room for `size` more bytes, and a new runway after them.
+fn Volume.make_room(edit self, key: Id<File>, size: Size) fails Problem {
+  // Its own runway goes first. If the append is accepted, it gets those same blocks straight back.
+  @files.at(key).trim_runway(edit @free, 0, @block_size)
+  needed = @files.at(key).space_needed(size, @block_size)
+  while @free.total < needed {
+    idlest = @pop_longest_idle() else fail Problem.no_space
+    @files.at(idlest).trim_runway(edit @free, 0, @block_size)
+  }
+
+  edit file = @files.at(key)
+  file.grow(edit @free, size, @block_size)
+  if file.queued_at is none {
+    file.queued_at = @traffic
+    _ = @idle_queue.put(@traffic, key)
+  }
+}
+
+// Removes from the queue the file that has gone longest without an append.
+fn Volume.pop_longest_idle(edit self) -> Id<File>? {
+  loop {
+    entry = try @idle_queue.pop_first()
+    edit file = @files.at(entry.value)
+    if file.last_append == entry.key {
+      file.queued_at = none
+      return entry.value
+    }
+
+    file.queued_at = file.last_append
+    _ = @idle_queue.put(file.last_append, entry.value)
+  }
 }

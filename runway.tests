@@ -103,3 +103,49 @@ test "a removed file's id doesn't reach the file that takes its name" {
   expect volume.remove(first) fails :no_such_file
   expect volume.find("log") == second
 }
+
+fn Volume.runway_size(self, id: FileId) -> Size { @status(id).runway?.size else 0 }
+
+test "a file grows into its runway, although another file was placed after it" {
+  var volume = Volume(8, block_size: 4)
+  log = volume.create("log")
+  volume.append(log, "abc")
+  expect volume.status(log).runway == Piece { offset: 4, address: 4, size: 4 }
+  volume.append(volume.create("other"), "x")
+  volume.append(log, "defgh")
+  expect volume.status(log).piece_count == 1
+}
+
+test "runways are reclaimed from the longest idle file first, and only as they're needed" {
+  var volume = Volume(8, block_size: 4)
+  logs = ["a", "b", "c", "d"].map(name => volume.create(name))
+  for log in logs { volume.append(log, "x") }
+  volume.append(logs[0], "x")
+  volume.append(logs[1], "")  // This doesn't count as activity.
+
+  volume.append(volume.create("e"), "x")
+  expect logs.map(log => volume.runway_size(log)) == [4, 0, 4, 4]
+  volume.append(volume.create("f"), "two blks")
+  expect logs.map(log => volume.runway_size(log)) == [4, 0, 0, 0]
+}
+
+test "a refusal leaves no runway, and files then grow in place again" {
+  var volume = Volume(4, block_size: 4)
+  logs = ["a", "b"].map(name => volume.create(name))
+  for log in logs { volume.append(log, "1234") }
+  expect volume.append(logs[0], "123456789") fails :no_space
+  expect volume.usage() == Usage { data_blocks: 2, runway_blocks: 0, free_blocks: 2 }
+  for log in reverse logs { volume.append(log, "5678") }
+  expect logs.all(log => volume.status(log).piece_count == 1)
+}
+
+test "removed files leave nothing in the idle queue" {
+  var volume = Volume(4)
+  for _ in 0..10 {
+    log = volume.create("log")
+    volume.append(log, "x")
+    volume.remove(log)
+  }
+
+  expect volume.idle_queue.is_empty() and volume.usage().free_blocks == 4
+}

@@ -1,6 +1,6 @@
 // Compares a volume with a plain version that's written from SPEC.md, using only the public calls.
 import random
-import runway { FileId, Volume }
+import runway { FileId, Usage, Volume }
 
 // The plain version keeps every byte that was ever appended, and has no disk.
 data PlainFile { id: FileId, name: Text, history: List<u8> = [], start: Size = 0 }
@@ -10,6 +10,7 @@ type Trial {
   block_count: Size,
   block_size: Size,
   files: List<PlainFile>,
+  longest_idle_first: List<Size> = [],  // These are positions in `files`.
   rng: random.Rng = random.new(1),
 }
 
@@ -39,10 +40,35 @@ fn Trial.append(edit self, which: Size, size: Size) {
   new_blocks = @blocks_touched(start, end + size) - @blocks_touched(start, end)
   if @data_blocks() + new_blocks > @block_count {
     expect @volume.append(id, bytes) fails :no_space
-  } else {
-    expect @volume.append(id, bytes) == end
-    @files[which].history.extend(bytes)
+    expect @files.all(file => @runway_blocks(file) == 0)
+    return
   }
+
+  expected = @runways_after_taking(which, new_blocks)
+  expect @volume.append(id, bytes) == end
+  for other, file in @files {
+    if other != which { expect @runway_blocks(file) == expected[other] }
+  }
+
+  if size == 0 { return }
+  @files[which].history.extend(bytes)
+  @longest_idle_first.retain(other => other != which)
+  @longest_idle_first.push(which)
+}
+
+fn Trial.runway_blocks(self, file: PlainFile) -> Int {
+  (@volume.status(file.id).runway?.size else 0) / @block_size
+}
+
+// Works out the other files' runways once one file has taken `new_blocks` for its data.
+fn Trial.runways_after_taking(self, which: Size, new_blocks: Int) -> List<Int> {
+  var runways = @files.map(file => @runway_blocks(file))
+  var available = @block_count - @data_blocks() - runways.sum() + runways[which]
+  for other in @longest_idle_first {
+    if other != which and available < new_blocks { available += replace(edit runways[other], 0) }
+  }
+
+  runways
 }
 
 fn Trial.drop_front(edit self, which: Size, size: Size) {
@@ -72,10 +98,19 @@ fn Trial.audit(self) {
       last_block = (piece.address + piece.size - 1) / @block_size
       for block in piece.address / @block_size..=last_block { owners[block] += 1 }
     }
+
+    runway = status.runway else continue
+    last = pieces[pieces.size - 1]
+    expect runway.address == (last.address + last.size).round_up(@block_size)
+    for block in 0..@runway_blocks(file) { owners[runway.address / @block_size + block] += 1 }
   }
 
   expect owners.all(count => count <= 1)
-  expect owners.sum() == @data_blocks()
+  expect @volume.usage() == Usage {
+    data_blocks: @data_blocks(),
+    runway_blocks: owners.sum() - @data_blocks(),
+    free_blocks: owners.count(count => count == 0),
+  }
 }
 
 type Which = Int where 0 <= it < 4

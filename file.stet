@@ -1,6 +1,7 @@
 // One file: which offsets it has, and the blocks that it owns.
 import ./free_space { FreeSpace }
 import ./layout { Layout, Piece }
+import ./pace { Goal }
 
 // The file's bytes are at `start..end`, and the layout covers the blocks that they touch. Any
 // blocks that it has beyond those are the runway, which is always the tail of the last piece.
@@ -8,6 +9,8 @@ pub type File {
   pub readonly start: Size = 0,
   pub readonly end: Size = 0,
   pub readonly layout: Layout = Layout(),
+  pub readonly goal: Goal = 1,
+  end_before_round: Size = 0,
 
   // The volume keeps these, by its own clock.
   pub last_append: Size = 0,
@@ -39,8 +42,9 @@ pub fn File.space_needed(self, size: Size, block_size: Size) -> Size {
 // Makes room for `size` more bytes. There has to be enough free space for those, but the runway
 // after them is cut short if the last gap that's used has no more to give.
 pub fn File.grow(edit self, edit free: FreeSpace, size: Size, block_size: Size) {
+  @goal = pace.goal_after_running_out(@goal, (@end + size - @end_before_round) / block_size)
   needed_end = (@end + size).round_up(block_size)
-  wanted_end = needed_end + block_size
+  wanted_end = needed_end + @goal * block_size
   var offset = @first_unplaced(block_size)
   while offset < needed_end {
     span = free.allocate(wanted_end - offset, preferred: @layout.end_address())
@@ -74,6 +78,13 @@ pub fn File.drop_front(edit self, edit free: FreeSpace, offset: Size, block_size
   }
 
   while @layout.cut_front(kept_from) is some(span) { free.release(span) }
+}
+
+// Halves the goal if the file was quiet in this round, and cuts the runway down to it.
+pub fn File.end_round(edit self, edit free: FreeSpace, block_size: Size) {
+  @goal = pace.goal_after_round(@goal, (@end - @end_before_round) / block_size)
+  @end_before_round = @end
+  @trim_runway(edit free, @goal * block_size, block_size)
 }
 
 // The offset of the next block that the file needs.

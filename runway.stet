@@ -7,6 +7,7 @@ import sorted { SortedMap }
 import ./file { File }
 import ./free_space { FreeSpace }
 import ./layout
+import ./pace
 
 // Refers to a file until it's removed. Use it only with the volume that it came from.
 pub type FileId { key: Id<File> }
@@ -48,6 +49,7 @@ pub type Volume {
 
   // How many bytes have ever been appended. It's the volume's only clock.
   traffic: Size = 0,
+  round_end: Size,
 
   // Has each file that has a runway, under the time of one of its appends. Later appends leave the
   // entry alone, to stay fast, so it's brought up to date when it reaches the front.
@@ -55,7 +57,13 @@ pub type Volume {
 }
 
 // A file's bytes are at `start..end`. Its runway is the whole blocks that are set aside after them.
-pub data Status { start: Size, end: Size, piece_count: Size, runway: Piece? }
+pub data Status {
+  start: Size,
+  end: Size,
+  piece_count: Size,
+  runway: Piece?,
+  goal_blocks: Size,  // The size of runway that suits its pace. It never has a larger one.
+}
 
 // These add up to the number of blocks in the volume.
 pub data Usage { data_blocks: Size, runway_blocks: Size, free_blocks: Size }
@@ -63,7 +71,8 @@ pub data Usage { data_blocks: Size, runway_blocks: Size, free_blocks: Size }
 // Makes an empty volume, whose blocks are all kept in memory.
 pub fn Volume.new(block_count: Size, block_size: BlockSize = 4096) -> Volume {
   disk = List.filled(block_count * block_size, u8(0))
-  Volume { block_size, free: FreeSpace(disk.size), disk }
+  round_end = pace.round_length(block_count, 0) * block_size
+  Volume { block_size, free: FreeSpace(disk.size), disk, round_end }
 }
 
 // Makes an empty file, which takes no blocks until it's appended to.
@@ -91,6 +100,7 @@ pub fn Volume.status(self, id: FileId) -> Status fails Problem {
     end: file.end,
     piece_count: file.layout.pieces.size,
     runway: file.runway(@block_size),
+    goal_blocks: file.goal,
   }
 }
 
@@ -115,6 +125,7 @@ pub fn Volume.append(edit self, id: FileId, bytes: [u8]) -> ignorable Size fails
   file.write(edit @disk, bytes)
   file.last_append = @traffic
   @traffic += bytes.size
+  if @traffic >= @round_end { @end_round() }
   offset
 }
 
@@ -185,4 +196,12 @@ fn Volume.pop_longest_idle(edit self) -> Id<File>? {
     file.queued_at = file.last_append
     _ = @idle_queue.put(file.last_append, entry.value)
   }
+}
+
+// Shrinks the runways of the files that were quiet, and starts another round.
+fn Volume.end_round(edit self) {
+  @files.each((_, edit file) => file.end_round(edit @free, @block_size))
+  blocks = @usage()
+  length = pace.round_length(blocks.free_blocks + blocks.runway_blocks, @files.by_id.size())
+  @round_end = @traffic + length * @block_size
 }

@@ -132,10 +132,10 @@ test "runways are reclaimed from the longest idle file first, and only as they'r
 test "a refusal leaves no runway, and files then grow in place again" {
   var volume = Volume(4, block_size: 4)
   logs = ["a", "b"].map(name => volume.create(name))
-  for log in logs { volume.append(log, "1234") }
-  expect volume.append(logs[0], "123456789") fails :no_space
+  for log in logs { volume.append(log, "123") }
+  expect volume.append(logs[0], "1234567890") fails :no_space
   expect volume.usage() == Usage { data_blocks: 2, runway_blocks: 0, free_blocks: 2 }
-  for log in reverse logs { volume.append(log, "5678") }
+  for log in reverse logs { volume.append(log, "45678") }
   expect logs.all(log => volume.status(log).piece_count == 1)
 }
 
@@ -148,4 +148,44 @@ test "removed files leave nothing in the idle queue" {
   }
 
   expect volume.idle_queue.is_empty() and volume.usage().free_blocks == 4
+}
+
+test "a busy writer's runway doubles each time that it runs out" {
+  var volume = Volume(1000, block_size: 1), sizes = List<Size>()
+  log = volume.create("log")
+  while sizes.size < 6 {
+    had_runway = volume.runway_size(log) > 0
+    volume.append(log, "x")
+    if not had_runway { sizes.push(volume.runway_size(log)) }
+  }
+
+  expect sizes == [2, 4, 8, 16, 32, 64]
+}
+
+test "a writer that goes quiet has its runway halved in each round, down to one block" {
+  var volume = Volume(1000, block_size: 1)
+  (quiet, busy) = (volume.create("quiet"), volume.create("busy"))
+  while volume.runway_size(quiet) < 32 { volume.append(quiet, "x") }
+
+  var sizes = List<Size>()
+  for _ in 0..3000 {
+    volume.drop_front(busy, volume.append(busy, "x"))
+    sizes.push_unique(volume.runway_size(quiet))
+  }
+
+  expect sizes == [32, 16, 8, 4, 2, 1]
+}
+
+test "files that take turns a block at a time aren't shredded" {
+  var volume = Volume(40_000, block_size: 1)
+  logs = List.filled_by(20, number => volume.create("device {number}"))
+  for _ in 0..1000 {
+    for log in logs { volume.append(log, "x") }
+  }
+
+  // Each is a block and its runway. The ninth doesn't double, since a round has only just begun.
+  expected = [3, 5, 9, 17, 33, 65, 129, 257, 257, 225]
+  for log in logs {
+    expect volume.pieces(log, 0, 1000).map(piece => piece.size) == expected
+  }
 }

@@ -1,9 +1,17 @@
-// Compares a volume with a plain version that's written from SPEC.md, using only the public calls.
+// Compares a volume with a plain version that's written from SPEC.md and README.md. It uses only
+// the public calls, and leaves open where a new piece is put.
 import random
 import runway { FileId, Usage, Volume }
 
 // The plain version keeps every byte that was ever appended, and has no disk.
-data PlainFile { id: FileId, name: Text, history: List<u8> = [], start: Size = 0 }
+data PlainFile {
+  id: FileId,
+  name: Text,
+  history: List<u8> = [],
+  start: Size = 0,
+  goal: Int = 1,
+  bytes_this_round: Int = 0,
+}
 
 type Trial {
   volume: Volume,
@@ -11,6 +19,7 @@ type Trial {
   block_size: Size,
   files: List<PlainFile>,
   longest_idle_first: List<Size> = [],  // These are positions in `files`.
+  bytes_left_in_round: Int,
   rng: random.Rng = random.new(1),
 }
 
@@ -21,7 +30,13 @@ fn Trial.new(block_count: Size, block_size: Size, file_count: Size) -> Trial {
     files.push(PlainFile { id: volume.create(name), name })
   }
 
-  Trial { volume, block_count, block_size, files }
+  Trial {
+    volume,
+    block_count,
+    block_size,
+    files,
+    bytes_left_in_round: block_count / 4 * block_size,
+  }
 }
 
 // Counts the blocks that the offsets `start..end` touch.
@@ -45,15 +60,35 @@ fn Trial.append(edit self, which: Size, size: Size) {
   }
 
   expected = @runways_after_taking(which, new_blocks)
+  runway_before = @runway_blocks(@files[which])
   expect @volume.append(id, bytes) == end
-  for other, file in @files {
-    if other != which { expect @runway_blocks(file) == expected[other] }
+  if size > 0 {
+    @record_append(which, bytes, ran_out: new_blocks > runway_before)
   }
 
-  if size == 0 { return }
-  @files[which].history.extend(bytes)
+  for other, file in @files {
+    if other != which {
+      expect @runway_blocks(file) == min(expected[other], file.goal)
+    }
+  }
+}
+
+fn Trial.record_append(edit self, which: Size, bytes: [u8], ran_out: Bool) {
   @longest_idle_first.retain(other => other != which)
   @longest_idle_first.push(which)
+
+  edit writer = @files[which]
+  writer.history.extend(bytes)
+  writer.bytes_this_round += bytes.size
+  if ran_out and writer.bytes_this_round >= writer.goal * @block_size { writer.goal *= 2 }
+
+  @bytes_left_in_round -= bytes.size
+  if @bytes_left_in_round > 0 { return }
+  @bytes_left_in_round = max((@block_count - @data_blocks()) / 4, @files.size) * @block_size
+  for edit file in @files {
+    if file.bytes_this_round / @block_size * 4 < file.goal { file.goal = max(file.goal / 2, 1) }
+    file.bytes_this_round = 0
+  }
 }
 
 fn Trial.runway_blocks(self, file: PlainFile) -> Int {
@@ -90,6 +125,7 @@ fn Trial.audit(self) {
     end = file.history.size
     status = @volume.status(file.id)
     expect status.start == file.start and status.end == end
+    expect status.goal_blocks == file.goal and @runway_blocks(file) <= file.goal
     expect @volume.read(file.id, file.start, end) == file.history[file.start..]
 
     pieces = @volume.pieces(file.id, file.start, end)

@@ -1,7 +1,7 @@
 // One file: which offsets it has, and the blocks that it owns.
 import ./free_space { FreeSpace }
 import ./layout { Layout, Piece }
-import ./pace { Goal }
+import ./pace
 
 // The file's bytes are at `start..end`, and the layout covers the blocks that they touch. Any
 // blocks that it has beyond those are the runway, which is always the tail of the last piece.
@@ -9,7 +9,7 @@ pub type File {
   pub readonly start: Size = 0,
   pub readonly end: Size = 0,
   pub readonly layout: Layout = Layout(),
-  pub readonly goal: Goal = 1,
+  pub readonly goal: Size = 1,  // In blocks.
   end_before_round: Size = 0,
 
   // The volume keeps these, by its own clock.
@@ -81,8 +81,8 @@ pub fn File.drop_front(edit self, edit free: FreeSpace, offset: Size, block_size
 }
 
 // Halves the goal if the file was quiet in this round, and cuts the runway down to it.
-pub fn File.end_round(edit self, edit free: FreeSpace, block_size: Size) {
-  @goal = pace.goal_after_round(@goal, (@end - @end_before_round) / block_size)
+pub fn File.end_round(edit self, edit free: FreeSpace, least_goal: Size, block_size: Size) {
+  @goal = pace.goal_after_round(@goal, (@end - @end_before_round) / block_size, least_goal)
   @end_before_round = @end
   @trim_runway(edit free, @goal * block_size, block_size)
 }

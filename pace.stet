@@ -2,25 +2,29 @@
 //
 // A file's pace is how much it has appended in the current round, and a round lasts until the whole
 // volume has taken a certain amount. So each runway is a share of the spare space, in proportion to
-// the file's share of the traffic. Everything here is in whole blocks.
-
-// The size of runway that a file asks for.
-pub type Goal = Size where it >= 1
+// the file's share of the traffic. A file's goal is the size of runway that it asks for. Everything
+// here is in whole blocks.
 
 // Returns the goal of a file that has run out of runway. It doubles if the file is busy.
-pub fn goal_after_running_out(goal: Goal, appended: Size) -> Goal {
-  if appended >= goal { goal * 2 } else { goal }
+pub fn goal_after_running_out(goal: Size, appended: Size) -> Size {
+  if appended >= max(goal, 1) { max(goal * 2, 1) } else { goal }
 }
 
 // Returns a file's goal for the next round. It halves if the file was quiet. The gap between this
 // threshold and the one above keeps a steady writer's goal from going up and down.
-pub fn goal_after_round(goal: Goal, appended: Size) -> Goal {
-  if goal > 1 and appended * 4 < goal { goal / 2 } else { goal }
+pub fn goal_after_round(goal: Size, appended: Size, least: Size) -> Size {
+  max(if appended * 4 < goal { goal / 2 } else { goal }, least)
+}
+
+// Returns the goal of the quietest files. One block halves their pieces, but on a crowded volume
+// those blocks would be most of the spare space, and busy files would be shredded across them.
+pub fn least_goal(spare_blocks: Size, file_count: Size) -> Size {
+  if spare_blocks >= 2 * file_count { 1 } else { 0 }
 }
 
 // Returns how much traffic the next round lasts for. Rounds get shorter as the volume fills, which
 // shrinks the runways before they have to be reclaimed. Ending a round visits every file, so it
-// lasts at least a block for each.
+// lasts at least a block for every eight of them.
 pub fn round_length(spare_blocks: Size, file_count: Size) -> Size {
-  max(spare_blocks / 4, file_count)
+  max(spare_blocks / 4, file_count / 8)
 }

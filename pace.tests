@@ -1,4 +1,6 @@
 test goal_after_running_out {
+  0, 0    => 0
+  0, 1    => 1
   1, 0    => 1
   1, 1    => 2
   8, 7    => 8
@@ -7,14 +9,21 @@ test goal_after_running_out {
 }
 
 test goal_after_round {
-  1, 0  => 1
-  2, 0  => 1
-  2, 1  => 2
-  16, 3 => 8
-  16, 4 => 16
+  0, 0, 1  => 1
+  1, 0, 0  => 0
+  1, 0, 1  => 1
+  2, 0, 1  => 1
+  2, 1, 1  => 2
+  16, 3, 1 => 8
+  16, 4, 1 => 16
+}
+
+test least_goal {
+  20, 10 => 1
+  19, 10 => 0
 }
 
 test round_length {
-  1000, 10 => 250
-  8, 10    => 10
+  1000, 80 => 250
+  8, 80    => 10
 }

@@ -200,8 +200,9 @@ fn Volume.pop_longest_idle(edit self) -> Id<File>? {
 
 // Shrinks the runways of the files that were quiet, and starts another round.
 fn Volume.end_round(edit self) {
-  @files.each((_, edit file) => file.end_round(edit @free, @block_size))
   blocks = @usage()
-  length = pace.round_length(blocks.free_blocks + blocks.runway_blocks, @files.by_id.size())
-  @round_end = @traffic + length * @block_size
+  spare_blocks = blocks.free_blocks + blocks.runway_blocks
+  least_goal = pace.least_goal(spare_blocks, @files.by_id.size())
+  @files.each((_, edit file) => file.end_round(edit @free, least_goal, @block_size))
+  @round_end = @traffic + pace.round_length(spare_blocks, @files.by_id.size()) * @block_size
 }

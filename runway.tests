@@ -117,16 +117,16 @@ test "a file grows into its runway, although another file was placed after it" {
 }
 
 test "runways are reclaimed from the longest idle file first, and only as they're needed" {
-  var volume = Volume(8, block_size: 4)
+  var volume = Volume(8, block_size: 16)
   logs = ["a", "b", "c", "d"].map(name => volume.create(name))
   for log in logs { volume.append(log, "x") }
   volume.append(logs[0], "x")
   volume.append(logs[1], "")  // This doesn't count as activity.
 
   volume.append(volume.create("e"), "x")
-  expect logs.map(log => volume.runway_size(log)) == [4, 0, 4, 4]
-  volume.append(volume.create("f"), "two blks")
-  expect logs.map(log => volume.runway_size(log)) == [4, 0, 0, 0]
+  expect logs.map(log => volume.runway_size(log)) == [16, 0, 16, 16]
+  volume.append(volume.create("f"), "it takes 2 blocks")
+  expect logs.map(log => volume.runway_size(log)) == [16, 0, 0, 0]
 }
 
 test "a refusal leaves no runway, and files then grow in place again" {
@@ -188,4 +188,14 @@ test "files that take turns a block at a time aren't shredded" {
   for log in logs {
     expect volume.pieces(log, 0, 1000).map(piece => piece.size) == expected
   }
+}
+
+test "on a crowded volume, a quiet file gives up its last block of runway" {
+  var volume = Volume(8, block_size: 4)
+  (quiet, busy) = (volume.create("quiet"), volume.create("busy"))
+  volume.append(quiet, "x")
+  volume.append(busy, "12345678")
+  expect volume.runway_size(quiet) == 4
+  volume.append(busy, "12345678")
+  expect volume.runway_size(quiet) == 0 and volume.status(quiet).goal_blocks == 0
 }

@@ -80,13 +80,18 @@ fn Trial.record_append(edit self, which: Size, bytes: [u8], ran_out: Bool) {
   edit writer = @files[which]
   writer.history.extend(bytes)
   writer.bytes_this_round += bytes.size
-  if ran_out and writer.bytes_this_round >= writer.goal * @block_size { writer.goal *= 2 }
+  is_busy = writer.bytes_this_round >= max(writer.goal, 1) * @block_size
+  if ran_out and is_busy {
+    writer.goal = if writer.goal == 0 { 1 } else { writer.goal * 2 }
+  }
 
   @bytes_left_in_round -= bytes.size
   if @bytes_left_in_round > 0 { return }
-  @bytes_left_in_round = max((@block_count - @data_blocks()) / 4, @files.size) * @block_size
+  spare = @block_count - @data_blocks()
+  @bytes_left_in_round = max(spare / 4, @files.size / 8) * @block_size
   for edit file in @files {
-    if file.bytes_this_round / @block_size * 4 < file.goal { file.goal = max(file.goal / 2, 1) }
+    if file.bytes_this_round / @block_size * 4 < file.goal { file.goal /= 2 }
+    if file.goal == 0 and spare >= 2 * @files.size { file.goal = 1 }
     file.bytes_this_round = 0
   }
 }

@@ -12,15 +12,16 @@ pub type File {
   pub readonly goal: Size = 1,  // In blocks.
   end_before_round: Size = 0,
 
+  // These repeat what the layout says, so that most appends needn't look at it.
+  pub readonly room: Size = 0,  // How many bytes can be appended before it needs more blocks.
+  next_address: Size = 0,       // Where the next byte goes, if there's room.
+
   // The volume keeps these, by its own clock.
   pub last_append: Size = 0,
   pub queued_at: Size? = none,  // The file's key in the idle queue.
 }
 
 pub fn File.new() -> File { File {} }
-
-// How many bytes can be appended before the file needs more blocks.
-pub fn File.room(self) -> Size { (@layout.end() else @end) - @end }
 
 pub fn File.runway(self, block_size: Size) -> Piece? {
   last = try @layout.pieces.last()
@@ -31,7 +32,10 @@ pub fn File.runway(self, block_size: Size) -> Piece? {
 
 // Frees whatever the runway has beyond its first `kept` bytes.
 pub fn File.trim_runway(edit self, edit free: FreeSpace, kept: Size, block_size: Size) {
-  if @layout.cut_back(@end.round_up(block_size) + kept) is some(span) { free.release(span) }
+  if @layout.cut_back(@end.round_up(block_size) + kept) is some(span) {
+    free.release(span)
+    @room -= span.size
+  }
 }
 
 // How much free space it takes to append `size` bytes, when they don't fit in the file's room.
@@ -39,30 +43,45 @@ pub fn File.space_needed(self, size: Size, block_size: Size) -> Size {
   (@end + size).round_up(block_size) - @first_unplaced(block_size)
 }
 
-// Makes room for `size` more bytes. There has to be enough free space for those, but the runway
-// after them is cut short if the last gap that's used has no more to give.
-pub fn File.grow(edit self, edit free: FreeSpace, size: Size, block_size: Size) {
-  @goal = pace.goal_after_running_out(@goal, (@end + size - @end_before_round) / block_size)
-  needed_end = (@end + size).round_up(block_size)
-  wanted_end = needed_end + @goal * block_size
-  var offset = @first_unplaced(block_size)
-  while offset < needed_end {
+// Appends bytes that fit in the file's room.
+pub fn File.write(edit self, edit disk: [u8], bytes: [u8]) {
+  require bytes.size <= @room
+
+  disk[@next_address..@next_address + bytes.size].copy_from(bytes)
+  @end += bytes.size
+  @room -= bytes.size
+  @next_address += bytes.size
+}
+
+// Appends bytes that don't fit in the file's room. There has to be enough free space for them, but
+// the new runway is cut short if the last gap that they use has no more to give.
+pub fn File.grow_and_write(
+  edit self,
+  edit free: FreeSpace,
+  edit disk: [u8],
+  bytes: [u8],
+  block_size: Size,
+) {
+  new_end = @end + bytes.size
+  @goal = pace.goal_after_running_out(@goal, (new_end - @end_before_round) / block_size)
+  wanted_end = new_end.round_up(block_size) + @goal * block_size
+
+  var written = @room
+  @write(edit disk, bytes[..written])
+  while written < bytes.size {
+    offset = @first_unplaced(block_size)
     span = free.allocate(wanted_end - offset, preferred: @layout.end_address())
       else panic("the caller checked that there's enough free space")
 
     @layout.extend(offset, span)
-    offset += span.size
+    skipped = @end - offset  // A file that was dropped to its end may resume in mid-block.
+    @room = span.size - skipped
+    @next_address = span.address + skipped
+
+    part = bytes[written..].first_items(@room)
+    @write(edit disk, part)
+    written += part.size
   }
-}
-
-// Appends bytes that fit in the file's room.
-pub fn File.write(edit self, edit disk: [u8], bytes: [u8]) {
-  @layout.each_piece(@end, @end + bytes.size, piece => {
-    part = bytes[piece.offset - @end..piece.end() - @end]
-    disk[piece.address..piece.address + piece.size].copy_from(part)
-  })
-
-  @end += bytes.size
 }
 
 // Forgets the bytes before `offset`. If that leaves none, the file gives up all of its blocks, even
@@ -71,10 +90,10 @@ pub fn File.drop_front(edit self, edit free: FreeSpace, offset: Size, block_size
   require @start <= offset <= @end
 
   @start = offset
-  kept_from = if offset == @end {
-    @first_unplaced(block_size)
-  } else {
-    offset - offset % block_size
+  var kept_from = offset - offset % block_size
+  if offset == @end {
+    kept_from = @end + @room
+    @room = 0
   }
 
   while @layout.cut_front(kept_from) is some(span) { free.release(span) }

@@ -116,14 +116,17 @@ pub fn Volume.usage(self) -> Usage {
 
 // Adds all of `bytes` to the end of a file, or none of them. Returns the offset where they start.
 pub fn Volume.append(edit self, id: FileId, bytes: [u8]) -> ignorable Size fails Problem {
-  current = @files.get(id.key) else fail Problem.no_such_file
-  offset = current.end
+  edit file = @files.get(id.key) else fail Problem.no_such_file
+  offset = file.end
   if bytes.is_empty() { return offset }
-  if bytes.size > current.room() { @make_room(id.key, bytes.size) }
 
-  edit file = @files.at(id.key)
-  file.write(edit @disk, bytes)
-  file.last_append = @traffic
+  if bytes.size <= file.room {
+    file.write(edit @disk, bytes)
+    file.last_append = @traffic
+  } else {
+    @append_past_runway(id.key, bytes)
+  }
+
   @traffic += bytes.size
   if @traffic >= @round_end { @end_round() }
   offset
@@ -165,18 +168,19 @@ fn Volume.each_piece<E>(self, id: FileId, from: Int, to: Int, visit: fn(Piece) f
   file.layout.each_piece(from, to, visit)
 }
 
-// Gives a file room for `size` more bytes, and a new runway after them.
-fn Volume.make_room(edit self, key: Id<File>, size: Size) fails Problem {
+// Appends bytes that the file has no room for, and gives it a new runway after them.
+fn Volume.append_past_runway(edit self, key: Id<File>, bytes: [u8]) fails Problem {
   // Its own runway goes first. If the append is accepted, it gets those same blocks straight back.
   @files.at(key).trim_runway(edit @free, 0, @block_size)
-  needed = @files.at(key).space_needed(size, @block_size)
+  needed = @files.at(key).space_needed(bytes.size, @block_size)
   while @free.total < needed {
     idlest = @pop_longest_idle() else fail Problem.no_space
     @files.at(idlest).trim_runway(edit @free, 0, @block_size)
   }
 
   edit file = @files.at(key)
-  file.grow(edit @free, size, @block_size)
+  file.grow_and_write(edit @free, edit @disk, bytes, @block_size)
+  file.last_append = @traffic
   if file.queued_at is none {
     file.queued_at = @traffic
     _ = @idle_queue.put(@traffic, key)

@@ -88,6 +88,8 @@ pub fn File.grow_and_write(
 // one that it had only partly filled.
 pub fn File.drop_front(edit self, edit free: FreeSpace, offset: Size, block_size: Size) {
   require @start <= offset <= @end
+  claim @start == offset and @end == old @end
+  claim if offset < @end { @layout.agrees_from(offset, old @layout) }
 
   @start = offset
   var kept_from = offset - offset % block_size

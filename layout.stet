@@ -36,14 +36,19 @@ pub fn Layout.extend(edit self, offset: Size, span: Span) {
 // Removes what the first piece has before `offset`, and returns the space that it took up. Returns
 // none once nothing is left before `offset`.
 pub fn Layout.cut_front(edit self, offset: Size) -> Span? {
+  claim @agrees_from(offset, old self)
+
   edit first = try @pieces.first()
   if offset <= first.offset { return none }
 
   cut = Span { address: first.address, size: min(offset - first.offset, first.size) }
   if cut.size == first.size {
     @pieces.pop_front()
+    prove every i in 1..(old @pieces).size { (old @pieces)[i] == @pieces[i - 1] }
+    prove every i in 0..@pieces.size { @pieces[i] == (old @pieces)[i + 1] }
   } else {
     first = Piece { offset, address: cut.end(), size: first.size - cut.size }
+    prove every i in 1..@pieces.size { @pieces[i] == (old @pieces)[i] }
   }
 
   cut
@@ -84,4 +89,19 @@ fn Layout.index_of(self, offset: Size) -> Size {
   }
 
   low
+}
+
+// Whether the byte at `offset` is kept at `address`.
+pub spec fn Layout.maps(self, offset: Int, address: Int) -> Bool {
+  any i in 0..@pieces.size {
+    @pieces[i].offset <= offset < @pieces[i].offset + @pieces[i].size
+      and address == @pieces[i].address + (offset - @pieces[i].offset)
+  }
+}
+
+// Whether two layouts keep each byte from `start` on at the same address.
+pub spec fn Layout.agrees_from(self, start: Int, other: Layout) -> Bool {
+  every offset: Int, address: Int {
+    if offset >= start { @maps(offset, address) == other.maps(offset, address) }
+  }
 }

@@ -7,12 +7,23 @@
 
 // Returns the goal of a file that has run out of runway. It doubles if the file is busy.
 pub fn goal_after_running_out(goal: Size, appended: Size) -> Size {
+  claim if appended >= goal >= 1 { result == 2 * goal }
+  claim if appended < goal { result == goal }
+
+  // It never grows to more than twice what the file has really written.
+  claim result == goal or goal < result <= 2 * appended
+
   if appended >= max(goal, 1) { max(goal * 2, 1) } else { goal }
 }
 
 // Returns a file's goal for the next round. It halves if the file was quiet. The gap between this
 // threshold and the one above keeps a steady writer's goal from going up and down.
 pub fn goal_after_round(goal: Size, appended: Size, least: Size) -> Size {
+  claim if appended * 4 < goal { result == max(goal / 2, least) }
+
+  // A file that uses its runway doesn't lose any of it.
+  claim if appended * 4 >= goal { result == max(goal, least) }
+
   max(if appended * 4 < goal { goal / 2 } else { goal }, least)
 }
 

@@ -116,6 +116,8 @@ pub fn Volume.usage(self) -> Usage {
 
 // Adds all of `bytes` to the end of a file, or none of them. Returns the offset where they start.
 pub fn Volume.append(edit self, id: FileId, bytes: [u8]) -> ignorable Size fails Problem {
+  tested claim if fails :no_space { @usage().runway_blocks == 0 }
+
   edit file = @files.get(id.key) else fail Problem.no_such_file
   offset = file.end
   if bytes.is_empty() { return offset }
@@ -135,6 +137,21 @@ pub fn Volume.append(edit self, id: FileId, bytes: [u8]) -> ignorable Size fails
 // Forgets the bytes before `offset`, and frees the blocks that held nothing else. The rest keep
 // their offsets. It does nothing if those bytes have been dropped already.
 pub fn Volume.drop_front(edit self, id: FileId, offset: Int) fails Problem {
+  spec before = (old self).files.get(id.key)
+
+  claim succeeds == (before is some(file) and offset <= file.end)
+  claim @disk == old @disk
+  claim if succeeds and before is some(was) {
+    @files.get(id.key) is some(now)
+      and now.start == max(was.start, offset)
+      and now.end == was.end
+      and if now.start < now.end { now.layout.agrees_from(now.start, was.layout) }
+  }
+
+  claim every key: Id<File> {
+    key == id.key or identical(@files.get(key), (old self).files.get(key))
+  }
+
   edit file = @files.get(id.key) else fail Problem.no_such_file
   if offset > file.end { fail Problem.past_end(file.end) }
   if offset > file.start { file.drop_front(edit @free, offset, @block_size) }

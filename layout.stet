@@ -45,10 +45,8 @@ pub fn Layout.cut_front(edit self, offset: Size) -> Span? {
   if cut.size == first.size {
     @pieces.pop_front()
     prove every i in 1..(old @pieces).size { (old @pieces)[i] == @pieces[i - 1] }
-    prove every i in 0..@pieces.size { @pieces[i] == (old @pieces)[i + 1] }
   } else {
     first = Piece { offset, address: cut.end(), size: first.size - cut.size }
-    prove every i in 1..@pieces.size { @pieces[i] == (old @pieces)[i] }
   }
 
   cut

@@ -199,3 +199,13 @@ test "on a crowded volume, a quiet file gives up its last block of runway" {
   volume.append(busy, "12345678")
   expect volume.runway_size(quiet) == 0 and volume.status(quiet).goal_blocks == 0
 }
+
+test "a file that outgrows its runway stays in place, even if another gap is a better fit" {
+  var volume = Volume(100, block_size: 1)
+  (removed, log) = (volume.create("removed"), volume.create("log"))
+  volume.append(removed, "0123456789")
+  volume.append(log, "a")
+  volume.remove(removed)
+  volume.append(log, "bcde")
+  expect volume.pieces(log, 0, 5) == [Piece { offset: 0, address: 12, size: 5 }]
+}

@@ -16,3 +16,14 @@
 4. Dropping the front of my file leaves every remaining byte at its original offset.
 5. No block is lost: each is free, in one runway, or holds a byte that can still be read.
 6. My runway doubles while I'm busy and shrinks while I'm quiet, so my file stays in few pieces.
+
+## Other rules
+- A file with no bytes left holds no blocks and no runway. Its next append goes on from its old end.
+- Dropping to an offset at or before a file's start does nothing.
+- A read fails if any of its range is outside the file, and is never cut short.
+- An empty append always succeeds. Neither it, a refused append, a read nor a drop makes a file less
+  idle.
+- A runway is smaller than its goal if its gap is, since no runway is reclaimed to make another.
+- A round lasts at least one block for every eight files.
+- A name can be any text, and is compared exactly. There are no folders.
+- A removed file's id stays invalid, even if its name is used again.

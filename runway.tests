@@ -28,6 +28,16 @@ test "a read has to be inside the file" {
   expect volume.read(log, 2, 1) fails :backward_range
 }
 
+test "an empty range has to be inside the file too" {
+  var volume = Volume(1)
+  log = volume.create("log")
+  volume.append(log, "abcd")
+  volume.drop_front(log, 2)
+  expect volume.read(log, 1, 1) fails :before_start(2)
+  expect volume.read(log, 2, 2).is_empty() and volume.read(log, 4, 4).is_empty()
+  expect volume.read(log, 5, 5) fails :past_end(4)
+}
+
 test "an append that doesn't fit writes nothing, and the last byte of the disk can be used" {
   var volume = Volume(2, block_size: 4)
   log = volume.create("log")

@@ -1,7 +1,7 @@
 // Compares a volume with a plain version that's written from SPEC.md and README.md. It uses only
 // the public calls, and leaves open where a new piece is put.
 import random
-import runway { FileId, Usage, Volume }
+import runway { FileId, Problem, Usage, Volume }
 
 // The plain version keeps every byte that was ever appended, and has no disk.
 data PlainFile {
@@ -113,8 +113,46 @@ fn Trial.runways_after_taking(self, which: Size, new_blocks: Int) -> List<Int> {
 
 fn Trial.drop_front(edit self, which: Size, size: Size) {
   edit file = @files[which]
-  file.start = min(file.start + size, file.history.size)
+  end = file.history.size
+  expect @volume.drop_front(file.id, end + 1 + size) fails :past_end(end)
+  file.start = min(file.start + size, end)
   @volume.drop_front(file.id, file.start)
+  @volume.drop_front(file.id, file.start - size)  // This does nothing.
+}
+
+fn PlainFile.refusal(self, from: Int, to: Int) -> Problem? {
+  if from > to { return :backward_range }
+  if from < @start { return :before_start(@start) }
+  if to > @history.size { return :past_end(@history.size) }
+  none
+}
+
+// Tries each range between the file's edges, the offsets just outside them and one that's inside.
+fn Trial.read(self, which: Size, skipped: Size) {
+  file = @files[which]
+  end = file.history.size
+  offsets = [file.start - 1, file.start, min(file.start + skipped, end), end, end + 1]
+  for from in offsets {
+    for to in offsets { @read_range(file, from, to) }
+  }
+}
+
+fn Trial.read_range(self, file: PlainFile, from: Int, to: Int) {
+  if file.refusal(from, to) is some(expected) {
+    expect @volume.read(file.id, from, to) fails problem and problem == expected
+    expect @volume.pieces(file.id, from, to) fails problem and problem == expected
+    expect @volume.scan(file.id, from, to, _ => {}) fails problem and problem == expected
+    return
+  }
+
+  expect @volume.read(file.id, from, to) == file.history[from..to]
+
+  var parts = List<List<u8>>()
+  @volume.scan(file.id, from, to, part => parts.push(copy part))
+  pieces = @volume.pieces(file.id, from, to)
+  expect parts == pieces.map(piece => copy file.history[piece.offset..piece.offset + piece.size])
+  expect parts.flat_map(part => part) == file.history[from..to]
+  expect parts.all(part => not part.is_empty())
 }
 
 fn Trial.recreate(edit self, which: Size) {
@@ -156,7 +194,13 @@ fn Trial.audit(self) {
 
 type Which = Int where 0 <= it < 4
 type Amount = Int where 0 <= it <= 20
-type Step = append(Which, Amount) | drop_front(Which, Amount) | recreate(Which)
+
+type Step =
+  | append(Which, Amount)
+  | drop_front(Which, Amount)
+  | read(Which, Amount)
+  | recreate(Which)
+
 type BlockCount = Int where 0 <= it <= 24
 type SmallBlock = Int where 1 <= it <= 5
 
@@ -170,6 +214,7 @@ test "a volume agrees with the plain version" (
     match step {
       :append(which, size) => trial.append(which, size)
       :drop_front(which, size) => trial.drop_front(which, size)
+      :read(which, skipped) => trial.read(which, skipped)
       :recreate(which) => trial.recreate(which)
     }
 
@@ -185,7 +230,10 @@ test "they still agree after a long run of busy and quiet writers" {
     match rng.below(100) {
       0 => trial.recreate(which)
       1 => trial.append(which, rng.below(300))
-      2..=14 => trial.drop_front(which, rng.below(40))
+      2..=14 => {
+        trial.drop_front(which, rng.below(40))
+        trial.read(which, rng.below(40))
+      }
       else => trial.append(which, rng.below(7))
     }
 

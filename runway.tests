@@ -172,6 +172,15 @@ test "a busy writer's runway doubles each time that it runs out" {
   expect sizes == [2, 4, 8, 16, 32, 64]
 }
 
+test "a runway keeps doubling for as long as there's space" {
+  var volume = Volume(1 << 22, block_size: 1)
+  log = volume.create("log")
+  for doublings in 1..=18 {
+    volume.append(log, List.filled(volume.runway_size(log) + 1, u8('x')))
+    expect volume.runway_size(log) == 1 << doublings
+  }
+}
+
 test "a writer that goes quiet has its runway halved in each round, down to one block" {
   var volume = Volume(1000, block_size: 1)
   (quiet, busy) = (volume.create("quiet"), volume.create("busy"))

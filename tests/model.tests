@@ -1,5 +1,5 @@
 // Compares a volume with a plain version that's written from SPEC.md and README.md. It uses only
-// the public calls, and leaves open where a new piece is put.
+// the public calls, and leaves open which of two equal gaps a new piece is put in.
 import random
 import runway { FileId, Problem, Usage, Volume }
 
@@ -59,18 +59,70 @@ fn Trial.append(edit self, which: Size, size: Size) {
     return
   }
 
-  expected = @runways_after_taking(which, new_blocks)
-  runway_before = @runway_blocks(@files[which])
-  expect @volume.append(id, bytes) == end
-  if size > 0 {
-    @record_append(which, bytes, ran_out: new_blocks > runway_before)
+  var runways = @runways_after_taking(which, new_blocks)
+  var piece_count = @volume.status(id).piece_count
+  ran_out = new_blocks > runways[which]
+  if size > 0 { @record_append(which, bytes, ran_out) }
+  if ran_out {
+    runways[which] = 0
+    growth = @plan_growth(which, new_blocks, runways)
+    runways[which] = growth.runway
+    piece_count += growth.new_pieces
+  } else {
+    runways[which] -= new_blocks
   }
 
-  for other, file in @files {
-    if other != which {
-      expect @runway_blocks(file) == min(expected[other], file.goal)
-    }
+  if size > 0 and @bytes_left_in_round <= 0 { @end_round() }
+
+  expect @volume.append(id, bytes) == end
+  expect @volume.status(id).piece_count == piece_count
+  for number, file in @files {
+    expect @runway_blocks(file) == min(runways[number], file.goal)
   }
+}
+
+data Growth { new_pieces: Int, runway: Int }
+
+// Works out how a file takes `new_blocks` and a new runway, once the others have only `runways`.
+fn Trial.plan_growth(self, which: Size, new_blocks: Int, runways: [Int]) -> Growth {
+  var is_free = List.filled(@block_count, true), next_block: Int? = none
+  for number, file in @files {
+    blocks = @blocks_with_data(file)
+    last = blocks.last() else continue
+    for block in blocks { is_free[block] = false }
+    is_free[last + 1..last + 1 + runways[number]].fill(false)
+    if number == which { next_block = last + 1 }
+  }
+
+  // It uses up the gap that follows it, before it looks for another.
+  var gap = 0
+  while next_block is some(next) and is_free.get(next + gap) == true {
+    is_free[next + gap] = false
+    gap += 1
+  }
+
+  goal = @files[which].goal
+  var gaps = is_free.split_where(free => not free).map(run => run.size).sorted()
+  var left = new_blocks, new_pieces = 0
+  while gap < left {
+    left -= gap
+    gap = gaps.remove(gaps.find_where(size => size >= left + goal) else (gaps.size - 1))
+    new_pieces += 1
+  }
+
+  Growth { new_pieces, runway: min(gap - left, goal) }
+}
+
+// Asks the volume which blocks hold a file's bytes, in the order of their offsets.
+fn Trial.blocks_with_data(self, file: PlainFile) -> List<Int> {
+  status = @volume.status(file.id)
+  var blocks = List<Int>()
+  for piece in @volume.pieces(file.id, status.start, status.end) {
+    last_block = (piece.address + piece.size - 1) / @block_size
+    for block in piece.address / @block_size..=last_block { blocks.push(block) }
+  }
+
+  blocks
 }
 
 fn Trial.record_append(edit self, which: Size, bytes: [u8], ran_out: Bool) {
@@ -86,7 +138,9 @@ fn Trial.record_append(edit self, which: Size, bytes: [u8], ran_out: Bool) {
   }
 
   @bytes_left_in_round -= bytes.size
-  if @bytes_left_in_round > 0 { return }
+}
+
+fn Trial.end_round(edit self) {
   spare = @block_count - @data_blocks()
   @bytes_left_in_round = max(spare / 4, @files.size / 8) * @block_size
   for edit file in @files {
@@ -173,10 +227,7 @@ fn Trial.audit(self) {
 
     pieces = @volume.pieces(file.id, file.start, end)
     expect status.piece_count == pieces.size
-    for piece in pieces {
-      last_block = (piece.address + piece.size - 1) / @block_size
-      for block in piece.address / @block_size..=last_block { owners[block] += 1 }
-    }
+    for block in @blocks_with_data(file) { owners[block] += 1 }
 
     runway = status.runway else continue
     last = pieces[pieces.size - 1]
@@ -239,4 +290,23 @@ test "they still agree after a long run of busy and quiet writers" {
 
     trial.audit()
   }
+}
+
+// The other volumes are too small for a goal to pass a few dozen blocks.
+test "they still agree when runways are thousands of blocks long" {
+  var rng = random.new(each(0..2)), trial = Trial(30_000, 1, 3), largest_goal = 0
+  for _ in 0..100 {
+    which = rng.below(3)
+    goal = trial.files[which].goal
+    if rng.below(8) == 0 {
+      trial.drop_front(which, rng.below(10_000))
+    } else {
+      trial.append(which, goal + rng.below(goal + 2))
+    }
+
+    largest_goal = max(largest_goal, goal)
+    trial.audit()
+  }
+
+  expect largest_goal >= 2048
 }

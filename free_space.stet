@@ -1,27 +1,61 @@
 // Keeps track of the parts of a disk that nobody owns.
-import sorted { SortedMap, SortedSet }
+import sorted { SortedMap }
 
 // Consecutive bytes of the disk.
 pub data Span { address: Size, size: Size }
 
 pub fn Span.end(self) -> Size { @address + @size }
 
+pub spec fn Span.has(self, address: Int) -> Bool { @address <= address < @address + @size }
+
 // A gap is a free span with no free neighbor. Each is indexed twice: by address, to merge it with
 // what's released beside it, and by size, to find the best fit.
 pub type FreeSpace {
   size_by_address: SortedMap<Size, Size>,
-  by_size: SortedSet<(Size, Size)>,  // Each is a size and an address.
+  by_size: SortedMap<(Size, Size), ()>,  // Each key is a size and an address.
   pub readonly total: Size,
+}
+  claim @size_by_address.is_valid() and @by_size.is_valid()
+  claim @total == @size_by_address.entries().sum(gap => gap.value)
+  // The two indexes have the same gaps, and none is empty.
+  claim every gap: Span { @has_gap(gap) == @by_size.has((gap.size, gap.address)) }
+  claim every gap: Span {
+    if @has_gap(gap) { gap.size > 0 }
+  }
+  // No two gaps overlap or touch.
+  claim every a: Span, b: Span {
+    if @has_gap(a) and @has_gap(b) and a != b { are_apart(a, b) }
+  }
+
+// Whether the byte at `address` is free.
+pub spec fn FreeSpace.has(self, address: Int) -> Bool {
+  any gap: Span { @has_gap(gap) and gap.has(address) }
+}
+
+pub spec fn FreeSpace.has_gap(self, gap: Span) -> Bool {
+  @size_by_address.value_of(gap.address) == gap.size
+}
+
+spec fn are_apart(a: Span, b: Span) -> Bool {
+  a.address + a.size < b.address or b.address + b.size < a.address
 }
 
 pub fn FreeSpace.new(disk_size: Size) -> FreeSpace {
-  var free = FreeSpace { size_by_address: SortedMap(), by_size: SortedSet(), total: 0 }
+  claim result.total == disk_size
+  claim every address: Int { result.has(address) == (0 <= address < disk_size) }
+
+  var free = FreeSpace { size_by_address: SortedMap(), by_size: SortedMap(), total: 0 }
   free.release(Span { address: 0, size: disk_size })
   free
 }
 
 // Frees a span, no part of which may be free already.
 pub fn FreeSpace.release(edit self, span: Span) {
+  claim @total == old @total + span.size
+  claim every address: Int {
+    @has(address) == ((old self).has(address) or span.has(address))
+  }
+
   if span.size == 0 { return }
 
   var address = span.address, end = span.end()
@@ -46,6 +80,34 @@ pub fn FreeSpace.release(edit self, span: Span) {
 // that's large enough, or else the largest.
 pub fn FreeSpace.allocate(edit self, wanted: Size, preferred: Size?) -> Span? {
   require wanted > 0
+  claim (result is none) == (old @total == 0)
+  claim if result is none { identical(self, old self) }
+
+  // It hands out only bytes that were free, and those are the only ones that stop being free.
+  claim if result is some(span) {
+    0 < span.size <= wanted
+      and @total == old @total - span.size
+      and (every address: Int {
+        if span.has(address) { (old self).has(address) }
+      })
+      and every address: Int {
+        @has(address) == ((old self).has(address) and not span.has(address))
+      }
+  }
+
+  // It only gives less than was wanted if the gap has no more.
+  claim if result is some(span) and span.size < wanted { not @has(span.address + span.size) }
+
+  // It takes the preferred gap if there is one, and otherwise a large enough one if there is one.
+  claim every gap: Span {
+    if (old self).has_gap(gap) and result is some(span) {
+      if gap.address == preferred {
+        span.address == gap.address
+      } else if gap.size >= wanted {
+        span.size == wanted or span.address == preferred
+      }
+    }
+  }
 
   gap = try @choose_gap(wanted, preferred)
   span = Span { address: gap.address, size: min(wanted, gap.size) }
@@ -63,28 +125,86 @@ pub fn FreeSpace.gaps(self) -> List<Span> {
 }
 
 fn FreeSpace.choose_gap(self, wanted: Size, preferred: Size?) -> Span? {
+  claim if result is some(gap) { @has_gap(gap) } else { @total == 0 }
+  claim every gap: Span {
+    if @has_gap(gap) and result is some(chosen) {
+      if gap.address == preferred {
+        chosen == gap
+      } else if gap.size >= wanted {
+        chosen.size >= wanted or chosen.address == preferred
+      }
+    }
+  }
+
   if preferred is some(start) and @gap_at(start) is some(gap) { return gap }
 
-  (size, address) = @by_size.iter().at_least((wanted, 0)).first() else try @by_size.last()
+  proof if @size_by_address.entries().first() is some(first) {
+    prove @has_gap(Span { address: first.key, size: first.value })
+  }
+
+  best_fit = @by_size.iter().at_least((wanted, 0)).first()
+  (size, address) = (best_fit else try @by_size.last()).key
   Span { address, size }
 }
 
 fn FreeSpace.gap_at(self, address: Size) -> Span? {
+  claim every gap: Span {
+    (result == gap) == (@has_gap(gap) and gap.address == address)
+  }
+
   Span { address, size: try @size_by_address.get(address) }
 }
 
 fn FreeSpace.last_gap_before(self, address: Size) -> Span? {
+  claim if result is some(gap) { @has_gap(gap) and gap.address < address }
+  claim every gap: Span {
+    if @has_gap(gap) and gap.address < address {
+      result is some(last) and gap.address <= last.address
+    }
+  }
+
   entry = try @size_by_address.iter().less_than(address).descending().first()
   Span { address: entry.key, size: entry.value }
 }
 
 fn FreeSpace.add_gap(edit self, gap: Span) {
+  proved require gap.size > 0
+  proved require every other: Span {
+    if @has_gap(other) { are_apart(gap, other) }
+  }
+
+  claim every other: Span {
+    @has_gap(other) == (other == gap or (old self).has_gap(other))
+  }
+
+  claim every address: Int {
+    @has(address) == ((old self).has(address) or gap.has(address))
+  }
+
+  claim @total == old @total + gap.size
+
+  proof if @size_by_address.value_of(gap.address) is some(size) {
+    prove @has_gap(Span { address: gap.address, size })
+  }
+
+  prove not @size_by_address.has(gap.address)
   _ = @size_by_address.put(gap.address, gap.size)
-  _ = @by_size.add((gap.size, gap.address))
+  _ = @by_size.put((gap.size, gap.address), ())
   @total += gap.size
 }
 
 fn FreeSpace.remove_gap(edit self, gap: Span) {
+  proved require @has_gap(gap)
+  claim every other: Span {
+    @has_gap(other) == (other != gap and (old self).has_gap(other))
+  }
+
+  claim every address: Int {
+    @has(address) == ((old self).has(address) and not gap.has(address))
+  }
+
+  claim @total == old @total - gap.size
+
   _ = @size_by_address.remove(gap.address)
   _ = @by_size.remove((gap.size, gap.address))
   @total -= gap.size

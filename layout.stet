@@ -6,9 +6,14 @@ pub data Piece { offset: Size, address: Size, size: Size }
 
 pub fn Piece.end(self) -> Size { @offset + @size }
 
-// The pieces are in order, and each starts at the offset where the one before it ends. Each keeps
-// its own offset, so that cutting off the front doesn't affect the others.
+// Each piece keeps its own offset, so that cutting off the front doesn't affect the others.
 pub type Layout { pub readonly pieces: Deque<Piece> = Deque() }
+  // The pieces are in order, and each starts at the offset where the one before it ends.
+  claim every i in 0..@pieces.size { @pieces[i].size > 0 }
+  claim every i in 1..@pieces.size { @pieces[i - 1].end_offset() == @pieces[i].offset }
+  claim every j in 0..@pieces.size {
+    every i in 0..j { @pieces[i].end_offset() <= @pieces[j].offset }
+  }
 
 pub fn Layout.new() -> Layout { Layout {} }
 
@@ -25,6 +30,19 @@ pub fn Layout.end_address(self) -> Size? {
 pub fn Layout.extend(edit self, offset: Size, span: Span) {
   require span.size > 0
   require @pieces.is_empty() or @end() == offset
+  claim not @pieces.is_empty() and @last().offset <= offset
+  claim @last().end_offset() == offset + span.size
+  claim @last().address + @last().size == span.address + span.size
+  claim @size() == (old self).size() + span.size
+  claim every address: Int {
+    @uses(address) == (old self).uses(address) + Int(span.has(address))
+  }
+
+  claim every at: Int, address: Int {
+    @maps(at, address)
+      == ((old self).maps(at, address)
+        or (span.has(address) and at - offset == address - span.address))
+  }
 
   if edit @pieces.last() is some(last) and last.address + last.size == span.address {
     last.size += span.size
@@ -37,6 +55,16 @@ pub fn Layout.extend(edit self, offset: Size, span: Span) {
 // none once nothing is left before `offset`.
 pub fn Layout.cut_front(edit self, offset: Size) -> Span? {
   claim @agrees_from(offset, old self)
+  claim (result is none) == ((old self).pieces.is_empty() or offset <= (old self).pieces[0].offset)
+  claim if result is some(cut) { @lost(cut, old self) } else { identical(self, old self) }
+
+  // It cuts nothing from `offset` on, and the last piece ends where it did.
+  claim if result is some(cut) { (old self).pieces[0].offset + cut.size <= offset }
+  claim if not @pieces.is_empty() {
+    @last().end_offset() == (old self).last().end_offset()
+      and @last().address + @last().size == (old self).last().address + (old self).last().size
+      and @last().offset <= max((old self).last().offset, offset)
+  }
 
   edit first = try @pieces.first()
   if offset <= first.offset { return none }
@@ -56,6 +84,19 @@ pub fn Layout.cut_front(edit self, offset: Size) -> Span? {
 // Part of the last piece has to remain.
 pub fn Layout.cut_back(edit self, offset: Size) -> Span? {
   require @pieces.is_empty() or offset > @pieces[@pieces.size - 1].offset
+  claim (result is none)
+    == ((old self).pieces.is_empty() or offset >= (old self).last().end_offset())
+  claim if result is some(cut) { @lost(cut, old self) } else { identical(self, old self) }
+  claim if result is not none {
+    not @pieces.is_empty()
+      and @last().end_offset() == offset
+      and @last().offset == (old self).last().offset
+      and @last().address == (old self).last().address
+  }
+
+  claim every at: Int, address: Int {
+    @maps(at, address) == (at < offset and (old self).maps(at, address))
+  }
 
   edit last = try @pieces.last()
   kept = offset - last.offset
@@ -80,6 +121,9 @@ pub fn Layout.each_piece<E>(self, from: Size, to: Size, visit: fn(Piece) fails E
 
 // Returns the position of the first piece that ends after `offset`.
 fn Layout.index_of(self, offset: Size) -> Size {
+  claim result <= @pieces.size
+  claim every i in 0..@pieces.size { (i < result) == (@pieces[i].end_offset() <= offset) }
+
   var low = 0, high = @pieces.size
   while low < high {
     middle = (low + high) / 2
@@ -103,3 +147,30 @@ pub spec fn Layout.agrees_from(self, start: Int, other: Layout) -> Bool {
     if offset >= start { @maps(offset, address) == other.maps(offset, address) }
   }
 }
+
+// How many of the layout's offsets are kept at `address`.
+pub spec fn Layout.uses(self, address: Int) -> Int {
+  claim result >= 0
+
+  @pieces.items().count(piece => piece.address <= address < piece.address + piece.size)
+}
+
+// How many offsets have a place on the disk.
+pub spec fn Layout.size(self) -> Int {
+  if @pieces.is_empty() { 0 } else { @last().end_offset() - @pieces[0].offset }
+}
+
+pub spec fn Layout.last(self) -> Piece {
+  require not @pieces.is_empty()
+
+  @pieces[@pieces.size - 1]
+}
+
+// Whether this layout takes up the same space as `before`, except for `span`.
+pub spec fn Layout.lost(self, span: Span, before: Layout) -> Bool {
+  span.size > 0 and @size() == before.size() - span.size and every address: Int {
+    @uses(address) == before.uses(address) - Int(span.has(address))
+  }
+}
+
+pub spec fn Piece.end_offset(self) -> Int { @offset + @size }

@@ -1,4 +1,5 @@
 // One file: which offsets it has, and the blocks that it owns.
+import ./blocks { aligned_multiple, aligned_sum, block_end, block_start, is_aligned }
 import ./free_space { FreeSpace }
 import ./layout { Layout, Piece }
 import ./pace
@@ -21,9 +22,48 @@ pub type File {
   pub queued_at: Size? = none,  // The file's key in the idle queue.
 }
 
+// Whether the file holds just the blocks that its bytes touch, and a runway of at most its goal.
+pub spec fn File.is_valid(self, block_size: Int) -> Bool {
+  block_size > 0
+    and @start <= @end
+    and @layout.is_aligned(block_size)
+    and @runway_size(block_size) <= @goal * block_size
+    and if @start == @end {
+      @layout.pieces.is_empty() and @room == 0
+    } else {
+      @room_matches_layout() and @layout.last().offset < @end and @starts_in_first_block(block_size)
+    }
+}
+
+// Whether `room` and `next_address` describe what the last piece has after the file's end.
+spec fn File.room_matches_layout(self) -> Bool {
+  not @layout.pieces.is_empty()
+    and @layout.last().offset <= @end
+    and @room == @layout.last().end_offset() - @end
+    and @next_address == @layout.last().address + (@end - @layout.last().offset)
+}
+
+spec fn File.starts_in_first_block(self, block_size: Int) -> Bool {
+  not @layout.pieces.is_empty() and 0 <= @start - @layout.pieces[0].offset < block_size
+}
+
+// The size of the runway, in bytes.
+pub spec fn File.runway_size(self, block_size: Int) -> Int {
+  require block_size > 0
+
+  if @start == @end { 0 } else { @end + @room - block_end(@end, block_size) }
+}
+
 pub fn File.new() -> File { File {} }
 
 pub fn File.runway(self, block_size: Size) -> Piece? {
+  claim if @is_valid(block_size) { (result is none) == (@runway_size(block_size) == 0) }
+  claim if @is_valid(block_size) and result is some(runway) {
+    runway.size == @runway_size(block_size)
+      and runway.offset == block_end(@end, block_size)
+      and runway.address == @next_address + (runway.offset - @end)
+  }
+
   last = try @layout.pieces.last()
   offset = @end.round_up(block_size)
   if offset == last.end() { return none }
@@ -32,6 +72,14 @@ pub fn File.runway(self, block_size: Size) -> Piece? {
 
 // Frees whatever the runway has beyond its first `kept` bytes.
 pub fn File.trim_runway(edit self, edit free: FreeSpace, kept: Size, block_size: Size) {
+  proved require @is_valid(block_size)
+    and free.is_aligned(block_size)
+    and is_aligned(kept, block_size)
+  claim @is_valid(block_size) and free.is_aligned(block_size)
+  claim @runway_size(block_size) == min((old self).runway_size(block_size), kept)
+  claim identical(self, File { ..old self, layout: @layout, room: @room })
+
+  proof aligned_sum(block_end(@end, block_size), kept, block_size)
   if @layout.cut_back(@end.round_up(block_size) + kept) is some(span) {
     free.release(span)
     @room -= span.size
@@ -46,6 +94,12 @@ pub fn File.space_needed(self, size: Size, block_size: Size) -> Size {
 // Appends bytes that fit in the file's room.
 pub fn File.write(edit self, edit disk: [u8], bytes: [u8]) {
   require bytes.size <= @room
+  claim @end == old @end + bytes.size and @room == old @room - bytes.size
+  claim @next_address == old @next_address + bytes.size
+  claim identical(self, File { ..old self, end: @end, room: @room, next_address: @next_address })
+  claim every block_size: Int {
+    if (old self).is_valid(block_size) { @is_valid(block_size) }
+  }
 
   disk[@next_address..@next_address + bytes.size].copy_from(bytes)
   @end += bytes.size
@@ -62,14 +116,41 @@ pub fn File.grow_and_write(
   bytes: [u8],
   block_size: Size,
 ) {
+  proved require @is_valid(block_size) and free.is_aligned(block_size) and bytes.size > @room
+  claim @is_valid(block_size) and free.is_aligned(block_size)
+  claim @start == old @start and @end == old @end + bytes.size
+
+  // The new runway is as large as the goal, unless the block after it isn't free.
+  claim @runway_size(block_size) == @goal * block_size or not free.has(@next_address + @room)
+
   new_end = @end + bytes.size
   @goal = pace.goal_after_running_out(@goal, (new_end - @end_before_round) / block_size)
   wanted_end = new_end.round_up(block_size) + @goal * block_size
 
+  proof aligned_multiple(@goal, block_size)
+  proof aligned_sum(block_end(new_end, block_size), @goal * block_size, block_size)
+
   var written = @room
   @write(edit disk, bytes[..written])
   while written < bytes.size {
+    invariant @start == old @start and @end == old @end + written and written <= bytes.size
+    invariant wanted_end == block_end(new_end, block_size) + @goal * block_size
+    invariant written == bytes.size or @room == 0
+    invariant @layout.is_aligned(block_size) and free.is_aligned(block_size)
+    invariant if @start == @end {
+      @layout.pieces.is_empty() and @room == 0
+    } else {
+      @room_matches_layout() and @layout.last().offset < @end and @starts_in_first_block(block_size)
+    }
+
+    invariant @end + @room <= wanted_end
+    invariant if written == bytes.size {
+      @end + @room == wanted_end or not free.has(@next_address + @room)
+    }
+
     offset = @first_unplaced(block_size)
+    prove is_aligned(offset, block_size) and offset <= @end < offset + block_size
+    proof aligned_sum(wanted_end, offset, block_size)
     span = free.allocate(wanted_end - offset, preferred: @layout.end_address())
       else panic("the caller checked that there's enough free space")
 
@@ -88,24 +169,48 @@ pub fn File.grow_and_write(
 // one that it had only partly filled.
 pub fn File.drop_front(edit self, edit free: FreeSpace, offset: Size, block_size: Size) {
   require @start <= offset <= @end
+  proved require @is_valid(block_size) and free.is_aligned(block_size)
+  claim @is_valid(block_size) and free.is_aligned(block_size)
+  claim @runway_size(block_size)
+    == if offset == @end { 0 } else { (old self).runway_size(block_size) }
   claim @start == offset and @end == old @end
   claim if offset < @end { @layout.agrees_from(offset, old @layout) }
 
   @start = offset
   var kept_from = offset - offset % block_size
+  prove kept_from == block_start(offset, block_size)
   if offset == @end {
     kept_from = @end + @room
     @room = 0
   }
 
-  while @layout.cut_front(kept_from) is some(span) { free.release(span) }
+  while @layout.cut_front(kept_from) is some(span) {
+    invariant @layout.is_aligned(block_size) and free.is_aligned(block_size)
+    invariant if offset < @end {
+      @room_matches_layout()
+        and @layout.last().offset < @end
+        and @layout.pieces[0].offset <= kept_from
+    }
+
+    invariant @layout.pieces.is_empty() or @layout.last().end_offset() == @end + old @room
+    invariant @layout.pieces.is_empty() or is_aligned(kept_from, block_size)
+    invariant if offset < @end { @layout.agrees_from(offset, old @layout) }
+
+    free.release(span)
+  }
 }
 
 // Halves the goal if the file was quiet in this round, and cuts the runway down to it.
 pub fn File.end_round(edit self, edit free: FreeSpace, least_goal: Size, block_size: Size) {
-  @goal = pace.goal_after_round(@goal, (@end - @end_before_round) / block_size, least_goal)
+  proved require @is_valid(block_size) and free.is_aligned(block_size)
+  claim @is_valid(block_size) and free.is_aligned(block_size)
+  claim @runway_size(block_size) == min((old self).runway_size(block_size), @goal * block_size)
+
+  goal = pace.goal_after_round(@goal, (@end - @end_before_round) / block_size, least_goal)
+  proof aligned_multiple(goal, block_size)
+  @trim_runway(edit free, goal * block_size, block_size)
+  @goal = goal
   @end_before_round = @end
-  @trim_runway(edit free, @goal * block_size, block_size)
 }
 
 // The offset of the next block that the file needs.

@@ -1,5 +1,6 @@
 // Keeps track of the parts of a disk that nobody owns.
 import sorted { SortedMap }
+import ./blocks { aligned_sum, is_aligned }
 
 // Consecutive bytes of the disk.
 pub data Span { address: Size, size: Size }
@@ -7,6 +8,10 @@ pub data Span { address: Size, size: Size }
 pub fn Span.end(self) -> Size { @address + @size }
 
 pub spec fn Span.has(self, address: Int) -> Bool { @address <= address < @address + @size }
+
+pub spec fn Span.is_aligned(self, block_size: Int) -> Bool {
+  is_aligned(@address, block_size) and is_aligned(@address + @size, block_size)
+}
 
 // A gap is a free span with no free neighbor. Each is indexed twice: by address, to merge it with
 // what's released beside it, and by size, to find the best fit.
@@ -36,6 +41,12 @@ pub spec fn FreeSpace.has_gap(self, gap: Span) -> Bool {
   @size_by_address.value_of(gap.address) == gap.size
 }
 
+pub spec fn FreeSpace.is_aligned(self, block_size: Int) -> Bool {
+  every gap: Span {
+    if @has_gap(gap) { gap.is_aligned(block_size) }
+  }
+}
+
 spec fn are_apart(a: Span, b: Span) -> Bool {
   a.address + a.size < b.address or b.address + b.size < a.address
 }
@@ -43,6 +54,9 @@ spec fn are_apart(a: Span, b: Span) -> Bool {
 pub fn FreeSpace.new(disk_size: Size) -> FreeSpace {
   claim result.total == disk_size
   claim every address: Int { result.has(address) == (0 <= address < disk_size) }
+  claim every block_size: Int {
+    if is_aligned(disk_size, block_size) { result.is_aligned(block_size) }
+  }
 
   var free = FreeSpace { size_by_address: SortedMap(), by_size: SortedMap(), total: 0 }
   free.release(Span { address: 0, size: disk_size })
@@ -54,6 +68,10 @@ pub fn FreeSpace.release(edit self, span: Span) {
   claim @total == old @total + span.size
   claim every address: Int {
     @has(address) == ((old self).has(address) or span.has(address))
+  }
+
+  claim every block_size: Int {
+    if (old self).is_aligned(block_size) and span.is_aligned(block_size) { @is_aligned(block_size) }
   }
 
   if span.size == 0 { return }
@@ -109,8 +127,22 @@ pub fn FreeSpace.allocate(edit self, wanted: Size, preferred: Size?) -> Span? {
     }
   }
 
+  claim every block_size: Int {
+    if (old self).is_aligned(block_size)
+        and is_aligned(wanted, block_size)
+        and result is some(span) {
+      @is_aligned(block_size) and span.is_aligned(block_size)
+    }
+  }
+
   gap = try @choose_gap(wanted, preferred)
   span = Span { address: gap.address, size: min(wanted, gap.size) }
+  prove every block_size: Int {
+    if @is_aligned(block_size) and is_aligned(wanted, block_size) { span.is_aligned(block_size) }
+  } by {
+    aligned_sum(gap.address, wanted, block_size)
+  }
+
   @remove_gap(gap)
   if gap.size > span.size {
     @add_gap(Span { address: span.end(), size: gap.size - span.size })

@@ -1,4 +1,5 @@
 // Maps a file's offsets to addresses on the disk.
+import ./blocks { aligned_shift, is_aligned }
 import ./free_space { Span }
 
 // Consecutive bytes of a file that are also consecutive on the disk, so one seek reads them all.
@@ -44,6 +45,22 @@ pub fn Layout.extend(edit self, offset: Size, span: Span) {
         or (span.has(address) and at - offset == address - span.address))
   }
 
+  claim every block_size: Int {
+    if (old self).is_aligned(block_size)
+        and is_aligned(offset, block_size)
+        and span.is_aligned(block_size) {
+      @is_aligned(block_size)
+    }
+  }
+
+  prove every block_size: Int {
+    if is_aligned(offset, block_size) and span.is_aligned(block_size) {
+      is_aligned(offset + span.size, block_size)
+    }
+  } by {
+    aligned_shift(span.address, offset, span.size, block_size)
+  }
+
   if edit @pieces.last() is some(last) and last.address + last.size == span.address {
     last.size += span.size
   } else {
@@ -66,10 +83,26 @@ pub fn Layout.cut_front(edit self, offset: Size) -> Span? {
       and @last().offset <= max((old self).last().offset, offset)
   }
 
+  claim every block_size: Int {
+    if (old self).is_aligned(block_size)
+        and is_aligned(offset, block_size)
+        and result is some(cut) {
+      @is_aligned(block_size) and cut.is_aligned(block_size)
+    }
+  }
+
   edit first = try @pieces.first()
   if offset <= first.offset { return none }
 
   cut = Span { address: first.address, size: min(offset - first.offset, first.size) }
+  prove every block_size: Int {
+    if first.is_aligned(block_size) and is_aligned(offset, block_size) {
+      cut.is_aligned(block_size)
+    }
+  } by {
+    aligned_shift(first.offset, first.address, cut.size, block_size)
+  }
+
   if cut.size == first.size {
     @pieces.pop_front()
     prove every i in 1..(old @pieces).size { (old @pieces)[i] == @pieces[i - 1] }
@@ -98,11 +131,25 @@ pub fn Layout.cut_back(edit self, offset: Size) -> Span? {
     @maps(at, address) == (at < offset and (old self).maps(at, address))
   }
 
+  claim every block_size: Int {
+    if (old self).is_aligned(block_size)
+        and is_aligned(offset, block_size)
+        and result is some(cut) {
+      @is_aligned(block_size) and cut.is_aligned(block_size)
+    }
+  }
+
   edit last = try @pieces.last()
   kept = offset - last.offset
   if kept >= last.size { return none }
 
   cut = Span { address: last.address + kept, size: last.size - kept }
+  prove every block_size: Int {
+    if last.is_aligned(block_size) and is_aligned(offset, block_size) { cut.is_aligned(block_size) }
+  } by {
+    aligned_shift(last.offset, last.address, kept, block_size)
+  }
+
   last.size = kept
   cut
 }
@@ -158,6 +205,17 @@ pub spec fn Layout.uses(self, address: Int) -> Int {
 // How many offsets have a place on the disk.
 pub spec fn Layout.size(self) -> Int {
   if @pieces.is_empty() { 0 } else { @last().end_offset() - @pieces[0].offset }
+}
+
+pub spec fn Layout.is_aligned(self, block_size: Int) -> Bool {
+  every i in 0..@pieces.size { @pieces[i].is_aligned(block_size) }
+}
+
+pub spec fn Piece.is_aligned(self, block_size: Int) -> Bool {
+  is_aligned(@offset, block_size)
+    and is_aligned(@offset + @size, block_size)
+    and is_aligned(@address, block_size)
+    and is_aligned(@address + @size, block_size)
 }
 
 pub spec fn Layout.last(self) -> Piece {

@@ -55,6 +55,10 @@ pub type Volume {
   // entry alone, to stay fast, so it's brought up to date when it reaches the front.
   idle_queue: SortedMap<Size, Id<File>> = SortedMap(),
 }
+  claim @free.is_aligned(@block_size)
+  claim every key: Id<File> {
+    if @files.get(key) is some(file) { file.is_valid(@block_size) }
+  }
 
 // A file's bytes are at `start..end`. Its runway is the whole blocks that are set aside after them.
 pub data Status {
@@ -187,6 +191,8 @@ fn Volume.each_piece<E>(self, id: FileId, from: Int, to: Int, visit: fn(Piece) f
 
 // Appends bytes that the file has no room for, and gives it a new runway after them.
 fn Volume.append_past_runway(edit self, key: Id<File>, bytes: [u8]) fails Problem {
+  proved require @files.get(key) is some(file) and bytes.size > file.room
+
   // Its own runway goes first. If the append is accepted, it gets those same blocks straight back.
   @files.at(key).trim_runway(edit @free, 0, @block_size)
   needed = @files.at(key).space_needed(bytes.size, @block_size)
@@ -224,6 +230,9 @@ fn Volume.end_round(edit self) {
   blocks = @usage()
   spare_blocks = blocks.free_blocks + blocks.runway_blocks
   least_goal = pace.least_goal(spare_blocks, @files.by_id.size())
-  @files.each((_, edit file) => file.end_round(edit @free, least_goal, @block_size))
+  for position in 0..@files.by_id.size() {
+    @files.at(@files.by_id.id_at(position)).end_round(edit @free, least_goal, @block_size)
+  }
+
   @round_end = @traffic + pace.round_length(spare_blocks, @files.by_id.size()) * @block_size
 }

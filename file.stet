@@ -47,6 +47,26 @@ spec fn File.starts_in_first_block(self, block_size: Int) -> Bool {
   not @layout.pieces.is_empty() and 0 <= @start - @layout.pieces[0].offset < block_size
 }
 
+// Whether the file is valid, and none of its blocks is free or is in it twice.
+pub spec fn File.is_apart_from(self, free: FreeSpace, block_size: Int) -> Bool {
+  @is_valid(block_size)
+    and free.is_aligned(block_size)
+    and every address: Int { @layout.uses(address) + Int(free.has(address)) <= 1 }
+}
+
+// Whether space only went from a layout to the free space, or the other way.
+pub spec fn is_trade(
+  old_layout: Layout,
+  old_free: FreeSpace,
+  layout: Layout,
+  free: FreeSpace,
+) -> Bool {
+  layout.size() + free.total == old_layout.size() + old_free.total and every address: Int {
+    layout.uses(address) + Int(free.has(address))
+      == old_layout.uses(address) + Int(old_free.has(address))
+  }
+}
+
 // The size of the runway, in bytes.
 pub spec fn File.runway_size(self, block_size: Int) -> Int {
   require block_size > 0
@@ -72,10 +92,8 @@ pub fn File.runway(self, block_size: Size) -> Piece? {
 
 // Frees whatever the runway has beyond its first `kept` bytes.
 pub fn File.trim_runway(edit self, edit free: FreeSpace, kept: Size, block_size: Size) {
-  proved require @is_valid(block_size)
-    and free.is_aligned(block_size)
-    and is_aligned(kept, block_size)
-  claim @is_valid(block_size) and free.is_aligned(block_size)
+  proved require @is_apart_from(free, block_size) and is_aligned(kept, block_size)
+  claim @is_apart_from(free, block_size) and is_trade(old @layout, old free, @layout, free)
   claim @runway_size(block_size) == min((old self).runway_size(block_size), kept)
   claim identical(self, File { ..old self, layout: @layout, room: @room })
 
@@ -116,8 +134,8 @@ pub fn File.grow_and_write(
   bytes: [u8],
   block_size: Size,
 ) {
-  proved require @is_valid(block_size) and free.is_aligned(block_size) and bytes.size > @room
-  claim @is_valid(block_size) and free.is_aligned(block_size)
+  proved require @is_apart_from(free, block_size) and bytes.size > @room
+  claim @is_apart_from(free, block_size) and is_trade(old @layout, old free, @layout, free)
   claim @start == old @start and @end == old @end + bytes.size
 
   // The new runway is as large as the goal, unless the block after it isn't free.
@@ -143,6 +161,7 @@ pub fn File.grow_and_write(
       @room_matches_layout() and @layout.last().offset < @end and @starts_in_first_block(block_size)
     }
 
+    invariant is_trade(old @layout, old free, @layout, free)
     invariant @end + @room <= wanted_end
     invariant if written == bytes.size {
       @end + @room == wanted_end or not free.has(@next_address + @room)
@@ -169,8 +188,8 @@ pub fn File.grow_and_write(
 // one that it had only partly filled.
 pub fn File.drop_front(edit self, edit free: FreeSpace, offset: Size, block_size: Size) {
   require @start <= offset <= @end
-  proved require @is_valid(block_size) and free.is_aligned(block_size)
-  claim @is_valid(block_size) and free.is_aligned(block_size)
+  proved require @is_apart_from(free, block_size)
+  claim @is_apart_from(free, block_size) and is_trade(old @layout, old free, @layout, free)
   claim @runway_size(block_size)
     == if offset == @end { 0 } else { (old self).runway_size(block_size) }
   claim @start == offset and @end == old @end
@@ -194,6 +213,7 @@ pub fn File.drop_front(edit self, edit free: FreeSpace, offset: Size, block_size
 
     invariant @layout.pieces.is_empty() or @layout.last().end_offset() == @end + old @room
     invariant @layout.pieces.is_empty() or is_aligned(kept_from, block_size)
+    invariant is_trade(old @layout, old free, @layout, free)
     invariant if offset < @end { @layout.agrees_from(offset, old @layout) }
 
     free.release(span)
@@ -202,8 +222,8 @@ pub fn File.drop_front(edit self, edit free: FreeSpace, offset: Size, block_size
 
 // Halves the goal if the file was quiet in this round, and cuts the runway down to it.
 pub fn File.end_round(edit self, edit free: FreeSpace, least_goal: Size, block_size: Size) {
-  proved require @is_valid(block_size) and free.is_aligned(block_size)
-  claim @is_valid(block_size) and free.is_aligned(block_size)
+  proved require @is_apart_from(free, block_size)
+  claim @is_apart_from(free, block_size) and is_trade(old @layout, old free, @layout, free)
   claim @runway_size(block_size) == min((old self).runway_size(block_size), @goal * block_size)
 
   goal = pace.goal_after_round(@goal, (@end - @end_before_round) / block_size, least_goal)

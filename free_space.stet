@@ -65,6 +65,10 @@ pub fn FreeSpace.new(disk_size: Size) -> FreeSpace {
 
 // Frees a span, no part of which may be free already.
 pub fn FreeSpace.release(edit self, span: Span) {
+  proved require every address: Int {
+    if span.has(address) { not @has(address) }
+  }
+
   claim @total == old @total + span.size
   claim every address: Int {
     @has(address) == ((old self).has(address) or span.has(address))

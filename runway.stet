@@ -59,6 +59,12 @@ pub type Volume {
   claim every key: Id<File> {
     if @files.get(key) is some(file) { file.is_valid(@block_size) }
   }
+  // Nothing overlaps, and no block is lost: each address is free, or is in one file just once.
+  claim every address: Int {
+    Int(@free.has(address)) + @files.by_id.values.sum(file => file.layout.uses(address))
+      == Int(0 <= address < @disk.size)
+  }
+  claim @free.total + @files.by_id.values.sum(file => file.layout.size()) == @disk.size
 
 // A file's bytes are at `start..end`. Its runway is the whole blocks that are set aside after them.
 pub data Status {
@@ -92,7 +98,16 @@ pub fn Volume.names(self) -> List<Text> { @files.by_id.ids().map(key => copy @fi
 
 // Deletes a file, and frees its blocks and its name.
 pub fn Volume.remove(edit self, id: FileId) fails Problem {
+  spec before = @files.by_id
   var file = @files.remove(id.key) else fail Problem.no_such_file
+  prove identical(@files.by_id.values, before.values.swap_removed(before.position_of(id.key)))
+  prove every address: Int {
+    @files.by_id.values.sum(other => other.layout.uses(address)) + file.layout.uses(address)
+      == before.values.sum(other => other.layout.uses(address))
+  } by {
+    sum_swapped_out(before.values, before.position_of(id.key), other => other.layout.uses(address))
+  }
+
   file.drop_front(edit @free, file.end, @block_size)
   if file.queued_at is some(time) { _ = @idle_queue.remove(time) }
 }

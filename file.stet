@@ -13,6 +13,9 @@ pub type File {
   pub readonly goal: Size = 1,  // In blocks.
   end_before_round: Size = 0,
 
+  // Every byte that was ever appended. Only proofs have this, so it takes no memory.
+  pub readonly history: ProofOnly<List<u8>> = proof_only([]),
+
   // These repeat what the layout says, so that most appends needn't look at it.
   pub readonly room: Size = 0,  // How many bytes can be appended before it needs more blocks.
   next_address: Size = 0,       // Where the next byte goes, if there's room.
@@ -26,6 +29,7 @@ pub type File {
 pub spec fn File.is_valid(self, block_size: Int) -> Bool {
   block_size > 0
     and @start <= @end
+    and @history.size == @end
     and @layout.is_aligned(block_size)
     and @runway_size(block_size) <= @goal * block_size
     and if @start == @end {
@@ -36,7 +40,7 @@ pub spec fn File.is_valid(self, block_size: Int) -> Bool {
 }
 
 // Whether `room` and `next_address` describe what the last piece has after the file's end.
-spec fn File.room_matches_layout(self) -> Bool {
+pub spec fn File.room_matches_layout(self) -> Bool {
   not @layout.pieces.is_empty()
     and @layout.last().offset <= @end
     and @room == @layout.last().end_offset() - @end
@@ -45,6 +49,22 @@ spec fn File.room_matches_layout(self) -> Bool {
 
 spec fn File.starts_in_first_block(self, block_size: Int) -> Bool {
   not @layout.pieces.is_empty() and 0 <= @start - @layout.pieces[0].offset < block_size
+}
+
+// Whether the disk has each of the file's bytes, at the address that the layout gives for it.
+pub spec fn File.is_stored_on(self, disk: [u8]) -> Bool {
+  every offset: Int, address: Int {
+    if @start <= offset < @history.size and @layout.maps(offset, address) {
+      disk.get(address) == @history[offset]
+    }
+  }
+}
+
+// Whether a disk has only been written at the file's own addresses.
+pub spec fn File.covers_changes(self, old_disk: [u8], disk: [u8]) -> Bool {
+  every address: Int {
+    if @layout.uses(address) == 0 { disk.get(address) == old_disk.get(address) }
+  }
 }
 
 // Whether the file is valid, and none of its blocks is free or is in it twice.
@@ -96,6 +116,9 @@ pub fn File.trim_runway(edit self, edit free: FreeSpace, kept: Size, block_size:
   claim @is_apart_from(free, block_size) and is_trade(old @layout, old free, @layout, free)
   claim @runway_size(block_size) == min((old self).runway_size(block_size), kept)
   claim identical(self, File { ..old self, layout: @layout, room: @room })
+  claim every offset: Int, address: Int {
+    if @layout.maps(offset, address) { (old @layout).maps(offset, address) }
+  }
 
   proof aligned_sum(block_end(@end, block_size), kept, block_size)
   if @layout.cut_back(@end.round_up(block_size) + kept) is some(span) {
@@ -112,14 +135,43 @@ pub fn File.space_needed(self, size: Size, block_size: Size) -> Size {
 // Appends bytes that fit in the file's room.
 pub fn File.write(edit self, edit disk: [u8], bytes: [u8]) {
   require bytes.size <= @room
+  proved require @history.size == @end and (@room == 0 or @room_matches_layout())
+  proved require @is_stored_on(disk) and every address: Int { @layout.uses(address) <= 1 }
+  claim @history == old @history + bytes and @is_stored_on(disk) and @covers_changes(old disk, disk)
   claim @end == old @end + bytes.size and @room == old @room - bytes.size
   claim @next_address == old @next_address + bytes.size
-  claim identical(self, File { ..old self, end: @end, room: @room, next_address: @next_address })
+  claim identical(self, File {
+    ..old self,
+    end: @end,
+    history: @history,
+    room: @room,
+    next_address: @next_address,
+  })
+
   claim every block_size: Int {
     if (old self).is_valid(block_size) { @is_valid(block_size) }
   }
 
   disk[@next_address..@next_address + bytes.size].copy_from(bytes)
+  prove every address in @next_address..@next_address + bytes.size {
+    @layout.maps(@end + (address - @next_address), address)
+  }
+
+  prove every offset: Int, address: Int {
+    if offset < @end and @layout.maps(offset, address) {
+      not (@next_address <= address < @next_address + bytes.size)
+    }
+  } by {
+    layout.shared_address_is_used_twice(@layout, offset, @end + (address - @next_address), address)
+  }
+
+  prove every offset: Int, address: Int {
+    if @end <= offset < @end + bytes.size and @layout.maps(offset, address) {
+      address == @next_address + (offset - @end)
+    }
+  }
+
+  @history = proof_only(@history + bytes)
   @end += bytes.size
   @room -= bytes.size
   @next_address += bytes.size
@@ -135,6 +187,8 @@ pub fn File.grow_and_write(
   block_size: Size,
 ) {
   proved require @is_apart_from(free, block_size) and bytes.size > @room
+  proved require @is_stored_on(disk)
+  claim @history == old @history + bytes and @is_stored_on(disk) and @covers_changes(old disk, disk)
   claim @is_apart_from(free, block_size) and is_trade(old @layout, old free, @layout, free)
   claim @start == old @start and @end == old @end + bytes.size
 
@@ -162,6 +216,8 @@ pub fn File.grow_and_write(
     }
 
     invariant is_trade(old @layout, old free, @layout, free)
+    invariant @history == old @history + bytes[..written]
+    invariant @is_stored_on(disk) and @covers_changes(old disk, disk)
     invariant @end + @room <= wanted_end
     invariant if written == bytes.size {
       @end + @room == wanted_end or not free.has(@next_address + @room)
@@ -192,7 +248,7 @@ pub fn File.drop_front(edit self, edit free: FreeSpace, offset: Size, block_size
   claim @is_apart_from(free, block_size) and is_trade(old @layout, old free, @layout, free)
   claim @runway_size(block_size)
     == if offset == @end { 0 } else { (old self).runway_size(block_size) }
-  claim @start == offset and @end == old @end
+  claim @start == offset and @end == old @end and @history == old @history
   claim if offset < @end { @layout.agrees_from(offset, old @layout) }
 
   @start = offset
@@ -225,6 +281,11 @@ pub fn File.end_round(edit self, edit free: FreeSpace, least_goal: Size, block_s
   proved require @is_apart_from(free, block_size)
   claim @is_apart_from(free, block_size) and is_trade(old @layout, old free, @layout, free)
   claim @runway_size(block_size) == min((old self).runway_size(block_size), @goal * block_size)
+
+  claim @start == old @start and @history == old @history
+  claim every offset: Int, address: Int {
+    if @layout.maps(offset, address) { (old @layout).maps(offset, address) }
+  }
 
   goal = pace.goal_after_round(@goal, (@end - @end_before_round) / block_size, least_goal)
   proof aligned_multiple(goal, block_size)

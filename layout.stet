@@ -232,3 +232,14 @@ pub spec fn Layout.lost(self, span: Span, before: Layout) -> Bool {
 }
 
 pub spec fn Piece.end_offset(self) -> Int { @offset + @size }
+
+pub proof fn mapped_address_is_used(layout: Layout, offset: Int, address: Int) {
+  about layout.maps(offset, address)
+  claim if layout.maps(offset, address) { layout.uses(address) >= 1 }
+}
+
+pub proof fn shared_address_is_used_twice(layout: Layout, a: Int, b: Int, address: Int) {
+  claim if a != b and layout.maps(a, address) and layout.maps(b, address) {
+    layout.uses(address) >= 2
+  }
+}

@@ -2,6 +2,8 @@
 
 pub module
 
+part proofs/volume
+
 import idmap { Id, NamedIdMap }
 import sorted { SortedMap }
 import ./file { File }
@@ -59,6 +61,10 @@ pub type Volume {
   claim every key: Id<File> {
     if @files.get(key) is some(file) { file.is_valid(@block_size) }
   }
+  // The disk has every byte that was appended and hasn't been dropped.
+  claim every key: Id<File> {
+    if @files.get(key) is some(file) { file.is_stored_on(@disk) }
+  }
   // Nothing overlaps, and no block is lost: each address is free, or is in one file just once.
   claim every address: Int {
     Int(@free.has(address)) + @files.by_id.values.sum(file => file.layout.uses(address))
@@ -78,8 +84,24 @@ pub data Status {
 // These add up to the number of blocks in the volume.
 pub data Usage { data_blocks: Size, runway_blocks: Size, free_blocks: Size }
 
+// What claims take a file to be: all that was ever appended to it, and where the rest of it starts.
+pub spec data Contents { start: Int, history: List<u8> }
+
+pub spec fn Volume.contents(self, id: FileId) -> Contents? {
+  file = try @files.get(id.key)
+  Contents { start: file.start, history: file.history }
+}
+
+// Whether no file but `id` has been made, removed, appended to or dropped from since `before`.
+pub spec fn Volume.changed_only(self, id: FileId?, before: Volume) -> Bool {
+  every other: FileId { other == id or @contents(other) == before.contents(other) }
+}
+
 // Makes an empty volume, whose blocks are all kept in memory.
 pub fn Volume.new(block_count: Size, block_size: BlockSize = 4096) -> Volume {
+  claim result.block_size == block_size and result.disk.size == block_count * block_size
+  claim every id: FileId { result.contents(id) is none }
+
   disk = List.filled(block_count * block_size, u8(0))
   round_end = pace.round_length(block_count, 0) * block_size
   Volume { block_size, free: FreeSpace(disk.size), disk, round_end }
@@ -87,6 +109,15 @@ pub fn Volume.new(block_count: Size, block_size: BlockSize = 4096) -> Volume {
 
 // Makes an empty file, which takes no blocks until it's appended to.
 pub fn Volume.create(edit self, name: Str) -> FileId fails Problem {
+  claim succeeds == ((old self).find(name) is none)
+  claim if succeeds {
+    (old self).contents(result) is none
+      and @contents(result) == Contents { start: 0, history: [] }
+      and @changed_only(result, old self)
+  } else {
+    @changed_only(none, old self)
+  }
+
   key = @files.add(name, File()) else fail Problem.name_taken
   FileId { key }
 }
@@ -98,6 +129,9 @@ pub fn Volume.names(self) -> List<Text> { @files.by_id.ids().map(key => copy @fi
 
 // Deletes a file, and frees its blocks and its name.
 pub fn Volume.remove(edit self, id: FileId) fails Problem {
+  claim succeeds == ((old self).contents(id) is not none)
+  claim @contents(id) is none and @changed_only(id, old self)
+
   spec before = @files.by_id
   var file = @files.remove(id.key) else fail Problem.no_such_file
   prove identical(@files.by_id.values, before.values.swap_removed(before.position_of(id.key)))
@@ -137,12 +171,23 @@ pub fn Volume.usage(self) -> Usage {
 pub fn Volume.append(edit self, id: FileId, bytes: [u8]) -> ignorable Size fails Problem {
   tested claim if fails :no_space { @usage().runway_blocks == 0 }
 
+  // It adds the bytes at the offset that it returns, and changes no other byte of any file.
+  claim if succeeds {
+    (old self).contents(id) is some(was)
+      and result == was.history.size
+      and @contents(id) == Contents { start: was.start, history: was.history + bytes }
+      and @changed_only(id, old self)
+  } else {
+    @changed_only(none, old self)
+  }
+
   edit file = @files.get(id.key) else fail Problem.no_such_file
   offset = file.end
   if bytes.is_empty() { return offset }
 
   if bytes.size <= file.room {
     file.write(edit @disk, bytes)
+    proof write_spares_others(old self, id.key, file, @disk)
     file.last_append = @traffic
   } else {
     @append_past_runway(id.key, bytes)
@@ -160,6 +205,14 @@ pub fn Volume.drop_front(edit self, id: FileId, offset: Int) fails Problem {
 
   claim succeeds == (before is some(file) and offset <= file.end)
   claim @disk == old @disk
+  claim if succeeds {
+    (old self).contents(id) is some(was)
+      and @contents(id) == Contents { start: max(was.start, offset), history: was.history }
+      and @changed_only(id, old self)
+  } else {
+    @changed_only(none, old self)
+  }
+
   claim if succeeds and before is some(was) {
     @files.get(id.key) is some(now)
       and now.start == max(was.start, offset)
@@ -207,6 +260,13 @@ fn Volume.each_piece<E>(self, id: FileId, from: Int, to: Int, visit: fn(Piece) f
 // Appends bytes that the file has no room for, and gives it a new runway after them.
 fn Volume.append_past_runway(edit self, key: Id<File>, bytes: [u8]) fails Problem {
   proved require @files.get(key) is some(file) and bytes.size > file.room
+  claim if succeeds {
+    (old self).contents(FileId { key }) is some(was)
+      and @contents(FileId { key }) == Contents { start: was.start, history: was.history + bytes }
+      and @changed_only(FileId { key }, old self)
+  } else {
+    @changed_only(none, old self)
+  }
 
   // Its own runway goes first. If the append is accepted, it gets those same blocks straight back.
   @files.at(key).trim_runway(edit @free, 0, @block_size)
@@ -216,8 +276,10 @@ fn Volume.append_past_runway(edit self, key: Id<File>, bytes: [u8]) fails Proble
     @files.at(idlest).trim_runway(edit @free, 0, @block_size)
   }
 
+  spec before = self
   edit file = @files.at(key)
   file.grow_and_write(edit @free, edit @disk, bytes, @block_size)
+  proof write_spares_others(before, key, file, @disk)
   file.last_append = @traffic
   if file.queued_at is none {
     file.queued_at = @traffic
@@ -227,6 +289,8 @@ fn Volume.append_past_runway(edit self, key: Id<File>, bytes: [u8]) fails Proble
 
 // Removes from the queue the file that has gone longest without an append.
 fn Volume.pop_longest_idle(edit self) -> Id<File>? {
+  claim @changed_only(none, old self)
+
   loop {
     entry = try @idle_queue.pop_first()
     edit file = @files.at(entry.value)
@@ -242,6 +306,8 @@ fn Volume.pop_longest_idle(edit self) -> Id<File>? {
 
 // Shrinks the runways of the files that were quiet, and starts another round.
 fn Volume.end_round(edit self) {
+  claim @changed_only(none, old self)
+
   blocks = @usage()
   spare_blocks = blocks.free_blocks + blocks.runway_blocks
   least_goal = pace.least_goal(spare_blocks, @files.by_id.size())

@@ -154,15 +154,48 @@ pub fn Layout.cut_back(edit self, offset: Size) -> Span? {
   cut
 }
 
-// Visits the pieces of `from..to` in order, cut down to that range. It all has to be in the layout.
-pub fn Layout.each_piece<E>(self, from: Size, to: Size, visit: fn(Piece) fails E) fails E {
-  var offset = from, index = @index_of(from)
-  while offset < to {
-    piece = @pieces[index]
-    size = min(piece.end(), to) - offset
-    visit(Piece { offset, address: piece.address + (offset - piece.offset), size })
-    offset += size
-    index += 1
+// An iterator over the pieces of `offset..to`, in order and cut down to that range.
+pub type Walk {
+  pub readonly layout: read Layout,
+  pub readonly offset: Size,
+  pub readonly to: Size,
+  index: Size,  // The position of the piece that has `offset`.
+}
+  claim @offset <= @to
+  claim if @offset < @to {
+    @index < @layout.pieces.size
+      and @layout.pieces[@index].offset <= @offset < @layout.pieces[@index].end_offset()
+      and @to <= @layout.last().end_offset()
+  }
+
+pub fn Layout.walk(self, from: Size, to: Size) -> Walk {
+  proved require from == to
+    or (not @pieces.is_empty() and @pieces[0].offset <= from < to <= @last().end_offset())
+  claim identical(result.layout, self) and result.offset == from and result.to == to
+
+  Walk { layout: self, offset: from, to, index: @index_of(from) }
+}
+
+pub Walk is Iterator {
+  fn next(edit self) -> Piece? {
+    claim identical(@layout, old @layout) and @to == old @to
+    claim if result is some(piece) {
+      piece.offset == old @offset and piece.end_offset() == @offset and @layout.has_piece(piece)
+    } else {
+      @offset == old @offset and @offset == @to
+    }
+
+    if @offset >= @to { return none }
+    whole = @layout.pieces[@index]
+    piece = Piece {
+      offset: @offset,
+      address: whole.address + (@offset - whole.offset),
+      size: min(whole.end(), @to) - @offset,
+    }
+
+    @offset += piece.size
+    @index += 1
+    piece
   }
 }
 
@@ -185,6 +218,13 @@ pub spec fn Layout.maps(self, offset: Int, address: Int) -> Bool {
   any i in 0..@pieces.size {
     @pieces[i].offset <= offset < @pieces[i].offset + @pieces[i].size
       and address == @pieces[i].address + (offset - @pieces[i].offset)
+  }
+}
+
+// Whether `piece` isn't empty, and says truly where each of its bytes is kept.
+pub spec fn Layout.has_piece(self, piece: Piece) -> Bool {
+  piece.size > 0 and every offset in piece.offset..piece.end_offset() {
+    @maps(offset, piece.address + (offset - piece.offset))
   }
 }
 

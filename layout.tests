@@ -1,8 +1,4 @@
-fn Layout.list(self, from: Size, to: Size) -> List<Piece> {
-  var pieces = List<Piece>()
-  @each_piece(from, to, piece => pieces.push(piece))
-  pieces
-}
+fn Layout.list(self, from: Size, to: Size) -> List<Piece> { @walk(from, to).list() }
 
 test "a span that follows the last piece joins it" {
   var layout = Layout {}

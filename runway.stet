@@ -92,6 +92,20 @@ pub spec fn Volume.contents(self, id: FileId) -> Contents? {
   Contents { start: file.start, history: file.history }
 }
 
+// Whether a file exists and has all of `from..to`.
+pub spec fn Volume.has_range(self, id: FileId, from: Int, to: Int) -> Bool {
+  @contents(id) is some(file) and file.start <= from <= to <= file.history.size
+}
+
+// What the disk has where `piece` is, or nothing if that's outside it.
+spec fn Volume.disk_at(self, piece: Piece) -> [u8] {
+  if piece.address + piece.size <= @disk.size {
+    @disk[piece.address..piece.address + piece.size]
+  } else {
+    []
+  }
+}
+
 // Whether no file but `id` has been made, removed, appended to or dropped from since `before`.
 pub spec fn Volume.changed_only(self, id: FileId?, before: Volume) -> Bool {
   every other: FileId { other == id or @contents(other) == before.contents(other) }
@@ -147,6 +161,11 @@ pub fn Volume.remove(edit self, id: FileId) fails Problem {
 }
 
 pub fn Volume.status(self, id: FileId) -> Status fails Problem {
+  claim succeeds == (@contents(id) is not none)
+  claim if succeeds {
+    @contents(id) is some(file) and result.start == file.start and result.end == file.history.size
+  }
+
   file = @files.get(id.key) else fail Problem.no_such_file
   Status {
     start: file.start,
@@ -231,31 +250,68 @@ pub fn Volume.drop_front(edit self, id: FileId, offset: Int) fails Problem {
 
 // Returns a copy of the bytes in `from..to`.
 pub fn Volume.read(self, id: FileId, from: Int, to: Int) -> List<u8> fails Problem {
+  claim succeeds == @has_range(id, from, to)
+  claim if succeeds {
+    @contents(id) is some(file) and result == file.history[from..to]
+  }
+
   var bytes = List<u8>()
-  @scan(id, from, to, part => bytes.extend(part))
+  for piece in @walk(id, from, to) {
+    invariant from <= _rest.offset
+      and _rest.to == to
+      and identical(_rest.layout, @files.at(id.key).layout)
+    invariant bytes == @files.at(id.key).history[from.._rest.offset]
+
+    proof piece_holds_history(self, id.key, piece)
+    bytes.extend(@bytes_in(piece))
+  }
+
   bytes
 }
 
 // Lends `visit` the bytes in `from..to`, a piece at a time and without copying them.
 pub fn Volume.scan<E>(self, id: FileId, from: Int, to: Int, visit: fn([u8]) fails E)
     fails E | Problem {
-  @each_piece(id, from, to, piece => visit(@disk[piece.address..piece.address + piece.size]))
+  for piece in @walk(id, from, to) { visit(@bytes_in(piece)) }
 }
 
 // Says where `from..to` is on the disk. Reading it takes one seek for each piece.
 pub fn Volume.pieces(self, id: FileId, from: Int, to: Int) -> List<Piece> fails Problem {
+  claim succeeds == @has_range(id, from, to)
+  claim if succeeds {
+    @contents(id) is some(file)
+      and result.flat_map(piece => @disk_at(piece)) == file.history[from..to]
+  }
+
   var pieces = List<Piece>()
-  @each_piece(id, from, to, piece => pieces.push(piece))
+  for piece in @walk(id, from, to) {
+    invariant from <= _rest.offset
+      and _rest.to == to
+      and identical(_rest.layout, @files.at(id.key).layout)
+    invariant pieces.flat_map(done => @disk_at(done))
+      == @files.at(id.key).history[from.._rest.offset]
+
+    proof piece_holds_history(self, id.key, piece)
+    pieces.push(piece)
+  }
+
   pieces
 }
 
-fn Volume.each_piece<E>(self, id: FileId, from: Int, to: Int, visit: fn(Piece) fails E) {
+fn Volume.walk(self, id: FileId, from: Int, to: Int) -> layout.Walk fails Problem {
+  claim succeeds == @has_range(id, from, to)
+  claim if succeeds {
+    identical(result.layout, @files.at(id.key).layout) and result.offset == from and result.to == to
+  }
+
   file = @files.get(id.key) else fail Problem.no_such_file
   if to < from { fail Problem.backward_range }
   if from < file.start { fail Problem.before_start(file.start) }
   if to > file.end { fail Problem.past_end(file.end) }
-  file.layout.each_piece(from, to, visit)
+  file.layout.walk(from, to)
 }
+
+fn Volume.bytes_in(self, piece: Piece) -> [u8] { @disk[piece.address..piece.address + piece.size] }
 
 // Appends bytes that the file has no room for, and gives it a new runway after them.
 fn Volume.append_past_runway(edit self, key: Id<File>, bytes: [u8]) fails Problem {

@@ -94,6 +94,25 @@ pub spec fn File.runway_size(self, block_size: Int) -> Int {
   if @start == @end { 0 } else { @end + @room - block_end(@end, block_size) }
 }
 
+// The size of the blocks that the file's bytes touch.
+pub spec fn File.data_size(self, block_size: Int) -> Int {
+  require block_size > 0
+
+  if @start == @end {
+    0
+  } else {
+    block_end(@end, block_size) - block_start(@start, block_size)
+  }
+}
+
+// How much `data_size` would grow by, if `size` bytes were appended.
+pub spec fn File.growth(self, size: Int, block_size: Int) -> Int {
+  require block_size > 0, size >= 0
+
+  if size == 0 { return 0 }
+  block_end(@end + size, block_size) - block_start(@start, block_size) - @data_size(block_size)
+}
+
 pub fn File.new() -> File { File {} }
 
 pub fn File.runway(self, block_size: Size) -> Piece? {
@@ -129,6 +148,9 @@ pub fn File.trim_runway(edit self, edit free: FreeSpace, kept: Size, block_size:
 
 // How much free space it takes to append `size` bytes, when they don't fit in the file's room.
 pub fn File.space_needed(self, size: Size, block_size: Size) -> Size {
+  proved require @is_valid(block_size) and @runway_size(block_size) == 0 and size > 0
+  claim result == @growth(size, block_size)
+
   (@end + size).round_up(block_size) - @first_unplaced(block_size)
 }
 
@@ -187,7 +209,9 @@ pub fn File.grow_and_write(
   block_size: Size,
 ) {
   proved require @is_apart_from(free, block_size) and bytes.size > @room
-  proved require @is_stored_on(disk)
+  proved require @is_stored_on(disk) and @runway_size(block_size) == 0
+  proved require @growth(bytes.size, block_size) <= free.total
+  claim @last_append == old @last_append and @queued_at == old @queued_at
   claim @history == old @history + bytes and @is_stored_on(disk) and @covers_changes(old disk, disk)
   claim @is_apart_from(free, block_size) and is_trade(old @layout, old free, @layout, free)
   claim @start == old @start and @end == old @end + bytes.size
@@ -218,6 +242,8 @@ pub fn File.grow_and_write(
     invariant is_trade(old @layout, old free, @layout, free)
     invariant @history == old @history + bytes[..written]
     invariant @is_stored_on(disk) and @covers_changes(old disk, disk)
+    invariant block_end(new_end, block_size) - block_start(@start, block_size)
+      <= @layout.size() + free.total
     invariant @end + @room <= wanted_end
     invariant if written == bytes.size {
       @end + @room == wanted_end or not free.has(@next_address + @room)
@@ -226,6 +252,7 @@ pub fn File.grow_and_write(
     offset = @first_unplaced(block_size)
     prove is_aligned(offset, block_size) and offset <= @end < offset + block_size
     proof aligned_sum(wanted_end, offset, block_size)
+    prove free.total > 0  // So the panic below is never reached.
     span = free.allocate(wanted_end - offset, preferred: @layout.end_address())
       else panic("the caller checked that there's enough free space")
 

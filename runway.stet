@@ -71,6 +71,32 @@ pub type Volume {
       == Int(0 <= address < @disk.size)
   }
   claim @free.total + @files.by_id.values.sum(file => file.layout.size()) == @disk.size
+  // The idle queue has every file that has a runway, at a time no later than its last append.
+  claim @idle_queue.is_valid()
+  claim every key: Id<File> {
+    if @files.get(key) is some(file) {
+      if file.queued_at is some(time) {
+        @idle_queue.value_of(time) == key and time <= file.last_append < @traffic
+      } else {
+        file.runway_size(@block_size) == 0
+      }
+    }
+  }
+  claim every time: Size {
+    if @idle_queue.value_of(time) is some(key) {
+      @files.get(key) is some(file) and file.queued_at == time
+    }
+  }
+  // Bringing an entry up to date never replaces another.
+  claim every a: Id<File>, b: Id<File> {
+    if a != b
+        and @files.get(a) is some(first)
+        and @files.get(b) is some(second)
+        and first.queued_at is not none
+        and second.queued_at is some(time) {
+      first.last_append != time and first.last_append != second.last_append
+    }
+  }
 
 // A file's bytes are at `start..end`. Its runway is the whole blocks that are set aside after them.
 pub data Status {
@@ -90,6 +116,21 @@ pub spec data Contents { start: Int, history: List<u8> }
 pub spec fn Volume.contents(self, id: FileId) -> Contents? {
   file = try @files.get(id.key)
   Contents { start: file.start, history: file.history }
+}
+
+// The size of a file's runway, in bytes.
+pub spec fn Volume.runway_of(self, id: FileId) -> Int {
+  if @files.get(id.key) is some(file) { file.runway_size(@block_size) } else { 0 }
+}
+
+// Whether the disk is large enough for every file's data, if one had `size` more bytes.
+pub spec fn Volume.could_hold(self, id: FileId, size: Size) -> Bool {
+  @files.get(id.key) is some(file) and @data_size() + file.growth(size, @block_size) <= @disk.size
+}
+
+// The size of the blocks that hold data.
+spec fn Volume.data_size(self) -> Int {
+  @files.by_id.values.sum(file => file.data_size(@block_size))
 }
 
 // Whether a file exists and has all of `from..to`.
@@ -188,7 +229,12 @@ pub fn Volume.usage(self) -> Usage {
 
 // Adds all of `bytes` to the end of a file, or none of them. Returns the offset where they start.
 pub fn Volume.append(edit self, id: FileId, bytes: [u8]) -> ignorable Size fails Problem {
-  tested claim if fails :no_space { @usage().runway_blocks == 0 }
+  // It's refused only if the data can't fit, and only after every runway has been reclaimed.
+  claim succeeds == (old self).could_hold(id, bytes.size)
+  claim if fails and (old self).contents(id) is not none { fails :no_space }
+  claim if fails :no_space {
+    every other: FileId { @runway_of(other) == 0 }
+  }
 
   // It adds the bytes at the offset that it returns, and changes no other byte of any file.
   claim if succeeds {
@@ -202,17 +248,19 @@ pub fn Volume.append(edit self, id: FileId, bytes: [u8]) -> ignorable Size fails
 
   edit file = @files.get(id.key) else fail Problem.no_such_file
   offset = file.end
+  proof space_is_data_or_spare(old self)
   if bytes.is_empty() { return offset }
 
   if bytes.size <= file.room {
     file.write(edit @disk, bytes)
     proof write_spares_others(old self, id.key, file, @disk)
     file.last_append = @traffic
+    @traffic += bytes.size
   } else {
-    @append_past_runway(id.key, bytes)
+    @make_space(id, bytes.size)
+    @append_past_runway(id, bytes)
   }
 
-  @traffic += bytes.size
   if @traffic >= @round_end { @end_round() }
   offset
 }
@@ -313,51 +361,90 @@ fn Volume.walk(self, id: FileId, from: Int, to: Int) -> layout.Walk fails Proble
 
 fn Volume.bytes_in(self, piece: Piece) -> [u8] { @disk[piece.address..piece.address + piece.size] }
 
-// Appends bytes that the file has no room for, and gives it a new runway after them.
-fn Volume.append_past_runway(edit self, key: Id<File>, bytes: [u8]) fails Problem {
-  proved require @files.get(key) is some(file) and bytes.size > file.room
+// Reclaims runways until there's enough free space for `size` bytes that a file has no room for.
+fn Volume.make_space(edit self, id: FileId, size: Size) fails Problem {
+  proved require @files.get(id.key) is some(file) and size > file.room
+  claim @changed_only(none, old self) and @runway_of(id) == 0
+  claim succeeds == (old self).could_hold(id, size)
   claim if succeeds {
-    (old self).contents(FileId { key }) is some(was)
-      and @contents(FileId { key }) == Contents { start: was.start, history: was.history + bytes }
-      and @changed_only(FileId { key }, old self)
+    @is_ready_to_grow(id, size)
   } else {
-    @changed_only(none, old self)
+    fails :no_space and every other: FileId { @runway_of(other) == 0 }
   }
 
   // Its own runway goes first. If the append is accepted, it gets those same blocks straight back.
-  @files.at(key).trim_runway(edit @free, 0, @block_size)
-  needed = @files.at(key).space_needed(bytes.size, @block_size)
+  @files.at(id.key).trim_runway(edit @free, 0, @block_size)
+  needed = @files.at(id.key).space_needed(size, @block_size)
+  prove (old self).could_hold(id, size) == ((old self).data_size() + needed <= @disk.size)
   while @free.total < needed {
-    idlest = @pop_longest_idle() else fail Problem.no_space
-    @files.at(idlest).trim_runway(edit @free, 0, @block_size)
+    invariant @changed_only(none, old self)
+      and @runway_of(id) == 0
+      and @data_size() == (old self).data_size()
+    invariant @disk.size == old @disk.size and size > @files.at(id.key).room
+
+    if not @reclaim_longest_idle() {
+      proof space_is_data_or_spare(self)
+      prove every other: FileId { @runway_of(other) == 0 }
+      prove @data_size() + @free.total == @disk.size
+      fail Problem.no_space
+    }
   }
 
-  spec before = self
-  edit file = @files.at(key)
+  proof space_is_data_or_spare(self)
+}
+
+// Whether a file needs more blocks for `size` bytes, has no runway, and enough are free.
+spec fn Volume.is_ready_to_grow(self, id: FileId, size: Size) -> Bool {
+  @files.get(id.key) is some(file)
+    and size > file.room
+    and file.runway_size(@block_size) == 0
+    and file.growth(size, @block_size) <= @free.total
+}
+
+// Appends bytes that the file has no room for, and gives it a new runway after them.
+fn Volume.append_past_runway(edit self, id: FileId, bytes: [u8]) {
+  proved require @is_ready_to_grow(id, bytes.size)
+  claim (old self).contents(id) is some(was)
+    and @contents(id) == Contents { start: was.start, history: was.history + bytes }
+    and @changed_only(id, old self)
+
+  edit file = @files.at(id.key)
   file.grow_and_write(edit @free, edit @disk, bytes, @block_size)
-  proof write_spares_others(before, key, file, @disk)
+  proof write_spares_others(old self, id.key, file, @disk)
   file.last_append = @traffic
   if file.queued_at is none {
     file.queued_at = @traffic
-    _ = @idle_queue.put(@traffic, key)
+    _ = @idle_queue.put(@traffic, id.key)
   }
+
+  @traffic += bytes.size
 }
 
-// Removes from the queue the file that has gone longest without an append.
-fn Volume.pop_longest_idle(edit self) -> Id<File>? {
-  claim @changed_only(none, old self)
+// Takes from the queue the file that has gone longest without an append, and frees its runway.
+// Returns false if the queue is empty.
+fn Volume.reclaim_longest_idle(edit self) -> Bool {
+  claim @changed_only(none, old self) and @data_size() == (old self).data_size()
+  claim result or @free.total == old @free.total
+  claim every other: FileId {
+    @runway_of(other) == 0 or (result and @runway_of(other) == (old self).runway_of(other))
+  }
 
-  loop {
-    entry = try @idle_queue.pop_first()
+  while @idle_queue.pop_first() is some(entry) {
+    invariant @changed_only(none, old self) and @data_size() == (old self).data_size()
+    invariant every other: FileId { @runway_of(other) == (old self).runway_of(other) }
+
     edit file = @files.at(entry.value)
     if file.last_append == entry.key {
       file.queued_at = none
-      return entry.value
+      file.trim_runway(edit @free, 0, @block_size)
+      return true
     }
 
     file.queued_at = file.last_append
     _ = @idle_queue.put(file.last_append, entry.value)
   }
+
+  false
 }
 
 // Shrinks the runways of the files that were quiet, and starts another round.

@@ -45,3 +45,26 @@ proof fn piece_holds_history(volume: Volume, key: Id<File>, piece: Piece) {
 
   prove volume.disk.get(piece.address + piece.size - 1) is not none
 }
+
+// The space that isn't in the free list or in a runway is just the blocks that hold data.
+proof fn space_is_data_or_spare(volume: Volume) {
+  spec runways = volume.files.by_id.values.sum(file => file.runway_size(volume.block_size))
+
+  claim volume.data_size() + runways + volume.free.total == volume.disk.size
+  claim runways >= 0
+  claim every id: FileId { volume.runway_of(id) <= runways }
+  claim if every id: FileId { volume.runway_of(id) == 0 } { runways == 0 }
+
+  files = volume.files.by_id
+  prove every i in 0..files.values.size {
+    files.values[i].is_valid(volume.block_size)
+      and volume.runway_of(FileId { key: files.id_at(i) })
+        == files.values[i].runway_size(volume.block_size)
+  }
+
+  prove every file in files.values {
+    file.runway_size(volume.block_size) >= 0
+      and file.layout.size()
+        == file.data_size(volume.block_size) + file.runway_size(volume.block_size)
+  }
+}

@@ -94,6 +94,13 @@ pub spec fn File.runway_size(self, block_size: Int) -> Int {
   if @start == @end { 0 } else { @end + @room - block_end(@end, block_size) }
 }
 
+// Whether the runway is as large as the goal, or else the block after it isn't free.
+pub spec fn File.has_full_runway(self, free: FreeSpace, block_size: Int) -> Bool {
+  require block_size > 0
+
+  @runway_size(block_size) == @goal * block_size or not free.has(@next_address + @room)
+}
+
 // The size of the blocks that the file's bytes touch.
 pub spec fn File.data_size(self, block_size: Int) -> Int {
   require block_size > 0
@@ -216,8 +223,7 @@ pub fn File.grow_and_write(
   claim @is_apart_from(free, block_size) and is_trade(old @layout, old free, @layout, free)
   claim @start == old @start and @end == old @end + bytes.size
 
-  // The new runway is as large as the goal, unless the block after it isn't free.
-  claim @runway_size(block_size) == @goal * block_size or not free.has(@next_address + @room)
+  claim @has_full_runway(free, block_size)
 
   new_end = @end + bytes.size
   @goal = pace.goal_after_running_out(@goal, (new_end - @end_before_round) / block_size)

@@ -71,6 +71,13 @@ pub type Volume {
       == Int(0 <= address < @disk.size)
   }
   claim @free.total + @files.by_id.values.sum(file => file.layout.size()) == @disk.size
+  claim every method {
+    @disk.size == old @disk.size and @block_size == old @block_size
+  }
+  // The next append is later than any so far.
+  claim every key: Id<File> {
+    if @files.get(key) is some(file) and file.end > 0 { file.last_append < @traffic }
+  }
   // The idle queue has every file that has a runway, at a time no later than its last append.
   claim @idle_queue.is_valid()
   claim every key: Id<File> {
@@ -110,12 +117,12 @@ pub data Status {
 // These add up to the number of blocks in the volume.
 pub data Usage { data_blocks: Size, runway_blocks: Size, free_blocks: Size }
 
-// What claims take a file to be: all that was ever appended to it, and where the rest of it starts.
-pub spec data Contents { start: Int, history: List<u8> }
+// What claims take a file to be. Its history is all that was ever appended, dropped or not.
+pub spec data Contents { start: Int, history: List<u8>, last_append: Int }
 
 pub spec fn Volume.contents(self, id: FileId) -> Contents? {
   file = try @files.get(id.key)
-  Contents { start: file.start, history: file.history }
+  Contents { start: file.start, history: file.history, last_append: file.last_append }
 }
 
 // The size of a file's runway, in bytes.
@@ -152,6 +159,33 @@ pub spec fn Volume.changed_only(self, id: FileId?, before: Volume) -> Bool {
   every other: FileId { other == id or @contents(other) == before.contents(other) }
 }
 
+// Whether all that has happened since `before` is that `id` got `bytes`, and so is the least idle.
+pub spec fn Volume.only_appended(self, id: FileId, bytes: [u8], before: Volume) -> Bool {
+  before.contents(id) is some(was)
+    and @contents(id)
+      == Contents { start: was.start, history: was.history + bytes, last_append: before.traffic }
+    and @changed_only(id, before)
+}
+
+// Whether `size` more bytes in `writer` take more than the free space, its own runway, and the
+// runways of all the files that are idler than `other`.
+pub spec fn Volume.needs_runway_of(self, other: FileId, writer: FileId, size: Size) -> Bool {
+  @files.get(other.key) is some(victim)
+    and @files.get(writer.key) is some(file)
+    and file.growth(size, @block_size)
+      > @available(victim.last_append)
+        + if file.last_append < victim.last_append { 0 } else { file.runway_size(@block_size) }
+}
+
+// The free space, and the runways of the files that have had no append since before `time`.
+spec fn Volume.available(self, time: Int) -> Int {
+  @free.total + @files.by_id.values.sum(file => if file.last_append < time {
+    file.runway_size(@block_size)
+  } else {
+    0
+  })
+}
+
 // Makes an empty volume, whose blocks are all kept in memory.
 pub fn Volume.new(block_count: Size, block_size: BlockSize = 4096) -> Volume {
   claim result.block_size == block_size and result.disk.size == block_count * block_size
@@ -167,7 +201,7 @@ pub fn Volume.create(edit self, name: Str) -> FileId fails Problem {
   claim succeeds == ((old self).find(name) is none)
   claim if succeeds {
     (old self).contents(result) is none
-      and @contents(result) == Contents { start: 0, history: [] }
+      and @contents(result) == Contents { start: 0, history: [], last_append: 0 }
       and @changed_only(result, old self)
   } else {
     @changed_only(none, old self)
@@ -238,17 +272,40 @@ pub fn Volume.append(edit self, id: FileId, bytes: [u8]) -> ignorable Size fails
 
   // It adds the bytes at the offset that it returns, and changes no other byte of any file.
   claim if succeeds {
-    (old self).contents(id) is some(was)
-      and result == was.history.size
-      and @contents(id) == Contents { start: was.start, history: was.history + bytes }
-      and @changed_only(id, old self)
+    (old self).contents(id) is some(was) and result == was.history.size
+  }
+
+  claim if succeeds and bytes.size > 0 {
+    @only_appended(id, bytes, old self)
   } else {
     @changed_only(none, old self)
   }
 
+  // Another file loses its runway just when those of all the idler files wouldn't be enough.
+  // Otherwise it keeps all of it, unless a round ends and its goal shrinks.
+  claim every other: FileId {
+    if succeeds and other != id and @files.get(other.key) is some(file) {
+      @runway_of(other)
+        == if (old self).needs_runway_of(other, id, bytes.size) {
+          0
+        } else if @traffic < old @round_end {
+          (old self).runway_of(other)
+        } else {
+          min((old self).runway_of(other), file.goal * @block_size)
+        }
+    }
+  }
+
+  // A new runway is as large as the goal, unless its gap ends first or the round does.
+  claim if succeeds
+      and bytes.size > (old self).files.at(id.key).room
+      and @traffic < old @round_end {
+    @files.at(id.key).has_full_runway(@free, @block_size)
+  }
+
   edit file = @files.get(id.key) else fail Problem.no_such_file
   offset = file.end
-  proof space_is_data_or_spare(old self)
+  proof room_is_enough(old self, id, bytes.size)
   if bytes.is_empty() { return offset }
 
   if bytes.size <= file.room {
@@ -274,7 +331,7 @@ pub fn Volume.drop_front(edit self, id: FileId, offset: Int) fails Problem {
   claim @disk == old @disk
   claim if succeeds {
     (old self).contents(id) is some(was)
-      and @contents(id) == Contents { start: max(was.start, offset), history: was.history }
+      and @contents(id) == Contents { ..was, start: max(was.start, offset) }
       and @changed_only(id, old self)
   } else {
     @changed_only(none, old self)
@@ -372,11 +429,36 @@ fn Volume.make_space(edit self, id: FileId, size: Size) fails Problem {
     fails :no_space and every other: FileId { @runway_of(other) == 0 }
   }
 
+  claim every other: FileId {
+    if succeeds and other != id {
+      @runway_of(other)
+        == if (old self).needs_runway_of(other, id, size) { 0 } else { (old self).runway_of(other) }
+    }
+  }
+
   // Its own runway goes first. If the append is accepted, it gets those same blocks straight back.
   @files.at(id.key).trim_runway(edit @free, 0, @block_size)
   needed = @files.at(id.key).space_needed(size, @block_size)
   prove (old self).could_hold(id, size) == ((old self).data_size() + needed <= @disk.size)
+  spec trimmed = self
+  prove every other: FileId {
+    if @files.get(other.key) is some(file) {
+      (old self).needs_runway_of(other, id, size) == (@available(file.last_append) < needed)
+    }
+  }
+
   while @free.total < needed {
+    invariant every other: FileId {
+      if other != id and @files.get(other.key) is some(file) {
+        if @runway_of(other) > 0 {
+          @runway_of(other) == (old self).runway_of(other)
+            and @available(file.last_append) == trimmed.available(file.last_append)
+        } else {
+          (old self).runway_of(other) == 0 or trimmed.available(file.last_append) < needed
+        }
+      }
+    }
+
     invariant @changed_only(none, old self)
       and @runway_of(id) == 0
       and @data_size() == (old self).data_size()
@@ -391,6 +473,9 @@ fn Volume.make_space(edit self, id: FileId, size: Size) fails Problem {
   }
 
   proof space_is_data_or_spare(self)
+  prove every time: Size { @available(time) >= @free.total } by {
+    available_is_free_or_idler(self, time)
+  }
 }
 
 // Whether a file needs more blocks for `size` bytes, has no runway, and enough are free.
@@ -404,9 +489,12 @@ spec fn Volume.is_ready_to_grow(self, id: FileId, size: Size) -> Bool {
 // Appends bytes that the file has no room for, and gives it a new runway after them.
 fn Volume.append_past_runway(edit self, id: FileId, bytes: [u8]) {
   proved require @is_ready_to_grow(id, bytes.size)
-  claim (old self).contents(id) is some(was)
-    and @contents(id) == Contents { start: was.start, history: was.history + bytes }
-    and @changed_only(id, old self)
+  claim @only_appended(id, bytes, old self)
+  claim every other: FileId {
+    other == id or @runway_of(other) == (old self).runway_of(other)
+  }
+
+  claim @files.at(id.key).has_full_runway(@free, @block_size)
 
   edit file = @files.at(id.key)
   file.grow_and_write(edit @free, edit @disk, bytes, @block_size)
@@ -429,14 +517,37 @@ fn Volume.reclaim_longest_idle(edit self) -> Bool {
     @runway_of(other) == 0 or (result and @runway_of(other) == (old self).runway_of(other))
   }
 
+  // No file that's idler than the one that loses its runway has one.
+  claim every other: FileId {
+    if (old self).runway_of(other) > 0 and @files.get(other.key) is some(file) {
+      (old self).available(file.last_append)
+        == if @runway_of(other) == 0 { old @free.total } else { @available(file.last_append) }
+    }
+  }
+
   while @idle_queue.pop_first() is some(entry) {
+    invariant @free.total == old @free.total
+    invariant every time: Size { @available(time) == (old self).available(time) }
     invariant @changed_only(none, old self) and @data_size() == (old self).data_size()
     invariant every other: FileId { @runway_of(other) == (old self).runway_of(other) }
 
     edit file = @files.at(entry.value)
     if file.last_append == entry.key {
+      prove every other: FileId {
+        if other.key != entry.value and (old self).runway_of(other) > 0 {
+          (old self).files.at(other.key).last_append > entry.key
+        }
+      }
+
+      proof available_is_free_or_idler(old self, entry.key)
+      prove (old self).available(entry.key) == old @free.total
+
       file.queued_at = none
       file.trim_runway(edit @free, 0, @block_size)
+      prove every time: Size {
+        if time > entry.key { @available(time) == (old self).available(time) }
+      }
+
       return true
     }
 
@@ -451,10 +562,23 @@ fn Volume.reclaim_longest_idle(edit self) -> Bool {
 fn Volume.end_round(edit self) {
   claim @changed_only(none, old self)
 
+  claim every id: FileId {
+    if @files.get(id.key) is some(file) {
+      @runway_of(id) == min((old self).runway_of(id), file.goal * @block_size)
+    }
+  }
+
   blocks = @usage()
   spare_blocks = blocks.free_blocks + blocks.runway_blocks
   least_goal = pace.least_goal(spare_blocks, @files.by_id.size())
   for position in 0..@files.by_id.size() {
+    invariant @changed_only(none, old self)
+    invariant every id: FileId {
+      if @files.get(id.key) is some(file) {
+        @runway_of(id) == min((old self).runway_of(id), file.goal * @block_size)
+      }
+    }
+
     @files.at(@files.by_id.id_at(position)).end_round(edit @free, least_goal, @block_size)
   }
 

@@ -55,16 +55,57 @@ proof fn space_is_data_or_spare(volume: Volume) {
   claim every id: FileId { volume.runway_of(id) <= runways }
   claim if every id: FileId { volume.runway_of(id) == 0 } { runways == 0 }
 
-  files = volume.files.by_id
-  prove every i in 0..files.values.size {
-    files.values[i].is_valid(volume.block_size)
-      and volume.runway_of(FileId { key: files.id_at(i) })
-        == files.values[i].runway_size(volume.block_size)
-  }
-
-  prove every file in files.values {
+  values_are_files(volume)
+  prove every file in volume.files.by_id.values {
     file.runway_size(volume.block_size) >= 0
       and file.layout.size()
         == file.data_size(volume.block_size) + file.runway_size(volume.block_size)
+  }
+}
+
+proof fn available_is_free_or_idler(volume: Volume, time: Int) {
+  claim volume.available(time) >= volume.free.total
+  claim every id: FileId {
+    if volume.files.get(id.key) is some(file) and file.last_append < time {
+      volume.available(time) >= volume.free.total + volume.runway_of(id)
+    }
+  }
+
+  claim if every id: FileId {
+    volume.runway_of(id) == 0 or volume.files.at(id.key).last_append >= time
+  } {
+    volume.available(time) == volume.free.total
+  }
+
+  values_are_files(volume)
+}
+
+// Relates the list that sums go over to the ids that the volume's claims go over.
+proof fn values_are_files(volume: Volume) {
+  spec files = volume.files.by_id
+
+  claim every i in 0..files.values.size {
+    files.values[i].is_valid(volume.block_size)
+      and volume.runway_of(FileId { key: files.id_at(i) })
+        == files.values[i].runway_size(volume.block_size)
+      and identical(volume.files.get(files.id_at(i)), some(files.values[i]))
+  }
+
+  claim every file in files.values { file.runway_size(volume.block_size) >= 0 }
+}
+
+// Bytes that fit in a file's room fit in the volume, and cost no other file its runway.
+proof fn room_is_enough(volume: Volume, id: FileId, size: Size) {
+  require volume.files.has(id.key)
+
+  spec file = volume.files.at(id.key)
+  claim if size <= file.room { volume.could_hold(id, size) } by { space_is_data_or_spare(volume) }
+  claim every other: FileId {
+    if size <= file.room { not volume.needs_runway_of(other, id, size) }
+  } by {
+    if volume.files.get(other.key) is some(victim) {
+      prove file.growth(size, volume.block_size) <= volume.runway_of(id)
+      available_is_free_or_idler(volume, victim.last_append)
+    }
   }
 }

@@ -127,7 +127,7 @@ pub fn File.runway(self, block_size: Size) -> Piece? {
   claim if @is_valid(block_size) and result is some(runway) {
     runway.size == @runway_size(block_size)
       and runway.offset == block_end(@end, block_size)
-      and runway.address == @next_address + (runway.offset - @end)
+      and @layout.has_piece(runway)
   }
 
   last = try @layout.pieces.last()

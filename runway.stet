@@ -2,7 +2,7 @@
 
 pub module
 
-part proofs/volume
+part proofs/rules, proofs/volume
 
 import idmap { Id, NamedIdMap }
 import sorted { SortedMap }
@@ -145,6 +145,10 @@ pub spec fn Volume.has_range(self, id: FileId, from: Int, to: Int) -> Bool {
   @contents(id) is some(file) and file.start <= from <= to <= file.history.size
 }
 
+spec fn Volume.has_piece(self, id: FileId, piece: Piece) -> Bool {
+  @files.get(id.key) is some(file) and file.layout.has_piece(piece)
+}
+
 // What the disk has where `piece` is, or nothing if that's outside it.
 spec fn Volume.disk_at(self, piece: Piece) -> [u8] {
   if piece.address + piece.size <= @disk.size {
@@ -207,6 +211,8 @@ pub fn Volume.create(edit self, name: Str) -> FileId fails Problem {
     @changed_only(none, old self)
   }
 
+  claim every id: FileId { @runway_of(id) == (old self).runway_of(id) }
+
   key = @files.add(name, File()) else fail Problem.name_taken
   FileId { key }
 }
@@ -220,6 +226,9 @@ pub fn Volume.names(self) -> List<Text> { @files.by_id.ids().map(key => copy @fi
 pub fn Volume.remove(edit self, id: FileId) fails Problem {
   claim succeeds == ((old self).contents(id) is not none)
   claim @contents(id) is none and @changed_only(id, old self)
+  claim every other: FileId {
+    other == id or @runway_of(other) == (old self).runway_of(other)
+  }
 
   spec before = @files.by_id
   var file = @files.remove(id.key) else fail Problem.no_such_file
@@ -239,6 +248,14 @@ pub fn Volume.status(self, id: FileId) -> Status fails Problem {
   claim succeeds == (@contents(id) is not none)
   claim if succeeds {
     @contents(id) is some(file) and result.start == file.start and result.end == file.history.size
+  }
+
+  claim if succeeds {
+    (result.runway?.size else 0) == @runway_of(id) <= result.goal_blocks * @block_size
+  }
+
+  claim if succeeds and result.runway is some(runway) {
+    runway.offset >= result.end and @has_piece(id, runway)
   }
 
   file = @files.get(id.key) else fail Problem.no_such_file
@@ -344,6 +361,9 @@ pub fn Volume.drop_front(edit self, id: FileId, offset: Int) fails Problem {
       and if now.start < now.end { now.layout.agrees_from(now.start, was.layout) }
   }
 
+  // The file keeps its runway, unless it has no bytes left.
+  claim @runway_of(id)
+    == if before is some(file) and offset == file.end { 0 } else { (old self).runway_of(id) }
   claim every key: Id<File> {
     key == id.key or identical(@files.get(key), (old self).files.get(key))
   }
@@ -388,8 +408,13 @@ pub fn Volume.pieces(self, id: FileId, from: Int, to: Int) -> List<Piece> fails 
       and result.flat_map(piece => @disk_at(piece)) == file.history[from..to]
   }
 
+  claim if succeeds {
+    every piece in result { @has_piece(id, piece) and piece.end_offset() <= to }
+  }
+
   var pieces = List<Piece>()
   for piece in @walk(id, from, to) {
+    invariant every done in pieces { @has_piece(id, done) and done.end_offset() <= to }
     invariant from <= _rest.offset
       and _rest.to == to
       and identical(_rest.layout, @files.at(id.key).layout)

@@ -1,6 +1,11 @@
 // Lemmas about a whole volume.
 part of runway
 
+proof fn file_has_address_once(volume: Volume, key: Id<File>, address: Int) {
+  require volume.files.has(key)
+  claim volume.files.at(key).layout.uses(address) + Int(volume.free.has(address)) <= 1
+}
+
 proof fn files_are_apart(volume: Volume, a: Id<File>, b: Id<File>, address: Int) {
   require volume.files.has(a), volume.files.has(b), a != b
   claim volume.files.at(a).layout.uses(address)
@@ -106,6 +111,32 @@ proof fn room_is_enough(volume: Volume, id: FileId, size: Size) {
     if volume.files.get(other.key) is some(victim) {
       prove file.growth(size, volume.block_size) <= volume.runway_of(id)
       available_is_free_or_idler(volume, victim.last_append)
+    }
+  }
+}
+
+// Two pieces are apart on the disk if they're in different files, or the first has later offsets.
+proof fn pieces_are_apart(volume: Volume, a: FileId, first: Piece, b: FileId, second: Piece) {
+  require volume.has_piece(a, first), volume.has_piece(b, second)
+  require a != b or second.end_offset() <= first.offset
+  claim not overlap(first, second)
+
+  if overlap(first, second) {
+    address = max(first.address, second.address)
+    in_first = first.offset + (address - first.address)
+    in_second = second.offset + (address - second.address)
+    prove volume.files.at(a.key).layout.maps(in_first, address)
+    prove volume.files.at(b.key).layout.maps(in_second, address)
+    if a == b {
+      file_has_address_once(volume, a.key, address)
+      layout.shared_address_is_used_twice(
+        volume.files.at(a.key).layout,
+        in_first,
+        in_second,
+        address,
+      )
+    } else {
+      files_are_apart(volume, a.key, b.key, address)
     }
   }
 }

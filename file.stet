@@ -1,5 +1,5 @@
 // One file: which offsets it has, and the blocks that it owns.
-import ./blocks { aligned_multiple, aligned_sum, block_end, block_start, is_aligned }
+import ./proofs/blocks { aligned_multiple, aligned_sum, block_end, block_start, is_aligned }
 import ./free_space { FreeSpace }
 import ./layout { Layout, Piece }
 import ./pace
@@ -13,7 +13,7 @@ pub type File {
   pub readonly goal: Size = 1,  // In blocks.
   end_before_round: Size = 0,
 
-  // Every byte that was ever appended. Only proofs have this, so it takes no memory.
+  // Every byte that was ever appended. Only proofs have this, and a build keeps none of them.
   pub readonly history: ProofOnly<List<u8>> = proof_only([]),
 
   // These repeat what the layout says, so that most appends needn't look at it.
@@ -23,101 +23,6 @@ pub type File {
   // The volume keeps these, by its own clock.
   pub last_append: Size = 0,
   pub queued_at: Size? = none,  // The file's key in the idle queue.
-}
-
-// Whether the file holds just the blocks that its bytes touch, and a runway of at most its goal.
-pub spec fn File.is_valid(self, block_size: Int) -> Bool {
-  block_size > 0
-    and @start <= @end
-    and @history.size == @end
-    and @layout.is_aligned(block_size)
-    and @runway_size(block_size) <= @goal * block_size
-    and if @start == @end {
-      @layout.pieces.is_empty() and @room == 0
-    } else {
-      @room_matches_layout() and @layout.last().offset < @end and @starts_in_first_block(block_size)
-    }
-}
-
-// Whether `room` and `next_address` describe what the last piece has after the file's end.
-pub spec fn File.room_matches_layout(self) -> Bool {
-  not @layout.pieces.is_empty()
-    and @layout.last().offset <= @end
-    and @room == @layout.last().end_offset() - @end
-    and @next_address == @layout.last().address + (@end - @layout.last().offset)
-}
-
-spec fn File.starts_in_first_block(self, block_size: Int) -> Bool {
-  not @layout.pieces.is_empty() and 0 <= @start - @layout.pieces[0].offset < block_size
-}
-
-// Whether the disk has each of the file's bytes, at the address that the layout gives for it.
-pub spec fn File.is_stored_on(self, disk: [u8]) -> Bool {
-  every offset: Int, address: Int {
-    if @start <= offset < @history.size and @layout.maps(offset, address) {
-      disk.get(address) == @history[offset]
-    }
-  }
-}
-
-// Whether a disk has only been written at the file's own addresses.
-pub spec fn File.covers_changes(self, old_disk: [u8], disk: [u8]) -> Bool {
-  every address: Int {
-    if @layout.uses(address) == 0 { disk.get(address) == old_disk.get(address) }
-  }
-}
-
-// Whether the file is valid, and none of its blocks is free or is in it twice.
-pub spec fn File.is_apart_from(self, free: FreeSpace, block_size: Int) -> Bool {
-  @is_valid(block_size)
-    and free.is_aligned(block_size)
-    and every address: Int { @layout.uses(address) + Int(free.has(address)) <= 1 }
-}
-
-// Whether space only went from a layout to the free space, or the other way.
-pub spec fn is_trade(
-  old_layout: Layout,
-  old_free: FreeSpace,
-  layout: Layout,
-  free: FreeSpace,
-) -> Bool {
-  layout.size() + free.total == old_layout.size() + old_free.total and every address: Int {
-    layout.uses(address) + Int(free.has(address))
-      == old_layout.uses(address) + Int(old_free.has(address))
-  }
-}
-
-// The size of the runway, in bytes.
-pub spec fn File.runway_size(self, block_size: Int) -> Int {
-  require block_size > 0
-
-  if @start == @end { 0 } else { @end + @room - block_end(@end, block_size) }
-}
-
-// Whether the runway is as large as the goal, or else the block after it isn't free.
-pub spec fn File.has_full_runway(self, free: FreeSpace, block_size: Int) -> Bool {
-  require block_size > 0
-
-  @runway_size(block_size) == @goal * block_size or not free.has(@next_address + @room)
-}
-
-// The size of the blocks that the file's bytes touch.
-pub spec fn File.data_size(self, block_size: Int) -> Int {
-  require block_size > 0
-
-  if @start == @end {
-    0
-  } else {
-    block_end(@end, block_size) - block_start(@start, block_size)
-  }
-}
-
-// How much `data_size` would grow by, if `size` bytes were appended.
-pub spec fn File.growth(self, size: Int, block_size: Int) -> Int {
-  require block_size > 0, size >= 0
-
-  if size == 0 { return 0 }
-  block_end(@end + size, block_size) - block_start(@start, block_size) - @data_size(block_size)
 }
 
 pub fn File.new() -> File { File {} }
@@ -330,4 +235,101 @@ pub fn File.end_round(edit self, edit free: FreeSpace, least_goal: Size, block_s
 // The offset of the next block that the file needs.
 fn File.first_unplaced(self, block_size: Size) -> Size {
   @layout.end() else (@end - @end % block_size)
+}
+
+// The rest of this file defines the terms that the claims use, and isn't compiled.
+
+// Whether the file holds just the blocks that its bytes touch, and a runway of at most its goal.
+pub spec fn File.is_valid(self, block_size: Int) -> Bool {
+  block_size > 0
+    and @start <= @end
+    and @history.size == @end
+    and @layout.is_aligned(block_size)
+    and @runway_size(block_size) <= @goal * block_size
+    and if @start == @end {
+      @layout.pieces.is_empty() and @room == 0
+    } else {
+      @room_matches_layout() and @layout.last().offset < @end and @starts_in_first_block(block_size)
+    }
+}
+
+// Whether `room` and `next_address` describe what the last piece has after the file's end.
+pub spec fn File.room_matches_layout(self) -> Bool {
+  not @layout.pieces.is_empty()
+    and @layout.last().offset <= @end
+    and @room == @layout.last().end_offset() - @end
+    and @next_address == @layout.last().address + (@end - @layout.last().offset)
+}
+
+spec fn File.starts_in_first_block(self, block_size: Int) -> Bool {
+  not @layout.pieces.is_empty() and 0 <= @start - @layout.pieces[0].offset < block_size
+}
+
+// Whether the disk has each of the file's bytes, at the address that the layout gives for it.
+pub spec fn File.is_stored_on(self, disk: [u8]) -> Bool {
+  every offset: Int, address: Int {
+    if @start <= offset < @history.size and @layout.maps(offset, address) {
+      disk.get(address) == @history[offset]
+    }
+  }
+}
+
+// Whether a disk has only been written at the file's own addresses.
+pub spec fn File.covers_changes(self, old_disk: [u8], disk: [u8]) -> Bool {
+  every address: Int {
+    if @layout.uses(address) == 0 { disk.get(address) == old_disk.get(address) }
+  }
+}
+
+// Whether the file is valid, and none of its blocks is free or is in it twice.
+pub spec fn File.is_apart_from(self, free: FreeSpace, block_size: Int) -> Bool {
+  @is_valid(block_size)
+    and free.is_aligned(block_size)
+    and every address: Int { @layout.uses(address) + Int(free.has(address)) <= 1 }
+}
+
+// Whether space only went from a layout to the free space, or the other way.
+pub spec fn is_trade(
+  old_layout: Layout,
+  old_free: FreeSpace,
+  layout: Layout,
+  free: FreeSpace,
+) -> Bool {
+  layout.size() + free.total == old_layout.size() + old_free.total and every address: Int {
+    layout.uses(address) + Int(free.has(address))
+      == old_layout.uses(address) + Int(old_free.has(address))
+  }
+}
+
+// The size of the runway, in bytes.
+pub spec fn File.runway_size(self, block_size: Int) -> Int {
+  require block_size > 0
+
+  if @start == @end { 0 } else { @end + @room - block_end(@end, block_size) }
+}
+
+// Whether the runway is as large as the goal, or else the block after it isn't free.
+pub spec fn File.has_full_runway(self, free: FreeSpace, block_size: Int) -> Bool {
+  require block_size > 0
+
+  @runway_size(block_size) == @goal * block_size or not free.has(@next_address + @room)
+}
+
+// The size of the blocks that the file's bytes touch.
+pub spec fn File.data_size(self, block_size: Int) -> Int {
+  require block_size > 0
+
+  if @start == @end {
+    0
+  } else {
+    block_end(@end, block_size) - block_start(@start, block_size)
+  }
+}
+
+// How much `data_size` would grow by, if `size` bytes were appended.
+pub spec fn File.growth(self, size: Int, block_size: Int) -> Int {
+  require block_size > 0, size >= 0
+
+  if size == 0 { return 0 }
+  block_end(@end + size, block_size) - block_start(@start, block_size) - @data_size(block_size)
 }

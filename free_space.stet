@@ -1,6 +1,6 @@
 // Keeps track of the parts of a disk that nobody owns.
 import sorted { SortedMap }
-import ./blocks { aligned_sum, is_aligned }
+import ./proofs/blocks { aligned_sum, is_aligned }
 
 // Consecutive bytes of the disk.
 pub data Span { address: Size, size: Size }

@@ -1,5 +1,5 @@
 // Maps a file's offsets to addresses on the disk.
-import ./blocks { aligned_shift, is_aligned }
+import ./proofs/blocks { aligned_shift, is_aligned }
 import ./free_space { Span }
 
 // Consecutive bytes of a file that are also consecutive on the disk, so one seek reads them all.

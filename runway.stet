@@ -58,6 +58,7 @@ pub type Volume {
   idle_queue: SortedMap<Size, Id<File>> = SortedMap(),
 }
   claim @free.is_aligned(@block_size)
+  // Each file has just the blocks that its bytes touch and its runway, as its `room` says.
   claim every key: Id<File> {
     if @files.get(key) is some(file) { file.is_valid(@block_size) }
   }
@@ -71,9 +72,7 @@ pub type Volume {
       == Int(0 <= address < @disk.size)
   }
   claim @free.total + @files.by_id.values.sum(file => file.layout.size()) == @disk.size
-  claim every method {
-    @disk.size == old @disk.size and @block_size == old @block_size
-  }
+
   // The next append is later than any so far.
   claim every key: Id<File> {
     if @files.get(key) is some(file) and file.end > 0 { file.last_append < @traffic }
@@ -104,6 +103,9 @@ pub type Volume {
       first.last_append != time and first.last_append != second.last_append
     }
   }
+  claim every method {
+    @disk.size == old @disk.size and @block_size == old @block_size
+  }
 
 // A file's bytes are at `start..end`. Its runway is the whole blocks that are set aside after them.
 pub data Status {
@@ -116,79 +118,6 @@ pub data Status {
 
 // These add up to the number of blocks in the volume.
 pub data Usage { data_blocks: Size, runway_blocks: Size, free_blocks: Size }
-
-// What claims take a file to be. Its history is all that was ever appended, dropped or not.
-pub spec data Contents { start: Int, history: List<u8>, last_append: Int }
-
-pub spec fn Volume.contents(self, id: FileId) -> Contents? {
-  file = try @files.get(id.key)
-  Contents { start: file.start, history: file.history, last_append: file.last_append }
-}
-
-// The size of a file's runway, in bytes.
-pub spec fn Volume.runway_of(self, id: FileId) -> Int {
-  if @files.get(id.key) is some(file) { file.runway_size(@block_size) } else { 0 }
-}
-
-// Whether the disk is large enough for every file's data, if one had `size` more bytes.
-pub spec fn Volume.could_hold(self, id: FileId, size: Size) -> Bool {
-  @files.get(id.key) is some(file) and @data_size() + file.growth(size, @block_size) <= @disk.size
-}
-
-// The size of the blocks that hold data.
-spec fn Volume.data_size(self) -> Int {
-  @files.by_id.values.sum(file => file.data_size(@block_size))
-}
-
-// Whether a file exists and has all of `from..to`.
-pub spec fn Volume.has_range(self, id: FileId, from: Int, to: Int) -> Bool {
-  @contents(id) is some(file) and file.start <= from <= to <= file.history.size
-}
-
-spec fn Volume.has_piece(self, id: FileId, piece: Piece) -> Bool {
-  @files.get(id.key) is some(file) and file.layout.has_piece(piece)
-}
-
-// What the disk has where `piece` is, or nothing if that's outside it.
-spec fn Volume.disk_at(self, piece: Piece) -> [u8] {
-  if piece.address + piece.size <= @disk.size {
-    @disk[piece.address..piece.address + piece.size]
-  } else {
-    []
-  }
-}
-
-// Whether no file but `id` has been made, removed, appended to or dropped from since `before`.
-pub spec fn Volume.changed_only(self, id: FileId?, before: Volume) -> Bool {
-  every other: FileId { other == id or @contents(other) == before.contents(other) }
-}
-
-// Whether all that has happened since `before` is that `id` got `bytes`, and so is the least idle.
-pub spec fn Volume.only_appended(self, id: FileId, bytes: [u8], before: Volume) -> Bool {
-  before.contents(id) is some(was)
-    and @contents(id)
-      == Contents { start: was.start, history: was.history + bytes, last_append: before.traffic }
-    and @changed_only(id, before)
-}
-
-// Whether `size` more bytes in `writer` take more than the free space, its own runway, and the
-// runways of all the files that are idler than `other`.
-pub spec fn Volume.needs_runway_of(self, other: FileId, writer: FileId, size: Size) -> Bool {
-  @files.get(other.key) is some(victim)
-    and @files.get(writer.key) is some(file)
-    and file.growth(size, @block_size)
-      > @available(victim.last_append)
-        + if file.last_append < victim.last_append { 0 } else { file.runway_size(@block_size) }
-}
-
-// The free space, and the runways of the files that have had no append since before `time`.
-spec fn Volume.available(self, time: Int) -> Int {
-  @free.total + @files.by_id.values.sum(file => if file.last_append < time {
-    file.runway_size(@block_size)
-  } else {
-    0
-  })
-}
 
 // Makes an empty volume, whose blocks are all kept in memory.
 pub fn Volume.new(block_count: Size, block_size: BlockSize = 4096) -> Volume {
@@ -503,14 +432,6 @@ fn Volume.make_space(edit self, id: FileId, size: Size) fails Problem {
   }
 }
 
-// Whether a file needs more blocks for `size` bytes, has no runway, and enough are free.
-spec fn Volume.is_ready_to_grow(self, id: FileId, size: Size) -> Bool {
-  @files.get(id.key) is some(file)
-    and size > file.room
-    and file.runway_size(@block_size) == 0
-    and file.growth(size, @block_size) <= @free.total
-}
-
 // Appends bytes that the file has no room for, and gives it a new runway after them.
 fn Volume.append_past_runway(edit self, id: FileId, bytes: [u8]) {
   proved require @is_ready_to_grow(id, bytes.size)
@@ -608,4 +529,87 @@ fn Volume.end_round(edit self) {
   }
 
   @round_end = @traffic + pace.round_length(spare_blocks, @files.by_id.size()) * @block_size
+}
+
+// The rest of this file defines the terms that the claims use, and isn't compiled.
+
+// What claims take a file to be. Its history is all that was ever appended, dropped or not.
+pub spec data Contents { start: Int, history: List<u8>, last_append: Int }
+
+pub spec fn Volume.contents(self, id: FileId) -> Contents? {
+  file = try @files.get(id.key)
+  Contents { start: file.start, history: file.history, last_append: file.last_append }
+}
+
+// The size of a file's runway, in bytes.
+pub spec fn Volume.runway_of(self, id: FileId) -> Int {
+  if @files.get(id.key) is some(file) { file.runway_size(@block_size) } else { 0 }
+}
+
+// Whether the disk is large enough for every file's data, if one had `size` more bytes.
+pub spec fn Volume.could_hold(self, id: FileId, size: Size) -> Bool {
+  @files.get(id.key) is some(file) and @data_size() + file.growth(size, @block_size) <= @disk.size
+}
+
+// The size of the blocks that hold data.
+spec fn Volume.data_size(self) -> Int {
+  @files.by_id.values.sum(file => file.data_size(@block_size))
+}
+
+// Whether a file exists and has all of `from..to`.
+pub spec fn Volume.has_range(self, id: FileId, from: Int, to: Int) -> Bool {
+  @contents(id) is some(file) and file.start <= from <= to <= file.history.size
+}
+
+spec fn Volume.has_piece(self, id: FileId, piece: Piece) -> Bool {
+  @files.get(id.key) is some(file) and file.layout.has_piece(piece)
+}
+
+// What the disk has where `piece` is, or nothing if that's outside it.
+spec fn Volume.disk_at(self, piece: Piece) -> [u8] {
+  if piece.address + piece.size <= @disk.size {
+    @disk[piece.address..piece.address + piece.size]
+  } else {
+    []
+  }
+}
+
+// Whether no file but `id` has been made, removed, appended to or dropped from since `before`.
+pub spec fn Volume.changed_only(self, id: FileId?, before: Volume) -> Bool {
+  every other: FileId { other == id or @contents(other) == before.contents(other) }
+}
+
+// Whether all that has happened since `before` is that `id` got `bytes`, and so is the least idle.
+pub spec fn Volume.only_appended(self, id: FileId, bytes: [u8], before: Volume) -> Bool {
+  before.contents(id) is some(was)
+    and @contents(id)
+      == Contents { start: was.start, history: was.history + bytes, last_append: before.traffic }
+    and @changed_only(id, before)
+}
+
+// Whether `size` more bytes in `writer` take more than the free space, its own runway, and the
+// runways of all the files that are idler than `other`.
+pub spec fn Volume.needs_runway_of(self, other: FileId, writer: FileId, size: Size) -> Bool {
+  @files.get(other.key) is some(victim)
+    and @files.get(writer.key) is some(file)
+    and file.growth(size, @block_size)
+      > @available(victim.last_append)
+        + if file.last_append < victim.last_append { 0 } else { file.runway_size(@block_size) }
+}
+
+// The free space, and the runways of the files that have had no append since before `time`.
+spec fn Volume.available(self, time: Int) -> Int {
+  @free.total + @files.by_id.values.sum(file => if file.last_append < time {
+    file.runway_size(@block_size)
+  } else {
+    0
+  })
+}
+
+// Whether a file needs more blocks for `size` bytes, has no runway, and enough are free.
+spec fn Volume.is_ready_to_grow(self, id: FileId, size: Size) -> Bool {
+  @files.get(id.key) is some(file)
+    and size > file.room
+    and file.runway_size(@block_size) == 0
+    and file.growth(size, @block_size) <= @free.total
 }

@@ -51,7 +51,7 @@ proof fn piece_holds_history(volume: Volume, key: Id<File>, piece: Piece) {
   prove volume.disk.get(piece.address + piece.size - 1) is not none
 }
 
-// The space that isn't in the free list or in a runway is just the blocks that hold data.
+// The space that's neither free nor in a runway is just the blocks that hold data.
 proof fn space_is_data_or_spare(volume: Volume) {
   spec runways = volume.files.by_id.values.sum(file => file.runway_size(volume.block_size))
 

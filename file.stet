@@ -87,24 +87,6 @@ pub fn File.write(edit self, edit disk: [u8], bytes: [u8]) {
   }
 
   disk[@next_address..@next_address + bytes.size].copy_from(bytes)
-  prove every address in @next_address..@next_address + bytes.size {
-    @layout.maps(@end + (address - @next_address), address)
-  }
-
-  prove every offset: Int, address: Int {
-    if offset < @end and @layout.maps(offset, address) {
-      not (@next_address <= address < @next_address + bytes.size)
-    }
-  } by {
-    layout.shared_address_is_used_twice(@layout, offset, @end + (address - @next_address), address)
-  }
-
-  prove every offset: Int, address: Int {
-    if @end <= offset < @end + bytes.size and @layout.maps(offset, address) {
-      address == @next_address + (offset - @end)
-    }
-  }
-
   @history = proof_only(@history + bytes)
   @end += bytes.size
   @room -= bytes.size
@@ -151,10 +133,14 @@ pub fn File.grow_and_write(
     }
 
     invariant is_trade(old @layout, old free, @layout, free)
+
+    // What's been written so far is on the disk, and there's enough space left for the rest.
     invariant @history == old @history + bytes[..written]
-    invariant @is_stored_on(disk) and @covers_changes(old disk, disk)
-    invariant block_end(new_end, block_size) - block_start(@start, block_size)
-      <= @layout.size() + free.total
+      and @is_stored_on(disk)
+      and @covers_changes(old disk, disk)
+      and block_end(new_end, block_size) - block_start(@start, block_size)
+        <= @layout.size() + free.total
+
     invariant @end + @room <= wanted_end
     invariant if written == bytes.size {
       @end + @room == wanted_end or not free.has(@next_address + @room)
@@ -206,9 +192,7 @@ pub fn File.drop_front(edit self, edit free: FreeSpace, offset: Size, block_size
     }
 
     invariant @layout.pieces.is_empty() or @layout.last().end_offset() == @end + old @room
-    invariant @layout.pieces.is_empty() or is_aligned(kept_from, block_size)
     invariant is_trade(old @layout, old free, @layout, free)
-    invariant if offset < @end { @layout.agrees_from(offset, old @layout) }
 
     free.release(span)
   }
@@ -226,7 +210,6 @@ pub fn File.end_round(edit self, edit free: FreeSpace, least_goal: Size, block_s
   }
 
   goal = pace.goal_after_round(@goal, (@end - @end_before_round) / block_size, least_goal)
-  proof aligned_multiple(goal, block_size)
   @trim_runway(edit free, goal * block_size, block_size)
   @goal = goal
   @end_before_round = @end

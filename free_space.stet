@@ -143,8 +143,6 @@ pub fn FreeSpace.allocate(edit self, wanted: Size, preferred: Size?) -> Span? {
   span = Span { address: gap.address, size: min(wanted, gap.size) }
   prove every block_size: Int {
     if @is_aligned(block_size) and is_aligned(wanted, block_size) { span.is_aligned(block_size) }
-  } by {
-    aligned_sum(gap.address, wanted, block_size)
   }
 
   @remove_gap(gap)

@@ -57,8 +57,6 @@ pub fn Layout.extend(edit self, offset: Size, span: Span) {
     if is_aligned(offset, block_size) and span.is_aligned(block_size) {
       is_aligned(offset + span.size, block_size)
     }
-  } by {
-    aligned_shift(span.address, offset, span.size, block_size)
   }
 
   if edit @pieces.last() is some(last) and last.address + last.size == span.address {
@@ -99,8 +97,6 @@ pub fn Layout.cut_front(edit self, offset: Size) -> Span? {
     if first.is_aligned(block_size) and is_aligned(offset, block_size) {
       cut.is_aligned(block_size)
     }
-  } by {
-    aligned_shift(first.offset, first.address, cut.size, block_size)
   }
 
   if cut.size == first.size {

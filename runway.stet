@@ -162,12 +162,6 @@ pub fn Volume.remove(edit self, id: FileId) fails Problem {
   spec before = @files.by_id
   var file = @files.remove(id.key) else fail Problem.no_such_file
   prove identical(@files.by_id.values, before.values.swap_removed(before.position_of(id.key)))
-  prove every address: Int {
-    @files.by_id.values.sum(other => other.layout.uses(address)) + file.layout.uses(address)
-      == before.values.sum(other => other.layout.uses(address))
-  } by {
-    sum_swapped_out(before.values, before.position_of(id.key), other => other.layout.uses(address))
-  }
 
   file.drop_front(edit @free, file.end, @block_size)
   if file.queued_at is some(time) { _ = @idle_queue.remove(time) }
@@ -311,9 +305,6 @@ pub fn Volume.read(self, id: FileId, from: Int, to: Int) -> List<u8> fails Probl
 
   var bytes = List<u8>()
   for piece in @walk(id, from, to) {
-    invariant from <= _rest.offset
-      and _rest.to == to
-      and identical(_rest.layout, @files.at(id.key).layout)
     invariant bytes == @files.at(id.key).history[from.._rest.offset]
 
     proof piece_holds_history(self, id.key, piece)

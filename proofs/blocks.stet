@@ -51,7 +51,4 @@ pub proof fn aligned_shift(a: Int, b: Int, distance: Int, block_size: Int) {
       and is_aligned(b, block_size) {
     is_aligned(b + distance, block_size)
   }
-
-  aligned_sum(a + distance, a, block_size)
-  aligned_sum(b, distance, block_size)
 }

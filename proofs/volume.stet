@@ -41,14 +41,6 @@ proof fn piece_holds_history(volume: Volume, key: Id<File>, piece: Piece) {
   claim piece.address + piece.size <= volume.disk.size
   claim volume.disk[piece.address..piece.address + piece.size]
     == volume.files.at(key).history[piece.offset..piece.end_offset()]
-
-  file = volume.files.at(key)
-  prove every i in 0..piece.size { file.layout.maps(piece.offset + i, piece.address + i) }
-  prove every i in 0..piece.size {
-    volume.disk.get(piece.address + i) == file.history[piece.offset + i]
-  }
-
-  prove volume.disk.get(piece.address + piece.size - 1) is not none
 }
 
 // The space that's neither free nor in a runway is just the blocks that hold data.

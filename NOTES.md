@@ -20,7 +20,8 @@
 ## Other rules
 - A file with no bytes left holds no blocks and no runway. Its next append goes on from its old end.
 - Dropping to an offset at or before a file's start does nothing.
-- A read fails if any of its range is outside the file, and is never cut short.
+- A read fails if any of its range is outside the file, and is never cut short. An empty range has
+  to be between the file's start and its end too.
 - An empty append always succeeds. Neither it, a refused append, a read nor a drop makes a file less
   idle.
 - A runway is smaller than its goal if its gap is, since no runway is reclaimed to make another.

@@ -243,6 +243,9 @@ pub fn Volume.append(edit self, id: FileId, bytes: [u8]) -> ignorable Size fails
     @files.at(id.key).has_full_runway(@free, @block_size)
   }
 
+  // If it ends a round, there's space for every file's goal at once.
+  claim if succeeds and bytes.size > 0 and @traffic >= old @round_end { @can_meet_every_goal() }
+
   edit file = @files.get(id.key) else fail Problem.no_such_file
   offset = file.end
   proof room_is_enough(old self, id, bytes.size)
@@ -545,6 +548,12 @@ pub spec fn Volume.could_hold(self, id: FileId, size: Size) -> Bool {
 // The size of the blocks that hold data.
 spec fn Volume.data_size(self) -> Int {
   @files.by_id.values.sum(file => file.data_size(@block_size))
+}
+
+// Whether the goals add up to at most three quarters of the space that holds no data, which is what
+// a round leaves of it.
+pub spec fn Volume.can_meet_every_goal(self) -> Bool {
+  4 * @files.by_id.values.sum(file => file.goal) <= 3 * ((@disk.size - @data_size()) / @block_size)
 }
 
 // Whether a file exists and has all of `from..to`.

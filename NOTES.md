@@ -16,6 +16,7 @@
 4. Dropping the front of my file leaves every remaining byte at its original offset.
 5. No block is lost: each is free, in one runway, or holds a byte that can still be read.
 6. My runway doubles while I'm busy and shrinks while I'm quiet, so my file stays in few pieces.
+   It shrinks too when there isn't space for everyone's.
 
 ## Other rules
 - A file with no bytes left holds no blocks and no runway. Its next append goes on from its old end.

@@ -204,6 +204,7 @@ pub fn File.end_round(edit self, edit free: FreeSpace, least_goal: Size, block_s
   claim @is_apart_from(free, block_size) and is_trade(old @layout, old free, @layout, free)
   claim @runway_size(block_size) == min((old self).runway_size(block_size), @goal * block_size)
 
+  claim least_goal <= @goal <= max(old @goal, least_goal)
   claim @start == old @start and @history == old @history
   claim every offset: Int, address: Int {
     if @layout.maps(offset, address) { (old @layout).maps(offset, address) }

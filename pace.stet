@@ -33,6 +33,17 @@ pub fn least_goal(spare_blocks: Size, file_count: Size) -> Size {
   if spare_blocks >= 2 * file_count { 1 } else { 0 }
 }
 
+// Returns the most that the goals may add up to when a round begins: the least for each file, and
+// half of the spare space that's left. If they don't all fit, busy files keep reclaiming each
+// other's runways, and start a new piece with each block.
+pub fn most_total_goal(spare_blocks: Size, file_count: Size) -> Size {
+  // Halving can always get that low, and the round's own traffic still fits.
+  claim least_goal(spare_blocks, file_count) * file_count <= result
+  claim 4 * result <= 3 * spare_blocks
+
+  (spare_blocks + least_goal(spare_blocks, file_count) * file_count) / 2
+}
+
 // Returns how much traffic the next round lasts for. Rounds get shorter as the volume fills, which
 // shrinks the runways before they have to be reclaimed. Ending a round visits every file, so it
 // lasts at least a block for every eight of them.

@@ -23,6 +23,13 @@ test least_goal {
   19, 10 => 0
 }
 
+test most_total_goal {
+  1000, 10 => 505
+  20, 10   => 15
+  19, 10   => 9
+  0, 10    => 0
+}
+
 test round_length {
   1000, 80 => 250
   8, 80    => 10

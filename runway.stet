@@ -193,7 +193,19 @@ pub fn Volume.status(self, id: FileId) -> Status fails Problem {
 
 // Counts the blocks of each kind, by looking at every file.
 pub fn Volume.usage(self) -> Usage {
-  in_runways = @files.by_id.values.sum(file => file.runway(@block_size)?.size else 0)
+  claim result.data_blocks == @data_size() / @block_size
+  claim result.free_blocks + result.runway_blocks <= (@disk.size - @data_size()) / @block_size
+
+  proof space_is_data_or_spare(self)
+  proof values_are_files(self)
+  var in_runways = 0
+  for position, file in @files.by_id.values {
+    invariant in_runways
+      == @files.by_id.values[..position].sum(done => done.runway_size(@block_size))
+
+    in_runways += (file.runway(@block_size)?.size else 0)
+  }
+
   Usage {
     data_blocks: (@disk.size - @free.total - in_runways) / @block_size,
     runway_blocks: in_runways / @block_size,
@@ -498,32 +510,56 @@ fn Volume.reclaim_longest_idle(edit self) -> Bool {
   false
 }
 
-// Shrinks the runways of the files that were quiet, and starts another round.
+// Shrinks the runways of the files that were quiet, or of all if it has to, and starts another
+// round.
 fn Volume.end_round(edit self) {
-  claim @changed_only(none, old self)
-
-  claim every id: FileId {
-    if @files.get(id.key) is some(file) {
-      @runway_of(id) == min((old self).runway_of(id), file.goal * @block_size)
-    }
-  }
+  claim @changed_only(none, old self) and @can_meet_every_goal()
+  claim @only_cut_to_goals(old self)
 
   blocks = @usage()
   spare_blocks = blocks.free_blocks + blocks.runway_blocks
-  least_goal = pace.least_goal(spare_blocks, @files.by_id.size())
+  file_count = @files.by_id.size()
+  least_goal = pace.least_goal(spare_blocks, file_count)
+  @halve_quiet_goals(least_goal)
+
+  // Nothing has been written since that pass, so each further one halves every goal.
+  while @total_goal() > pace.most_total_goal(spare_blocks, file_count) {
+    invariant @changed_only(none, old self) and @data_size() == (old self).data_size()
+    invariant @only_cut_to_goals(old self) and @has_goals_of_at_least(least_goal)
+
+    @halve_quiet_goals(least_goal)
+  }
+
+  @round_end = @traffic + pace.round_length(spare_blocks, file_count) * @block_size
+}
+
+fn Volume.halve_quiet_goals(edit self, least_goal: Size) {
+  claim @changed_only(none, old self) and @data_size() == (old self).data_size()
+  claim @only_cut_to_goals(old self)
+  claim every key: Id<File> {
+    if @files.get(key) is some(file) {
+      least_goal <= file.goal <= max((old self).files.at(key).goal, least_goal)
+    }
+  }
+
   for position in 0..@files.by_id.size() {
-    invariant @changed_only(none, old self)
-    invariant every id: FileId {
-      if @files.get(id.key) is some(file) {
-        @runway_of(id) == min((old self).runway_of(id), file.goal * @block_size)
+    invariant @changed_only(none, old self) and @data_size() == (old self).data_size()
+    invariant @only_cut_to_goals(old self)
+    invariant every key: Id<File> {
+      if @files.get(key) is some(file) {
+        if @files.by_id.position_of(key) < position {
+          least_goal <= file.goal <= max((old self).files.at(key).goal, least_goal)
+        } else {
+          file.goal == (old self).files.at(key).goal
+        }
       }
     }
 
     @files.at(@files.by_id.id_at(position)).end_round(edit @free, least_goal, @block_size)
   }
-
-  @round_end = @traffic + pace.round_length(spare_blocks, @files.by_id.size()) * @block_size
 }
+
+fn Volume.total_goal(self) -> Int { @files.by_id.values.sum(file => file.goal) }
 
 // The rest of this file defines the terms that the claims use, and isn't compiled.
 
@@ -604,6 +640,21 @@ spec fn Volume.available(self, time: Int) -> Int {
   } else {
     0
   })
+}
+
+// Whether each runway is what it was `before`, or its file's goal if that's less.
+spec fn Volume.only_cut_to_goals(self, before: Volume) -> Bool {
+  every id: FileId {
+    if @files.get(id.key) is some(file) {
+      @runway_of(id) == min(before.runway_of(id), file.goal * @block_size)
+    }
+  }
+}
+
+spec fn Volume.has_goals_of_at_least(self, least: Size) -> Bool {
+  every key: Id<File> {
+    if @files.get(key) is some(file) { file.goal >= least }
+  }
 }
 
 // Whether a file needs more blocks for `size` bytes, has no runway, and enough are free.

@@ -143,10 +143,15 @@ fn Trial.record_append(edit self, which: Size, bytes: [u8], ran_out: Bool) {
 fn Trial.end_round(edit self) {
   spare = @block_count - @data_blocks()
   @bytes_left_in_round = max(spare / 4, @files.size / 8) * @block_size
+  least = if spare >= 2 * @files.size { 1 } else { 0 }
   for edit file in @files {
     if file.bytes_this_round / @block_size * 4 < file.goal { file.goal /= 2 }
-    if file.goal == 0 and spare >= 2 * @files.size { file.goal = 1 }
+    file.goal = max(file.goal, least)
     file.bytes_this_round = 0
+  }
+
+  while 2 * @files.sum(file => file.goal - least) > spare - least * @files.size {
+    for edit file in @files { file.goal = max(file.goal / 2, least) }
   }
 }
 

@@ -1,0 +1,28 @@
+// Checks that a volume's memory follows what it holds now, and not what has passed through it.
+import runway { FileId, Problem, Volume }
+import tasks
+
+// The volume needs under half of this. Remembering the old pieces would take several times more.
+const limits = tasks.Limits { memory: 4 << 20 }
+const gap_count = 1000
+const file_count = 400
+
+// Has each of many files in turn take every gap between a volume's quiet files, and then let go.
+fn churn(let_go: fn(edit Volume, FileId) fails Problem) {
+  var volume = Volume(2 * gap_count + file_count, block_size: 2)
+  for number in 0..gap_count { volume.append(volume.create("quiet {number}"), "a") }
+
+  for number in 0..file_count {
+    log = volume.create("busy {number}")
+    spare_blocks = 2 * gap_count + file_count - volume.usage().data_blocks
+    volume.append(log, List.filled(2 * spare_blocks, u8(0)))
+    expect volume.status(log).piece_count > gap_count / 2
+    let_go(edit volume, log)
+  }
+}
+
+fn drop_all(edit volume: Volume, log: FileId) { volume.drop_front(log, volume.status(log).end) }
+
+test "files that were once in many pieces take little memory after their data is dropped" {
+  tasks.isolated(limits: limits, () => churn(drop_all))
+}

@@ -26,3 +26,13 @@ fn drop_all(edit volume: Volume, log: FileId) { volume.drop_front(log, volume.st
 test "files that were once in many pieces take little memory after their data is dropped" {
   tasks.isolated(limits: limits, () => churn(drop_all))
 }
+
+test "they take little memory however their data goes, even if some of it stays" {
+  (step_count, bytes_left) = (each(1, 50), each(0, 1))
+  is_removed = each(false, true)
+  tasks.isolated(limits: limits, () => churn((edit volume, log) => {
+    dropped = volume.status(log).end - bytes_left
+    for step in 1..=step_count { volume.drop_front(log, dropped * step / step_count) }
+    if is_removed { volume.remove(log) }
+  }))
+}

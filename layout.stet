@@ -8,7 +8,10 @@ pub data Piece { offset: Size, address: Size, size: Size }
 pub fn Piece.end(self) -> Size { @offset + @size }
 
 // Each piece keeps its own offset, so that cutting off the front doesn't affect the others.
-pub type Layout { pub readonly pieces: Deque<Piece> = Deque() }
+pub type Layout {
+  pub readonly pieces: Deque<Piece> = Deque(),
+  pieces_cut: Size = 0,  // How many have been cut off the front since `pieces` was last shrunk.
+}
   // The pieces are in order, and each starts at the offset where the one before it ends.
   claim every i in 0..@pieces.size { @pieces[i].size > 0 }
   claim every i in 1..@pieces.size { @pieces[i - 1].end_offset() == @pieces[i].offset }
@@ -101,6 +104,14 @@ pub fn Layout.cut_front(edit self, offset: Size) -> Span? {
 
   if cut.size == first.size {
     @pieces.pop_front()
+
+    // A Deque keeps its memory. Waiting for this many cuts makes the cost of each one constant.
+    @pieces_cut += 1
+    if @pieces_cut > @pieces.size + 8 {
+      @pieces.shrink_to_fit()
+      @pieces_cut = 0
+    }
+
     prove every i in 1..(old @pieces).size { (old @pieces)[i] == @pieces[i - 1] }
   } else {
     first = Piece { offset, address: cut.end(), size: first.size - cut.size }

@@ -211,7 +211,7 @@ pub fn File.end_round(edit self, edit free: FreeSpace, least_goal: Size, block_s
   }
 
   goal = pace.goal_after_round(@goal, (@end - @end_before_round) / block_size, least_goal)
-  @trim_runway(edit free, goal * block_size, block_size)
+  if goal < @goal { @trim_runway(edit free, goal * block_size, block_size) }
   @goal = goal
   @end_before_round = @end
 }

@@ -101,6 +101,15 @@ test "a file that's dropped to its end holds no block, and goes on from the same
   expect volume.read(log, 2, 4) == "cd".bytes
 }
 
+test "a file that was dropped to its end in mid-block can't use the start of its next block" {
+  var volume = Volume(1, block_size: 4)
+  log = volume.create("log")
+  volume.append(log, "ab")
+  volume.drop_front(log, 2)
+  expect volume.usage().free_blocks == 1
+  expect volume.append(log, "cde") fails :no_space
+}
+
 test "a removed file's id doesn't reach the file that takes its name" {
   var volume = Volume(1)
   first = volume.create("log")

@@ -216,14 +216,27 @@ fn Trial.read_range(self, file: PlainFile, from: Int, to: Int) {
 
 fn Trial.recreate(edit self, which: Size) {
   edit file = @files[which]
-  @volume.remove(file.id)
+  removed = file.id
+  expect @volume.create(file.name) fails :name_taken
+  @volume.remove(removed)
+  expect @volume.find(file.name) is none and not @volume.names().has(file.name)
   file = PlainFile { id: @volume.create(file.name), name: file.name }
+
+  expect @volume.append(removed, "a") fails :no_such_file
+  expect @volume.append(removed, "") fails :no_such_file
+  expect @volume.drop_front(removed, 0) fails :no_such_file
+  expect @volume.read(removed, 0, 0) fails :no_such_file
+  expect @volume.status(removed) fails :no_such_file
+  expect @volume.remove(removed) fails :no_such_file
 }
 
-// Expects every file to have the right bytes, and no block to have two owners.
+// Expects every file to have the right name and bytes, and no block to have two owners.
 fn Trial.audit(self) {
+  expect @volume.names().sorted() == @files.map(file => copy file.name).sorted()
+
   var owners = List.filled(@block_count, 0)
   for file in @files {
+    expect @volume.find(file.name) == file.id
     end = file.history.size
     status = @volume.status(file.id)
     expect status.start == file.start and status.end == end

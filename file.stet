@@ -184,6 +184,7 @@ pub fn File.drop_front(edit self, edit free: FreeSpace, offset: Size, block_size
   }
 
   while @layout.cut_front(kept_from) is some(span) {
+    decreases @layout.size()
     invariant @layout.is_aligned(block_size) and free.is_aligned(block_size)
     invariant if offset < @end {
       @room_matches_layout()
@@ -204,7 +205,8 @@ pub fn File.end_round(edit self, edit free: FreeSpace, least_goal: Size, block_s
   claim @is_apart_from(free, block_size) and is_trade(old @layout, old free, @layout, free)
   claim @runway_size(block_size) == min((old self).runway_size(block_size), @goal * block_size)
 
-  claim least_goal <= @goal <= max(old @goal, least_goal)
+  claim least_goal <= @goal <= max(old @goal, least_goal) and @is_silent()
+  claim if (old self).is_silent() { @goal == max(old @goal / 2, least_goal) }
   claim @start == old @start and @history == old @history
   claim every offset: Int, address: Int {
     if @layout.maps(offset, address) { (old @layout).maps(offset, address) }
@@ -236,6 +238,9 @@ pub spec fn File.is_valid(self, block_size: Int) -> Bool {
       @room_matches_layout() and @layout.last().offset < @end and @starts_in_first_block(block_size)
     }
 }
+
+// Whether the file has had no append in this round.
+pub spec fn File.is_silent(self) -> Bool { @end_before_round == @end }
 
 // Whether `room` and `next_address` describe what the last piece has after the file's end.
 pub spec fn File.room_matches_layout(self) -> Bool {

@@ -153,6 +153,7 @@ pub fn Volume.names(self) -> List<Text> { @files.by_id.ids().map(key => copy @fi
 
 // Deletes a file, and frees its blocks and its name.
 pub fn Volume.remove(edit self, id: FileId) fails Problem {
+  claim terminates
   claim succeeds == ((old self).contents(id) is not none)
   claim @contents(id) is none and @changed_only(id, old self)
   claim every other: FileId {
@@ -215,6 +216,8 @@ pub fn Volume.usage(self) -> Usage {
 
 // Adds all of `bytes` to the end of a file, or none of them. Returns the offset where they start.
 pub fn Volume.append(edit self, id: FileId, bytes: [u8]) -> ignorable Size fails Problem {
+  claim terminates
+
   // It's refused only if the data can't fit, and only after every runway has been reclaimed.
   claim succeeds == (old self).could_hold(id, bytes.size)
   claim if fails and (old self).contents(id) is not none { fails :no_space }
@@ -282,6 +285,7 @@ pub fn Volume.append(edit self, id: FileId, bytes: [u8]) -> ignorable Size fails
 pub fn Volume.drop_front(edit self, id: FileId, offset: Int) fails Problem {
   spec before = (old self).files.get(id.key)
 
+  claim terminates
   claim succeeds == (before is some(file) and offset <= file.end)
   claim @disk == old @disk
   claim if succeeds {
@@ -313,6 +317,7 @@ pub fn Volume.drop_front(edit self, id: FileId, offset: Int) fails Problem {
 
 // Returns a copy of the bytes in `from..to`.
 pub fn Volume.read(self, id: FileId, from: Int, to: Int) -> List<u8> fails Problem {
+  claim terminates
   claim succeeds == @has_range(id, from, to)
   claim if succeeds {
     @contents(id) is some(file) and result == file.history[from..to]
@@ -337,6 +342,7 @@ pub fn Volume.scan<E>(self, id: FileId, from: Int, to: Int, visit: fn([u8]) fail
 
 // Says where `from..to` is on the disk. Reading it takes one seek for each piece.
 pub fn Volume.pieces(self, id: FileId, from: Int, to: Int) -> List<Piece> fails Problem {
+  claim terminates
   claim succeeds == @has_range(id, from, to)
   claim if succeeds {
     @contents(id) is some(file)
@@ -408,6 +414,7 @@ fn Volume.make_space(edit self, id: FileId, size: Size) fails Problem {
   }
 
   while @free.total < needed {
+    decreases @queued_count()
     invariant every other: FileId {
       if other != id and @files.get(other.key) is some(file) {
         if @runway_of(other) > 0 {
@@ -465,6 +472,7 @@ fn Volume.append_past_runway(edit self, id: FileId, bytes: [u8]) {
 fn Volume.reclaim_longest_idle(edit self) -> Bool {
   claim @changed_only(none, old self) and @data_size() == (old self).data_size()
   claim result or @free.total == old @free.total
+  claim if result { @queued_count() < (old self).queued_count() }
   claim every other: FileId {
     @runway_of(other) == 0 or (result and @runway_of(other) == (old self).runway_of(other))
   }
@@ -478,6 +486,8 @@ fn Volume.reclaim_longest_idle(edit self) -> Bool {
   }
 
   while @idle_queue.pop_first() is some(entry) {
+    decreases @files.by_id.values.count(file => file.queued_at != file.last_append)
+    invariant @queued_count() == (old self).queued_count()
     invariant @free.total == old @free.total
     invariant every time: Size { @available(time) == (old self).available(time) }
     invariant @changed_only(none, old self) and @data_size() == (old self).data_size()
@@ -520,10 +530,13 @@ fn Volume.end_round(edit self) {
   spare_blocks = blocks.free_blocks + blocks.runway_blocks
   file_count = @files.by_id.size()
   least_goal = pace.least_goal(spare_blocks, file_count)
+  most_total_goal = pace.most_total_goal(spare_blocks, file_count)
   @halve_quiet_goals(least_goal)
 
   // Nothing has been written since that pass, so each further one halves every goal.
-  while @total_goal() > pace.most_total_goal(spare_blocks, file_count) {
+  while @files.by_id.values.sum(file => file.goal) > most_total_goal {
+    decreases @total_goal()
+    invariant @is_all_silent() and @files.by_id.size() == file_count
     invariant @changed_only(none, old self) and @data_size() == (old self).data_size()
     invariant @only_cut_to_goals(old self) and @has_goals_of_at_least(least_goal)
 
@@ -535,7 +548,14 @@ fn Volume.end_round(edit self) {
 
 fn Volume.halve_quiet_goals(edit self, least_goal: Size) {
   claim @changed_only(none, old self) and @data_size() == (old self).data_size()
-  claim @only_cut_to_goals(old self)
+  spec was_settled = (old self).is_all_silent() and (old self).has_goals_of_at_least(least_goal)
+
+  claim @only_cut_to_goals(old self) and @is_all_silent()
+  claim @files.by_id.size() == (old @files).by_id.size()
+  claim if was_settled and (old self).total_goal() > least_goal * @files.by_id.size() {
+    @total_goal() < (old self).total_goal()
+  }
+
   claim every key: Id<File> {
     if @files.get(key) is some(file) {
       least_goal <= file.goal <= max((old self).files.at(key).goal, least_goal)
@@ -545,12 +565,19 @@ fn Volume.halve_quiet_goals(edit self, least_goal: Size) {
   for position in 0..@files.by_id.size() {
     invariant @changed_only(none, old self) and @data_size() == (old self).data_size()
     invariant @only_cut_to_goals(old self)
+    invariant if was_settled {
+      @total_goal() <= (old self).total_goal()
+        and (@total_goal() < (old self).total_goal()
+          or (old @files).by_id.values[..position].sum(file => file.goal) == least_goal * position)
+    }
+
     invariant every key: Id<File> {
       if @files.get(key) is some(file) {
         if @files.by_id.position_of(key) < position {
           least_goal <= file.goal <= max((old self).files.at(key).goal, least_goal)
+            and file.is_silent()
         } else {
-          file.goal == (old self).files.at(key).goal
+          identical(file, (old self).files.at(key))
         }
       }
     }
@@ -558,8 +585,6 @@ fn Volume.halve_quiet_goals(edit self, least_goal: Size) {
     @files.at(@files.by_id.id_at(position)).end_round(edit @free, least_goal, @block_size)
   }
 }
-
-fn Volume.total_goal(self) -> Int { @files.by_id.values.sum(file => file.goal) }
 
 // The rest of this file defines the terms that the claims use, and isn't compiled.
 
@@ -589,8 +614,10 @@ spec fn Volume.data_size(self) -> Int {
 // Whether the goals add up to at most three quarters of the space that holds no data, which is what
 // a round leaves of it.
 pub spec fn Volume.can_meet_every_goal(self) -> Bool {
-  4 * @files.by_id.values.sum(file => file.goal) <= 3 * ((@disk.size - @data_size()) / @block_size)
+  4 * @total_goal() <= 3 * ((@disk.size - @data_size()) / @block_size)
 }
+
+spec fn Volume.total_goal(self) -> Int { @files.by_id.values.sum(file => file.goal) }
 
 // Whether a file exists and has all of `from..to`.
 pub spec fn Volume.has_range(self, id: FileId, from: Int, to: Int) -> Bool {
@@ -640,6 +667,17 @@ spec fn Volume.available(self, time: Int) -> Int {
   } else {
     0
   })
+}
+
+spec fn Volume.queued_count(self) -> Int {
+  @files.by_id.values.count(file => file.queued_at is not none)
+}
+
+// Whether no file has had an append in this round.
+spec fn Volume.is_all_silent(self) -> Bool {
+  every key: Id<File> {
+    if @files.get(key) is some(file) { file.is_silent() }
+  }
 }
 
 // Whether each runway is what it was `before`, or its file's goal if that's less.

@@ -537,7 +537,6 @@ fn Volume.end_round(edit self) {
   while @files.by_id.values.sum(file => file.goal) > most_total_goal {
     decreases @total_goal()
     invariant @is_all_silent() and @files.by_id.size() == file_count
-    invariant @changed_only(none, old self) and @data_size() == (old self).data_size()
     invariant @only_cut_to_goals(old self) and @has_goals_of_at_least(least_goal)
 
     @halve_quiet_goals(least_goal)

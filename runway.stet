@@ -545,13 +545,14 @@ fn Volume.end_round(edit self) {
   @round_end = @traffic + pace.round_length(spare_blocks, file_count) * @block_size
 }
 
+// Makes one pass over the files. It halves each quiet one's goal, and starts its count again.
 fn Volume.halve_quiet_goals(edit self, least_goal: Size) {
-  claim @changed_only(none, old self) and @data_size() == (old self).data_size()
-  spec was_settled = (old self).is_all_silent() and (old self).has_goals_of_at_least(least_goal)
+  spec follows_a_pass = (old self).is_all_silent() and (old self).has_goals_of_at_least(least_goal)
 
+  claim @changed_only(none, old self) and @data_size() == (old self).data_size()
   claim @only_cut_to_goals(old self) and @is_all_silent()
   claim @files.by_id.size() == (old @files).by_id.size()
-  claim if was_settled and (old self).total_goal() > least_goal * @files.by_id.size() {
+  claim if follows_a_pass and (old self).total_goal() > least_goal * @files.by_id.size() {
     @total_goal() < (old self).total_goal()
   }
 
@@ -564,7 +565,7 @@ fn Volume.halve_quiet_goals(edit self, least_goal: Size) {
   for position in 0..@files.by_id.size() {
     invariant @changed_only(none, old self) and @data_size() == (old self).data_size()
     invariant @only_cut_to_goals(old self)
-    invariant if was_settled {
+    invariant if follows_a_pass {
       @total_goal() <= (old self).total_goal()
         and (@total_goal() < (old self).total_goal()
           or (old @files).by_id.values[..position].sum(file => file.goal) == least_goal * position)

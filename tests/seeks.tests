@@ -11,12 +11,26 @@ fn create_logs(edit volume: Volume, count: Size) -> List<FileId> {
   List.filled_by(count, number => volume.create("busy {number}"))
 }
 
+// Makes files that have written one byte each.
+fn create_quiet_files(edit volume: Volume, count: Size) -> List<FileId> {
+  List.filled_by(count, number => {
+    log = volume.create("quiet {number}")
+    volume.append(log, "a")
+    log
+  })
+}
+
 fn take_turns(edit volume: Volume, logs: [FileId], blocks: Size) {
-  for turn in 0..blocks { volume.append(logs[turn % logs.size], block) }
+  bytes = "b".repeat(volume.block_size)
+  for turn in 0..blocks { volume.append(logs[turn % logs.size], bytes) }
 }
 
 fn most_pieces(volume: Volume, logs: [FileId]) -> Int {
   logs.map(log => volume.status(log).piece_count).max() else 0
+}
+
+fn has_runways(volume: Volume, logs: [FileId]) -> Bool {
+  logs.any(log => volume.status(log).runway is not none)
 }
 
 test "ten files that take turns filling nine tenths of a volume stay in few pieces" {
@@ -35,6 +49,21 @@ test "busy files stay in few pieces after one large append takes most of the spa
   expect most_pieces(volume, logs) <= few_pieces
 }
 
+test "ten busy files stay in few pieces among 40,000 quiet ones, which never have a runway" {
+  var volume = Volume(100_000, 16)
+  quiet = create_quiet_files(edit volume, 40_000)
+  had_runways = has_runways(volume, quiet)
+  logs = create_logs(edit volume, 10)
+  for data_blocks in 50_000..=90_000 by 10_000 {
+    take_turns(edit volume, logs, 10_000)
+    expect volume.usage().data_blocks == data_blocks
+    expect most_pieces(volume, logs) <= few_pieces
+  }
+
+  // A file only gets a runway by appending, so none of these can have had one in between.
+  expect not had_runways and not has_runways(volume, quiet)
+}
+
 // Draws the volume's size, its busy and quiet files, their order, and a large append at any point.
 // It leaves spare what README.md advises: a tenth of the volume, and a block for each quiet file.
 test "busy files stay in few pieces, whatever else the volume holds" {
@@ -42,7 +71,7 @@ test "busy files stay in few pieces, whatever else the volume holds" {
   block_count = rng.between(20_000, 40_000)
   var volume = Volume(block_count, block.size)
   quiet_files = rng.below(2) * rng.below(2000)
-  for number in 0..quiet_files { volume.append(volume.create("quiet {number}"), "a") }
+  _ = create_quiet_files(edit volume, quiet_files)
 
   var logs = create_logs(edit volume, rng.between(2, rng.between(2, 60)))
   if rng.below(2) == 0 { logs = List.filled_by(5000, _ => logs[rng.below(logs.size)]) }

@@ -62,6 +62,10 @@ pub type Volume {
   claim every key: Id<File> {
     if @files.get(key) is some(file) { file.is_valid(@block_size) }
   }
+  // A file asks for no runway until a block's worth of bytes has been appended to it.
+  claim every key: Id<File> {
+    if @files.get(key) is some(file) and file.history.size < @block_size { file.goal == 0 }
+  }
   // The disk has every byte that was appended and hasn't been dropped.
   claim every key: Id<File> {
     if @files.get(key) is some(file) { file.is_stored_on(@disk) }

@@ -50,6 +50,13 @@ pub proof fn data_is_never_free(
   prove volume.files.at(id.key).layout.maps(piece.offset + (address - piece.address), address)
 }
 
+// A file that has had less than a block appended to it sets no space aside.
+pub proof fn small_file_has_no_runway(volume: Volume, id: FileId, status: Status) {
+  require volume.status(id) returns given and given == status
+  require status.end < volume.block_size
+  claim status.runway is none and status.goal_blocks == 0
+}
+
 spec fn overlap(a: Piece, b: Piece) -> Bool {
   a.address < b.address + b.size and b.address < a.address + a.size
 }

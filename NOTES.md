@@ -1,21 +1,7 @@
 # Notes
 
 ## Open questions
-- **Should an append that can't fit cost everyone their runways?** SPEC.md says that an append is
-  refused only after every unused runway has been reclaimed. That's taken literally, even when it's
-  plain beforehand that they won't be enough. Refusing at once would keep files in fewer pieces:
-  a caller that retries after each of the other files' appends can leave them in a piece for each
-  block.
-- **Should a file that has written less than a block get a runway?** It gets one block, which halves
-  a slow file's pieces. But those blocks are scattered, and a busy file is shredded once they're all
-  that's spare: with 40,000 quiet files on 100,000 blocks, that starts at 60% full. The alternative
-  is no runway until a file has filled a block.
-- **Should an id from another volume be refused?** It isn't, and it reads, changes or removes
-  whichever file has the same number here. To refuse it, each volume would need an identity, from
-  its caller or from a source of random numbers.
-- **Are "busy", "quiet" and "idle" measured by the clock?** SPEC.md doesn't say. Here they're
-  measured against the volume's own traffic, so nothing shrinks while nobody writes.
-- **Should a volume outlive its program?** The blocks are "simulated", so they're kept in memory.
+None.
 
 ## Rules that must always hold
 1. Runways never overlap each other or anyone's data, so I read back exactly what I appended.
@@ -27,6 +13,9 @@
 6. My runway doubles while I'm busy and shrinks while I'm quiet, so my file stays in few pieces.
    It shrinks too when there isn't space for everyone's.
 7. A volume's memory doesn't grow with the amount of data that has passed through it.
+8. A file to which less than a block has ever been appended has no runway.
+9. However many such files I have, my busy files stay in few pieces while a tenth of the volume is
+   spare.
 
 ## Other rules
 - A file with no bytes left holds no blocks and no runway. Its next append goes on from its old end.
@@ -38,8 +27,18 @@
 - An empty append always succeeds. Neither it, a refused append, a read nor a drop makes a file less
   idle.
 - A runway is smaller than its goal if its gap is, since no runway is reclaimed to make another.
-- A goal of none becomes one block when its file runs out after writing a block in the round, or
-  when a round ends with two spare blocks for each file. Empty files count as files.
+- Bytes that have been dropped count toward a file's first block, and a refused append doesn't. A
+  file that's removed and made again starts from nothing.
+- Once a file has had its first block, a goal of none becomes one block when the file runs out after
+  writing a block in the round, or when a round ends with two spare blocks for each file. The append
+  that completes the first block can do either.
+- Wherever files are counted, all of them are, even those that are empty or have no runway.
 - A round lasts at least one block for every eight files.
+- Busy, quiet and idle are measured by the volume's own traffic, and not by a clock, so nothing
+  shrinks while nobody writes.
+- An append that can't fit reclaims every runway before it's refused, even when it's plain
+  beforehand that they won't be enough.
+- An id from another volume isn't refused. It reaches whichever file has the same number here.
+- The blocks stay in memory, so a volume doesn't outlive its program.
 - A name can be any text, and is compared exactly. There are no folders.
 - A removed file's id stays invalid, even if its name is used again.

@@ -10,7 +10,7 @@ pub type File {
   pub readonly start: Size = 0,
   pub readonly end: Size = 0,
   pub readonly layout: Layout = Layout(),
-  pub readonly goal: Size = 1,  // In blocks.
+  pub readonly goal: Size = 0,  // In blocks.
   end_before_round: Size = 0,
 
   // Every byte that was ever appended. Only proofs have this, and a build keeps none of them.
@@ -205,17 +205,28 @@ pub fn File.end_round(edit self, edit free: FreeSpace, least_goal: Size, block_s
   claim @is_apart_from(free, block_size) and is_trade(old @layout, old free, @layout, free)
   claim @runway_size(block_size) == min((old self).runway_size(block_size), @goal * block_size)
 
-  claim least_goal <= @goal <= max(old @goal, least_goal) and @is_silent()
-  claim if (old self).is_silent() { @goal == max(old @goal / 2, least_goal) }
+  claim @least_goal(least_goal, block_size) <= @goal and @is_silent()
+  claim @goal <= max(old @goal, @least_goal(least_goal, block_size))
+  claim if (old self).is_silent() {
+    @goal == max(old @goal / 2, @least_goal(least_goal, block_size))
+  }
+
   claim @start == old @start and @history == old @history
   claim every offset: Int, address: Int {
     if @layout.maps(offset, address) { (old @layout).maps(offset, address) }
   }
 
-  goal = pace.goal_after_round(@goal, (@end - @end_before_round) / block_size, least_goal)
+  least = @least_goal(least_goal, block_size)
+  goal = pace.goal_after_round(@goal, (@end - @end_before_round) / block_size, least)
   if goal < @goal { @trim_runway(edit free, goal * block_size, block_size) }
   @goal = goal
   @end_before_round = @end
+}
+
+// The least goal that a round leaves this file, if it leaves others `usual`. Files that have yet to
+// write a block get none, since their runways would scatter the spare space in single blocks.
+pub fn File.least_goal(self, usual: Size, block_size: Size) -> Size {
+  if @end < block_size { 0 } else { usual }
 }
 
 // The offset of the next block that the file needs.

@@ -562,7 +562,8 @@ fn Volume.halve_quiet_goals(edit self, least_goal: Size) {
 
   claim every key: Id<File> {
     if @files.get(key) is some(file) {
-      least_goal <= file.goal <= max((old self).files.at(key).goal, least_goal)
+      file.least_goal(least_goal, @block_size) <= file.goal
+        and file.goal <= max((old self).files.at(key).goal, least_goal)
     }
   }
 
@@ -572,13 +573,14 @@ fn Volume.halve_quiet_goals(edit self, least_goal: Size) {
     invariant if follows_a_pass {
       @total_goal() <= (old self).total_goal()
         and (@total_goal() < (old self).total_goal()
-          or (old @files).by_id.values[..position].sum(file => file.goal) == least_goal * position)
+          or (old @files).by_id.values[..position].sum(file => file.goal) <= least_goal * position)
     }
 
     invariant every key: Id<File> {
       if @files.get(key) is some(file) {
         if @files.by_id.position_of(key) < position {
-          least_goal <= file.goal <= max((old self).files.at(key).goal, least_goal)
+          file.least_goal(least_goal, @block_size) <= file.goal
+            and file.goal <= max((old self).files.at(key).goal, least_goal)
             and file.is_silent()
         } else {
           identical(file, (old self).files.at(key))
@@ -695,7 +697,7 @@ spec fn Volume.only_cut_to_goals(self, before: Volume) -> Bool {
 
 spec fn Volume.has_goals_of_at_least(self, least: Size) -> Bool {
   every key: Id<File> {
-    if @files.get(key) is some(file) { file.goal >= least }
+    if @files.get(key) is some(file) { file.goal >= file.least_goal(least, @block_size) }
   }
 }
 

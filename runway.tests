@@ -128,17 +128,21 @@ fn Volume.runway_size(self, id: FileId) -> Size { @status(id).runway?.size else 
 test "a file grows into its runway, although another file was placed after it" {
   var volume = Volume(8, block_size: 4)
   log = volume.create("log")
-  volume.append(log, "abc")
+  volume.append(log, "abcd")
   expect volume.status(log).runway == Piece { offset: 4, address: 4, size: 4 }
   volume.append(volume.create("other"), "x")
-  volume.append(log, "defgh")
+  volume.append(log, "efgh")
   expect volume.status(log).piece_count == 1
 }
 
 test "runways are reclaimed from the longest idle file first, and only as they're needed" {
-  var volume = Volume(8, block_size: 16)
+  var volume = Volume(40, block_size: 16)
   logs = ["a", "b", "c", "d"].map(name => volume.create(name))
-  for log in logs { volume.append(log, "x") }
+  for log in logs { volume.append(log, "it takes 2 blocks") }
+  for number in 0..volume.usage().free_blocks {
+    volume.append(volume.create("filler {number}"), "x")
+  }
+
   volume.append(logs[0], "x")
   volume.append(logs[1], "")  // This doesn't count as activity.
 
@@ -149,12 +153,13 @@ test "runways are reclaimed from the longest idle file first, and only as they'r
 }
 
 test "a refusal leaves no runway, and files then grow in place again" {
-  var volume = Volume(4, block_size: 4)
+  var volume = Volume(6, block_size: 4)
   logs = ["a", "b"].map(name => volume.create(name))
-  for log in logs { volume.append(log, "123") }
-  expect volume.append(logs[0], "1234567890") fails :no_space
-  expect volume.usage() == Usage { data_blocks: 2, runway_blocks: 0, free_blocks: 2 }
-  for log in reverse logs { volume.append(log, "45678") }
+  for log in logs { volume.append(log, "1234") }
+  expect volume.usage().runway_blocks == 2
+  expect volume.append(logs[0], "x".repeat(17)) fails :no_space
+  expect volume.usage() == Usage { data_blocks: 2, runway_blocks: 0, free_blocks: 4 }
+  for log in reverse logs { volume.append(log, "5678") }
   expect logs.all(log => volume.status(log).piece_count == 1)
 }
 
@@ -162,7 +167,7 @@ test "removed files leave nothing in the idle queue" {
   var volume = Volume(4)
   for _ in 0..10 {
     log = volume.create("log")
-    volume.append(log, "x")
+    volume.append(log, "x".repeat(volume.block_size))
     volume.remove(log)
   }
 
@@ -172,19 +177,19 @@ test "removed files leave nothing in the idle queue" {
 test "a busy writer's runway doubles each time that it runs out" {
   var volume = Volume(1000, block_size: 1), sizes = List<Size>()
   log = volume.create("log")
-  while sizes.size < 6 {
+  while sizes.size < 7 {
     had_runway = volume.runway_size(log) > 0
     volume.append(log, "x")
     if not had_runway { sizes.push(volume.runway_size(log)) }
   }
 
-  expect sizes == [2, 4, 8, 16, 32, 64]
+  expect sizes == [1, 2, 4, 8, 16, 32, 64]
 }
 
 test "a runway keeps doubling for as long as there's space" {
   var volume = Volume(1 << 22, block_size: 1)
   log = volume.create("log")
-  for doublings in 1..=18 {
+  for doublings in 0..=18 {
     volume.append(log, List.filled(volume.runway_size(log) + 1, u8('x')))
     expect volume.runway_size(log) == 1 << doublings
   }
@@ -211,8 +216,8 @@ test "files that take turns a block at a time aren't shredded" {
     for log in logs { volume.append(log, "x") }
   }
 
-  // Each is a block and its runway. The ninth doesn't double, since a round has only just begun.
-  expected = [3, 5, 9, 17, 33, 65, 129, 257, 257, 225]
+  // Each is a block and its runway. The tenth doesn't double, since a round has only just begun.
+  expected = [2, 3, 5, 9, 17, 33, 65, 129, 257, 257, 223]
   for log in logs {
     expect volume.pieces(log, 0, 1000).map(piece => piece.size) == expected
   }
@@ -221,7 +226,7 @@ test "files that take turns a block at a time aren't shredded" {
 test "on a crowded volume, a quiet file gives up its last block of runway" {
   var volume = Volume(8, block_size: 4)
   (quiet, busy) = (volume.create("quiet"), volume.create("busy"))
-  volume.append(quiet, "x")
+  volume.append(quiet, "1234")
   volume.append(busy, "12345678")
   expect volume.runway_size(quiet) == 4
   volume.append(busy, "12345678")
@@ -235,5 +240,88 @@ test "a file that outgrows its runway stays in place, even if another gap is a b
   volume.append(log, "a")
   volume.remove(removed)
   volume.append(log, "bcde")
-  expect volume.pieces(log, 0, 5) == [Piece { offset: 0, address: 12, size: 5 }]
+  expect volume.pieces(log, 0, 5) == [Piece { offset: 0, address: 11, size: 5 }]
+}
+
+// Makes a volume of 100 blocks of 4 bytes, with three empty files.
+fn three_files() -> (Volume, FileId, FileId, FileId) {
+  var volume = Volume(100, block_size: 4)
+  (a, b, c) = (volume.create("a"), volume.create("b"), volume.create("c"))
+  (volume, a, b, c)
+}
+
+fn Volume.goal(self, id: FileId) -> Size { @status(id).goal_blocks }
+
+// Counts the blocks that hold data, are in runways and are free.
+fn Volume.blocks(self) -> (Size, Size, Size) {
+  usage = @usage()
+  (usage.data_blocks, usage.runway_blocks, usage.free_blocks)
+}
+
+test "a file has no runway until it runs out after writing a block" {
+  var (volume, a, _, _) = three_files()
+  expect volume.goal(a) == 0
+  for bytes in ["123", "4"] {
+    volume.append(a, bytes)
+    expect volume.goal(a) == 0 and volume.runway_size(a) == 0 and volume.blocks() == (1, 0, 99)
+  }
+
+  volume.append(a, "5")
+  expect volume.goal(a) == 1 and volume.status(a).piece_count == 1
+  expect volume.blocks() == (2, 1, 97)
+}
+
+test "the append that completes a file's first block can give it a runway" {
+  var (volume, a, _, _) = three_files()
+  volume.append(a, "1234")
+  expect volume.goal(a) == 1 and volume.runway_size(a) == 4
+  volume.append(a, "12345678")
+  expect volume.goal(a) == 2 and volume.status(a).piece_count == 1
+  expect volume.blocks() == (3, 2, 95)
+}
+
+test "the end of a round only gives a goal to files that have written a block" {
+  var (volume, a, b, c) = three_files()
+  volume.append(a, "123")
+  volume.append(b, "123")
+  volume.append(b, "4")
+  volume.append(c, "x".repeat(93))
+  expect volume.goal(a) == 0 and volume.runway_size(a) == 0
+  expect volume.goal(b) == 1 and volume.runway_size(b) == 0
+
+  volume.append(a, "45")
+  expect volume.goal(a) == 0 and volume.runway_size(a) == 0
+  volume.append(b, "5")
+  expect volume.runway_size(b) == 4
+}
+
+test "the append that completes a file's first block can end the round that gives it a goal" {
+  var (volume, a, _, c) = three_files()
+  volume.append(a, "123")
+  volume.append(c, "x".repeat(96))
+  volume.append(a, "4")
+  expect volume.goal(a) == 1 and volume.runway_size(a) == 0
+}
+
+test "dropped bytes count toward a file's first block, but a removed file's don't" {
+  var (volume, a, _, _) = three_files()
+  volume.append(a, "123")
+  volume.drop_front(a, 3)
+  volume.append(a, "456")
+  expect volume.goal(a) == 1 and volume.blocks() == (2, 1, 97)
+
+  volume.remove(a)
+  again = volume.create("a")
+  volume.append(again, "123")
+  expect volume.goal(again) == 0 and volume.blocks() == (1, 0, 99)
+}
+
+test "a refused append doesn't count toward a file's first block" {
+  var (volume, a, b, c) = three_files()
+  for log in [a, b] { volume.append(log, "1234") }
+  expect volume.blocks() == (2, 2, 96)
+  expect volume.append(c, "x".repeat(401)) fails :no_space
+  expect volume.blocks() == (2, 0, 98)
+  volume.append(c, "123")
+  expect volume.goal(c) == 0 and volume.blocks() == (3, 0, 97)
 }

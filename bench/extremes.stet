@@ -10,7 +10,7 @@ fn check(holds: Bool, what: Str) {
 fn main() {
   var volume = Volume(2 * file_count, block_size: 4)
   logs = List.filled_by(file_count, number => volume.create("device {number}"))
-  for log in logs { volume.append(log, "a") }
+  for log in logs { volume.append(log, "abcd") }
   check(volume.usage().runway_blocks > 0, "the files have runways")
 
   // One append takes every block that's left between the other files.
@@ -22,7 +22,7 @@ fn main() {
 
   for log in logs {
     is_refused = {
-      volume.append(log, "bcde")
+      volume.append(log, "e")
       false
     } catch :no_space {
       true
@@ -37,7 +37,7 @@ fn main() {
   }
 
   for log in logs {
-    check(volume.read(log, 0, 1) == "a".bytes, "the other files are intact")
+    check(volume.read(log, 0, 4) == "abcd".bytes, "the other files are intact")
     volume.remove(log)
   }
 

@@ -9,7 +9,7 @@ data PlainFile {
   name: Text,
   history: List<u8> = [],
   start: Size = 0,
-  goal: Int = 1,
+  goal: Int = 0,
   bytes_this_round: Int = 0,
 }
 
@@ -146,12 +146,14 @@ fn Trial.end_round(edit self) {
   least = if spare >= 2 * @files.size { 1 } else { 0 }
   for edit file in @files {
     if file.bytes_this_round / @block_size * 4 < file.goal { file.goal /= 2 }
-    file.goal = max(file.goal, least)
+    if file.history.size >= @block_size { file.goal = max(file.goal, least) }
     file.bytes_this_round = 0
   }
 
   while 2 * @files.sum(file => file.goal - least) > spare - least * @files.size {
-    for edit file in @files { file.goal = max(file.goal / 2, least) }
+    for edit file in @files {
+      if file.history.size >= @block_size { file.goal = max(file.goal / 2, least) }
+    }
   }
 }
 

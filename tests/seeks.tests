@@ -65,18 +65,21 @@ test "ten busy files stay in few pieces among 40,000 quiet ones, which never hav
 }
 
 // Draws the volume's size, its busy and quiet files, their order, and a large append at any point.
-// It leaves spare what README.md advises, which is a tenth of the volume.
+// It leaves spare what README.md advises: a tenth of the volume, and a block for each file that
+// wrote a block and then stopped.
 test "busy files stay in few pieces, whatever else the volume holds" {
   var rng = random.new(each(0..60))
   block_count = rng.between(20_000, 40_000)
   var volume = Volume(block_count, block.size)
   quiet_files = rng.below(2) * rng.below(block_count / 2)
   _ = create_quiet_files(edit volume, quiet_files)
+  stopped_files = rng.below(2) * rng.below(2000)
+  for number in 0..stopped_files { volume.append(volume.create("stopped {number}"), block) }
 
   var logs = create_logs(edit volume, rng.between(2, rng.between(2, 60)))
   if rng.below(2) == 0 { logs = List.filled_by(5000, _ => logs[rng.below(logs.size)]) }
 
-  blocks = block_count * 9 / 10 - quiet_files
+  blocks = block_count * 9 / 10 - quiet_files - 2 * stopped_files
   imported = rng.below(2) * rng.below(blocks * 3 / 4)
   before_import = rng.below(blocks - imported)
   take_turns(edit volume, logs, before_import)

@@ -64,6 +64,22 @@ test "ten busy files stay in few pieces among 40,000 quiet ones, which never hav
   expect not had_runways and not has_runways(volume, quiet)
 }
 
+test "busy files stay in few pieces when quiet ones have taken most of the volume" {
+  var volume = Volume(100_000, 16)
+  _ = create_quiet_files(edit volume, 70_000)
+  logs = create_logs(edit volume, 30)
+  take_turns(edit volume, logs, 20_000)
+  expect most_pieces(volume, logs) <= few_pieces
+}
+
+test "busy files stay in few pieces among more empty files than the volume has blocks" {
+  var volume = Volume(10_000, 16)
+  for number in 0..100_000 { _ = volume.create("empty {number}") }
+  logs = create_logs(edit volume, 3)
+  take_turns(edit volume, logs, 9000)
+  expect most_pieces(volume, logs) <= few_pieces
+}
+
 // Draws the volume's size, its busy and quiet files, their order, and a large append at any point.
 // It leaves spare what README.md advises: a tenth of the volume, and a block for each file that
 // wrote a block and then stopped.

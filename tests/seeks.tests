@@ -103,3 +103,62 @@ test "busy files stay in few pieces, whatever else the volume holds" {
   take_turns(edit volume, logs, blocks - imported - before_import)
   expect most_pieces(volume, logs) <= few_pieces
 }
+
+// Draws a volume with no empty files, or with up to ten for each block.
+fn draw_volume(edit rng: random.Rng, block_count: Size) -> Volume {
+  var volume = Volume(block_count, rng.between(2, 64))
+  for number in 0..rng.below(2) * rng.below(10 * block_count) {
+    _ = volume.create("empty {number}")
+  }
+
+  volume
+}
+
+// The quiet files may take nearly all of the space, and arrive at once or between the busy appends.
+test "busy files stay in few pieces, however many quiet ones there are and whenever they come" {
+  var rng = random.new(each(0..100))
+  block_count = rng.between(5000, 10_000)
+  var volume = draw_volume(edit rng, block_count)
+  logs = create_logs(edit volume, rng.between(1, rng.between(2, 30)))
+
+  quiet_files = rng.below(block_count * 85 / 100)
+  turns = block_count * 9 / 10 - quiet_files
+  first_turn = rng.below(2) * rng.below(turns)
+  span = 1 + rng.below(2) * rng.below(turns - first_turn)
+  var arrivals = List.filled(turns, 0)
+  for _ in 0..quiet_files { arrivals[first_turn + rng.below(span)] += 1 }
+
+  for turn, count in arrivals {
+    for number in 0..count { volume.append(volume.create("quiet {turn} {number}"), "a") }
+    take_turns(edit volume, [logs[turn % logs.size]], 1)
+  }
+
+  expect volume.usage().data_blocks == block_count * 9 / 10
+  expect most_pieces(volume, logs) <= few_pieces
+}
+
+// The volume may have been full just before, so that its round began with nothing spare.
+test "a busy file's day takes few seeks among quiet ones, as old days are dropped" {
+  var rng = random.new(each(0..40))
+  block_count = rng.between(5000, 10_000)
+  var volume = draw_volume(edit rng, block_count)
+  quiet_files = rng.below(block_count * 8 / 10)
+  _ = create_quiet_files(edit volume, quiet_files)
+  if rng.below(2) == 0 {
+    filler = volume.create("filler")
+    volume.append(filler, "b".repeat((block_count - quiet_files) * volume.block_size))
+    volume.remove(filler)
+  }
+
+  logs = create_logs(edit volume, rng.between(2, 30))
+  days_kept = rng.between(1, 4)
+  daily_blocks = (block_count * 9 / 10 - quiet_files) / logs.size / days_kept
+  day_size = daily_blocks * volume.block_size
+  for day in 0..10 {
+    for log in logs { volume.drop_front(log, (day + 1 - days_kept) * day_size) }
+    take_turns(edit volume, logs, daily_blocks * logs.size)
+    for log in logs {
+      expect volume.pieces(log, day * day_size, (day + 1) * day_size).size <= few_pieces
+    }
+  }
+}

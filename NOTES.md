@@ -1,7 +1,14 @@
 # Notes
 
 ## Open questions
-None.
+- **May a round be cut short, to keep rule 9?** The owner asked both for rule 9 and for runways to be
+  sized as before, counting every file. Those clash: with rounds of their full length, 70,000
+  one-byte files on 100,000 blocks leave a busy file in 156 pieces with a tenth spare. Rules 6 and 9
+  are kept, so a round is cut short once four of its appends have had to reclaim a runway. Every
+  other round is as long as it was.
+- **Should rule 9 hold after small files are removed or dropped?** Each frees a single block, and if
+  its neighbors stay, that block is scattered. Data is never moved, so here such blocks don't count
+  toward the tenth that's spare.
 
 ## Rules that must always hold
 1. Runways never overlap each other or anyone's data, so I read back exactly what I appended.
@@ -33,7 +40,10 @@ None.
   writing a block in the round, or when a round ends with two spare blocks for each file. The append
   that completes the first block can do either.
 - Wherever files are counted, all of them are, even those that are empty or have no runway.
-- A round lasts at least one block for every eight files.
+- A round lasts at least one block for every eight files, unless it's cut short. A refused append
+  doesn't count toward cutting it short.
+- A round that begins with under a tenth of the volume spare isn't cut short until its appends add
+  up to half of the shortfall.
 - Busy, quiet and idle are measured by the volume's own traffic, and not by a clock, so nothing
   shrinks while nobody writes.
 - An append that can't fit reclaims every runway before it's refused, even when it's plain

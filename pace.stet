@@ -50,3 +50,16 @@ pub fn most_total_goal(spare_blocks: Size, file_count: Size) -> Size {
 pub fn round_length(spare_blocks: Size, file_count: Size) -> Size {
   max(spare_blocks / 4, file_count / 8)
 }
+
+// A round can outlast the spare space, since a small file takes a block for a byte of traffic, and
+// many files make for long rounds. The goals then stop fitting, and busy files take each other's
+// runways with every block. So a round is cut short once this many of its appends have had to
+// reclaim one. A few may do so without any harm, and each can cost a file a piece.
+pub const reclaims_to_cut_round = 4
+
+// Returns how much traffic a round lasts for even if it's cut short. A goal grows to at most twice
+// what's written, so until then the runways that are fought over are under a tenth of the volume.
+// This keeps a volume that's nearly full from visiting every file every few appends.
+pub fn shortest_round(spare_blocks: Size, block_count: Size) -> Size {
+  max(block_count / 10 - spare_blocks, 0) / 2
+}

@@ -34,3 +34,10 @@ test round_length {
   1000, 80 => 250
   8, 80    => 10
 }
+
+test shortest_round {
+  1000, 1000 => 0
+  100, 1000  => 0
+  60, 1000   => 20
+  0, 1000    => 50
+}

@@ -53,6 +53,10 @@ pub type Volume {
   traffic: Size = 0,
   round_end: Size,
 
+  // How many of this round's appends have had to reclaim a runway, and when it ends if too many do.
+  reclaim_count: Size = 0,
+  earliest_round_end: Size = 0,
+
   // Has each file that has a runway, under the time of one of its appends. Later appends leave the
   // entry alone, to stay fast, so it's brought up to date when it reaches the front.
   idle_queue: SortedMap<Size, Id<File>> = SortedMap(),
@@ -220,6 +224,8 @@ pub fn Volume.usage(self) -> Usage {
 
 // Adds all of `bytes` to the end of a file, or none of them. Returns the offset where they start.
 pub fn Volume.append(edit self, id: FileId, bytes: [u8]) -> ignorable Size fails Problem {
+  spec ends_round = (old self).would_end_round(id, bytes.size)
+
   claim terminates
 
   // It's refused only if the data can't fit, and only after every runway has been reclaimed.
@@ -247,7 +253,7 @@ pub fn Volume.append(edit self, id: FileId, bytes: [u8]) -> ignorable Size fails
       @runway_of(other)
         == if (old self).needs_runway_of(other, id, bytes.size) {
           0
-        } else if @traffic < old @round_end {
+        } else if not ends_round {
           (old self).runway_of(other)
         } else {
           min((old self).runway_of(other), file.goal * @block_size)
@@ -256,14 +262,12 @@ pub fn Volume.append(edit self, id: FileId, bytes: [u8]) -> ignorable Size fails
   }
 
   // A new runway is as large as the goal, unless its gap ends first or the round does.
-  claim if succeeds
-      and bytes.size > (old self).files.at(id.key).room
-      and @traffic < old @round_end {
+  claim if succeeds and bytes.size > (old self).files.at(id.key).room and not ends_round {
     @files.at(id.key).has_full_runway(@free, @block_size)
   }
 
   // If it ends a round, there's space for every file's goal at once.
-  claim if succeeds and bytes.size > 0 and @traffic >= old @round_end { @can_meet_every_goal() }
+  claim if succeeds and bytes.size > 0 and ends_round { @can_meet_every_goal() }
 
   edit file = @files.get(id.key) else fail Problem.no_such_file
   offset = file.end
@@ -393,6 +397,7 @@ fn Volume.make_space(edit self, id: FileId, size: Size) fails Problem {
   proved require @files.get(id.key) is some(file) and size > file.room
   claim @changed_only(none, old self) and @runway_of(id) == 0
   claim succeeds == (old self).could_hold(id, size)
+  claim if succeeds { @round_end == (old self).round_end_after(id, size) }
   claim if succeeds {
     @is_ready_to_grow(id, size)
   } else {
@@ -410,6 +415,7 @@ fn Volume.make_space(edit self, id: FileId, size: Size) fails Problem {
   @files.at(id.key).trim_runway(edit @free, 0, @block_size)
   needed = @files.at(id.key).space_needed(size, @block_size)
   prove (old self).could_hold(id, size) == ((old self).data_size() + needed <= @disk.size)
+  has_to_reclaim = @free.total < needed
   spec trimmed = self
   prove every other: FileId {
     if @files.get(other.key) is some(file) {
@@ -446,6 +452,13 @@ fn Volume.make_space(edit self, id: FileId, size: Size) fails Problem {
   proof space_is_data_or_spare(self)
   prove every time: Size { @available(time) >= @free.total } by {
     available_is_free_or_idler(self, time)
+  }
+
+  if has_to_reclaim {
+    @reclaim_count += 1
+    if @reclaim_count >= pace.reclaims_to_cut_round {
+      @round_end = min(@round_end, @earliest_round_end)
+    }
   }
 }
 
@@ -547,6 +560,9 @@ fn Volume.end_round(edit self) {
   }
 
   @round_end = @traffic + pace.round_length(spare_blocks, file_count) * @block_size
+  shortest = pace.shortest_round(spare_blocks, @disk.size / @block_size)
+  @earliest_round_end = @traffic + shortest * @block_size
+  @reclaim_count = 0
 }
 
 // Makes one pass over the files. It halves each quiet one's goal, and starts its count again.
@@ -621,6 +637,22 @@ spec fn Volume.data_size(self) -> Int {
 // a round leaves of it.
 pub spec fn Volume.can_meet_every_goal(self) -> Bool {
   4 * @total_goal() <= 3 * ((@disk.size - @data_size()) / @block_size)
+}
+
+// Whether the round would end, if an append of `size` bytes were accepted.
+pub spec fn Volume.would_end_round(self, id: FileId, size: Size) -> Bool {
+  @traffic + size >= @round_end_after(id, size)
+}
+
+// When the round is due to end, which is sooner if `size` more bytes would be one reclaim too many.
+spec fn Volume.round_end_after(self, id: FileId, size: Size) -> Int {
+  if @files.get(id.key) is some(file)
+      and file.growth(size, @block_size) > @free.total + file.runway_size(@block_size)
+      and @reclaim_count + 1 >= pace.reclaims_to_cut_round {
+    min(@round_end, @earliest_round_end)
+  } else {
+    @round_end
+  }
 }
 
 spec fn Volume.total_goal(self) -> Int { @files.by_id.values.sum(file => file.goal) }

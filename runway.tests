@@ -325,3 +325,22 @@ test "a refused append doesn't count toward a file's first block" {
   volume.append(c, "123")
   expect volume.goal(c) == 0 and volume.blocks() == (3, 0, 97)
 }
+
+test "the fourth append in a round that has to reclaim a runway ends it, and refusals don't count" {
+  var volume = Volume(40, block_size: 16)
+  logs = List.filled_by(6, number => volume.create("log {number}"))
+  for log in logs { volume.append(log, "x".repeat(16)) }
+  for number in 0..volume.usage().free_blocks + 3 {
+    volume.append(volume.create("filler {number}"), "x")
+  }
+
+  expect logs.map(log => volume.runway_size(log)) == [0, 0, 0, 16, 16, 16]
+  var refused = copy volume
+  expect refused.append(logs[0], "x".repeat(1000)) fails :no_space
+  refused.append(refused.create("last"), "x")
+  expect logs.all(log => refused.goal(log) == 1)
+
+  // Two blocks are spare, so the goals are halved until they add up to at most one.
+  volume.append(volume.create("last"), "x")
+  expect logs.all(log => volume.goal(log) == 0) and volume.blocks() == (38, 0, 2)
+}

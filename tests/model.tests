@@ -20,6 +20,9 @@ type Trial {
   files: List<PlainFile>,
   longest_idle_first: List<Size> = [],  // These are positions in `files`.
   bytes_left_in_round: Int,
+  bytes_left_if_cut_short: Int = 0,
+  reclaims_in_round: Int = 0,
+  rounds_cut_short: Int = 0,
   rng: random.Rng = random.new(1),
 }
 
@@ -60,6 +63,7 @@ fn Trial.append(edit self, which: Size, size: Size) {
   }
 
   var runways = @runways_after_taking(which, new_blocks)
+  if runways != @files.map(file => @runway_blocks(file)) { @reclaims_in_round += 1 }
   var piece_count = @volume.status(id).piece_count
   ran_out = new_blocks > runways[which]
   if size > 0 { @record_append(which, bytes, ran_out) }
@@ -72,7 +76,12 @@ fn Trial.append(edit self, which: Size, size: Size) {
     runways[which] -= new_blocks
   }
 
-  if size > 0 and @bytes_left_in_round <= 0 { @end_round() }
+  if size > 0 and @bytes_left_in_round <= 0 {
+    @end_round()
+  } else if @reclaims_in_round >= 4 and @bytes_left_if_cut_short <= 0 {
+    @rounds_cut_short += 1
+    @end_round()
+  }
 
   expect @volume.append(id, bytes) == end
   expect @volume.status(id).piece_count == piece_count
@@ -138,11 +147,14 @@ fn Trial.record_append(edit self, which: Size, bytes: [u8], ran_out: Bool) {
   }
 
   @bytes_left_in_round -= bytes.size
+  @bytes_left_if_cut_short -= bytes.size
 }
 
 fn Trial.end_round(edit self) {
   spare = @block_count - @data_blocks()
   @bytes_left_in_round = max(spare / 4, @files.size / 8) * @block_size
+  @bytes_left_if_cut_short = (@block_count / 10 - spare) / 2 * @block_size
+  @reclaims_in_round = 0
   least = if spare >= 2 * @files.size { 1 } else { 0 }
   for edit file in @files {
     if file.bytes_this_round / @block_size * 4 < file.goal { file.goal /= 2 }
@@ -310,6 +322,23 @@ test "they still agree after a long run of busy and quiet writers" {
 
     trial.audit()
   }
+}
+
+// With few files, a round ends before four of its appends have had to reclaim a runway.
+test "they still agree when many empty files make rounds long enough to be cut short" {
+  var rng = random.new(each(0..2)), trial = Trial(100, each(1, 3), 800)
+  for _ in 0..600 {
+    which = rng.below(5)
+    match rng.below(20) {
+      0 => trial.drop_front(which, rng.below(50 * trial.block_size))
+      1 => trial.append(which, rng.below(10 * trial.block_size))
+      else => trial.append(which, rng.below(3 * trial.block_size))
+    }
+
+    trial.audit()
+  }
+
+  expect trial.rounds_cut_short > 0
 }
 
 // The other volumes are too small for a goal to pass a few dozen blocks.

@@ -465,7 +465,7 @@ fn Volume.make_space(edit self, id: FileId, size: Size) fails Problem {
 // Appends bytes that the file has no room for, and gives it a new runway after them.
 fn Volume.append_past_runway(edit self, id: FileId, bytes: [u8]) {
   proved require @is_ready_to_grow(id, bytes.size)
-  claim @only_appended(id, bytes, old self)
+  claim @only_appended(id, bytes, old self) and @traffic == old @traffic + bytes.size
   claim every other: FileId {
     other == id or @runway_of(other) == (old self).runway_of(other)
   }

@@ -1,14 +1,7 @@
 # Notes
 
 ## Open questions
-- **May a round be cut short, to keep rule 9?** The owner asked both for rule 9 and for runways to be
-  sized as before, counting every file. Those clash: with rounds of their full length, 70,000
-  one-byte files on 100,000 blocks leave a busy file in 156 pieces with a tenth spare. Rules 6 and 9
-  are kept, so a round is cut short once four of its appends have had to reclaim a runway. Every
-  other round is as long as it was.
-- **Should rule 9 hold after small files are removed or dropped?** Each frees a single block, and if
-  its neighbors stay, that block is scattered. Data is never moved, so here such blocks don't count
-  toward the tenth that's spare.
+None.
 
 ## Rules that must always hold
 1. Runways never overlap each other or anyone's data, so I read back exactly what I appended.
@@ -19,10 +12,18 @@
 5. No block is lost: each is free, in one runway, or holds a byte that can still be read.
 6. My runway doubles while I'm busy and shrinks while I'm quiet, so my file stays in few pieces.
    It shrinks too when there isn't space for everyone's.
-7. A volume's memory doesn't grow with the amount of data that has passed through it.
+7. A volume's memory doesn't grow with the amount of data or the number of times that have passed,
+   only with what it still holds.
 8. A file to which less than a block has ever been appended has no runway.
 9. However many such files I have, my busy files stay in few pieces while a tenth of the volume is
-   spare.
+   spare. Blocks that small files free among their neighbors don't count toward that tenth.
+10. Expiring and rolling appends never drop a protected byte, or any byte while an older one is
+    kept. A refused call drops nothing, and nor does an ordinary append.
+11. An accepted span is exactly the bytes that I appended to that file in those times. If any byte
+    from its first time on has been dropped, it's refused.
+12. Setting the time, and an accepted rolling append that drops nothing, don't cost in proportion to
+    the number of files.
+13. If I never use time, I get the same answers as I would without it, about as fast.
 
 ## Other rules
 - A file with no bytes left holds no blocks and no runway. Its next append goes on from its old end.
@@ -40,11 +41,11 @@
   writing a block in the round, or when a round ends with two spare blocks for each file. The append
   that completes the first block can do either.
 - Wherever files are counted, all of them are, even those that are empty or have no runway.
-- A round lasts at least one block for every eight files, unless it's cut short. A refused append
-  doesn't count toward cutting it short.
+- A round lasts at least one block for every eight files, unless it's cut short because four of its
+  appends have had to reclaim a runway. A refused append doesn't count toward those.
 - A round that begins with under a tenth of the volume spare isn't cut short until its appends add
   up to half of the shortfall.
-- Busy, quiet and idle are measured by the volume's own traffic, and not by a clock, so nothing
+- Busy, quiet and idle are measured by the volume's own traffic, and not by its time, so nothing
   shrinks while nobody writes.
 - An append that can't fit reclaims every runway before it's refused, even when it's plain
   beforehand that they won't be enough.
@@ -52,3 +53,13 @@
 - The blocks stay in memory, so a volume doesn't outlive its program.
 - A name can be any text, and is compared exactly. There are no folders.
 - A removed file's id stays invalid, even if its name is used again.
+- A span whose two times are equal is empty, at the first byte of that time or later. It's refused
+  like any other if such a byte has been dropped.
+- A span's times may be negative or in the future. A cutoff may be negative, and then protects
+  everything.
+- A file that's removed and made again has lost nothing, so no span of it is refused for that.
+- A tenth and a fifth of the blocks aren't rounded: of 25 blocks, 2 are less than a tenth.
+- A rolling append expires a time even if that frees no block, and even if it would fit without.
+- A rolling append that's refused for its file or its cutoff reclaims no runway.
+- A rolling append can end a round, as any append can, and that visits every file. Rule 12 counts
+  that cost as shared among the round's appends.

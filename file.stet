@@ -3,6 +3,7 @@ import ./proofs/blocks { aligned_multiple, aligned_sum, block_end, block_start, 
 import ./free_space { FreeSpace }
 import ./layout { Layout, Piece }
 import ./pace
+import ./timeline { Timeline }
 
 // The file's bytes are at `start..end`, and the layout covers the blocks that they touch. Any
 // blocks that it has beyond those are the runway, which is always the tail of the last piece.
@@ -20,7 +21,10 @@ pub type File {
   pub readonly room: Size = 0,  // How many bytes can be appended before it needs more blocks.
   next_address: Size = 0,       // Where the next byte goes, if there's room.
 
-  // The volume keeps these, by its own clock.
+  // The volume keeps this, by the time that its user sets.
+  pub timeline: Timeline = Timeline(),
+
+  // The volume keeps these, by its traffic.
   pub last_append: Size = 0,
   pub queued_at: Size? = none,  // The file's key in the idle queue.
 }
@@ -40,6 +44,9 @@ pub fn File.runway(self, block_size: Size) -> Piece? {
   if offset == last.end() { return none }
   Piece { offset, address: last.address + (offset - last.offset), size: last.end() - offset }
 }
+
+// The offset of the first byte still held whose time is `time` or later, or else the file's end.
+pub fn File.offset_of(self, time: Int) -> Size { @timeline.offset_of(time, @end) }
 
 // Frees whatever the runway has beyond its first `kept` bytes.
 pub fn File.trim_runway(edit self, edit free: FreeSpace, kept: Size, block_size: Size) {

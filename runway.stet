@@ -2,7 +2,7 @@
 
 pub module
 
-part proofs/rules, proofs/volume
+part times, proofs/rules, proofs/volume
 
 import idmap { Id, NamedIdMap }
 import sorted { SortedMap }
@@ -27,6 +27,8 @@ pub type Problem =
   | before_start(Size)  // This holds the first offset that the file still has.
   | past_end(Size)      // This holds the file's end.
   | backward_range
+  | past_time(Int)  // This holds the present time.
+  | dropped(Int)    // This holds the time of the file's newest dropped byte.
 
 Problem is Shown {
   fn text(self) -> Text {
@@ -37,6 +39,8 @@ Problem is Shown {
       :before_start(start) => "the file has nothing before offset {start}"
       :past_end(end) => "the file ends at offset {end}"
       :backward_range => "the range ends before it starts"
+      :past_time(now) => "the time is already {now}, and can't be set back"
+      :dropped(time) => "the file has lost bytes from as late as time {time}"
     }
   }
 }
@@ -49,7 +53,10 @@ pub type Volume {
   free: FreeSpace,
   files: NamedIdMap<Text, File> = NamedIdMap(),
 
-  // How many bytes have ever been appended. It's the volume's only clock.
+  // The time that appended bytes get. It plays no part in pace or idleness.
+  time: Int = 0,
+
+  // How many bytes have ever been appended. It's the clock for pace and idleness.
   traffic: Size = 0,
   round_end: Size,
 
@@ -277,6 +284,7 @@ pub fn Volume.append(edit self, id: FileId, bytes: [u8]) -> ignorable Size fails
   if bytes.size <= file.room {
     file.write(edit @disk, bytes)
     proof write_spares_others(old self, id.key, file, @disk)
+    file.timeline.extend(offset, @time)
     file.last_append = @traffic
     @traffic += bytes.size
   } else {
@@ -320,7 +328,10 @@ pub fn Volume.drop_front(edit self, id: FileId, offset: Int) fails Problem {
 
   edit file = @files.get(id.key) else fail Problem.no_such_file
   if offset > file.end { fail Problem.past_end(file.end) }
-  if offset > file.start { file.drop_front(edit @free, offset, @block_size) }
+  if offset <= file.start { return }
+
+  file.drop_front(edit @free, offset, @block_size)
+  file.timeline.drop_front(offset, file.end)
 }
 
 // Returns a copy of the bytes in `from..to`.
@@ -473,6 +484,7 @@ fn Volume.append_past_runway(edit self, id: FileId, bytes: [u8]) {
   claim @files.at(id.key).has_full_runway(@free, @block_size)
 
   edit file = @files.at(id.key)
+  file.timeline.extend(file.end, @time)
   file.grow_and_write(edit @free, edit @disk, bytes, @block_size)
   proof write_spares_others(old self, id.key, file, @disk)
   file.last_append = @traffic

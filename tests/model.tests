@@ -1,13 +1,14 @@
 // Compares a volume with a plain version that's written from SPEC.md and README.md. It uses only
 // the public calls, and leaves open which of two equal gaps a new piece is put in.
 import random
-import runway { FileId, Problem, Usage, Volume }
+import runway { FileId, Offsets, Problem, Usage, Volume }
 
 // The plain version keeps every byte that was ever appended, and has no disk.
 data PlainFile {
   id: FileId,
   name: Text,
   history: List<u8> = [],
+  times: List<Int> = [],  // When each byte of the history was appended.
   start: Size = 0,
   goal: Int = 0,
   bytes_this_round: Int = 0,
@@ -18,6 +19,7 @@ type Trial {
   block_count: Size,
   block_size: Size,
   files: List<PlainFile>,
+  now: Int = 0,
   longest_idle_first: List<Size> = [],  // These are positions in `files`.
   bytes_left_in_round: Int,
   bytes_left_if_cut_short: Int = 0,
@@ -140,6 +142,7 @@ fn Trial.record_append(edit self, which: Size, bytes: [u8], ran_out: Bool) {
 
   edit writer = @files[which]
   writer.history.extend(bytes)
+  writer.times.grow_by(bytes.size, @now)
   writer.bytes_this_round += bytes.size
   is_busy = writer.bytes_this_round >= max(writer.goal, 1) * @block_size
   if ran_out and is_busy {
@@ -228,6 +231,35 @@ fn Trial.read_range(self, file: PlainFile, from: Int, to: Int) {
   expect parts.all(part => not part.is_empty())
 }
 
+fn Trial.move_time(edit self, distance: Int) {
+  if distance < 0 {
+    expect @volume.set_time(@now + distance) fails :past_time(now) and now == @now
+  } else {
+    @now += distance
+    @volume.set_time(@now)
+  }
+}
+
+// Tries each span between the edges of time, the present, and two times that aren't long past.
+fn Trial.find_spans(self, which: Size, age: Int) {
+  times = [Int.min_value(), 0, @now - age, @now - age / 2, @now, @now + 1, Int.max_value()]
+  for from in times {
+    for to in times { @find_span(@files[which], from, to) }
+  }
+}
+
+fn Trial.find_span(self, file: PlainFile, from: Int, to: Int) {
+  if to < from {
+    expect @volume.span(file.id, from, to) fails :backward_range
+  } else if file.times[..file.start].max() is some(lost) and lost >= from {
+    expect @volume.span(file.id, from, to) fails :dropped(lost)
+  } else {
+    first = file.times.find_where(time => time >= from) else file.times.size
+    size = file.times.count(time => from <= time < to)
+    expect @volume.span(file.id, from, to) == Offsets { from: first, to: first + size }
+  }
+}
+
 fn Trial.recreate(edit self, which: Size) {
   edit file = @files[which]
   removed = file.id
@@ -240,6 +272,7 @@ fn Trial.recreate(edit self, which: Size) {
   expect @volume.append(removed, "") fails :no_such_file
   expect @volume.drop_front(removed, 0) fails :no_such_file
   expect @volume.read(removed, 0, 0) fails :no_such_file
+  expect @volume.span(removed, 1, 0) fails :no_such_file
   expect @volume.status(removed) fails :no_such_file
   expect @volume.remove(removed) fails :no_such_file
 }
@@ -247,6 +280,8 @@ fn Trial.recreate(edit self, which: Size) {
 // Expects every file to have the right name and bytes, and no block to have two owners.
 fn Trial.audit(self) {
   expect @volume.names().sorted() == @files.map(file => copy file.name).sorted()
+
+  expect @volume.now() == @now
 
   var owners = List.filled(@block_count, 0)
   for file in @files {
@@ -277,12 +312,15 @@ fn Trial.audit(self) {
 
 type Which = Int where 0 <= it < 4
 type Amount = Int where 0 <= it <= 20
+type Distance = Int where -1 <= it <= 3
 
 type Step =
   | append(Which, Amount)
   | drop_front(Which, Amount)
   | read(Which, Amount)
   | recreate(Which)
+  | move_time(Distance)
+  | find_spans(Which, Amount)
 
 type BlockCount = Int where 0 <= it <= 24
 type SmallBlock = Int where 1 <= it <= 5
@@ -299,6 +337,8 @@ test "a volume agrees with the plain version" (
       :drop_front(which, size) => trial.drop_front(which, size)
       :read(which, skipped) => trial.read(which, skipped)
       :recreate(which) => trial.recreate(which)
+      :move_time(distance) => trial.move_time(distance)
+      :find_spans(which, age) => trial.find_spans(which, age)
     }
 
     trial.audit()
@@ -317,6 +357,22 @@ test "they still agree after a long run of busy and quiet writers" {
         trial.drop_front(which, rng.below(40))
         trial.read(which, rng.below(40))
       }
+      else => trial.append(which, rng.below(7))
+    }
+
+    trial.audit()
+  }
+}
+
+test "they still agree after a long run in which time passes" {
+  var rng = random.new(each(0..2)), trial = Trial(each(40, 200), each(1, 3), 12)
+  for _ in 0..1500 {
+    which = rng.below(rng.between(1, 12))
+    match rng.below(100) {
+      0 => trial.recreate(which)
+      1..=8 => trial.drop_front(which, rng.below(40))
+      9..=14 => trial.find_spans(which, rng.below(40))
+      15..=35 => trial.move_time(rng.between(-1, 3))
       else => trial.append(which, rng.below(7))
     }
 

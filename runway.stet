@@ -27,8 +27,9 @@ pub type Problem =
   | before_start(Size)  // This holds the first offset that the file still has.
   | past_end(Size)      // This holds the file's end.
   | backward_range
-  | past_time(Int)  // This holds the present time.
-  | dropped(Int)    // This holds the time of the file's newest dropped byte.
+  | past_time(Int)      // This holds the present time.
+  | future_cutoff(Int)  // So does this.
+  | dropped(Int)        // This holds the time of the file's newest dropped byte.
 
 Problem is Shown {
   fn text(self) -> Text {
@@ -40,6 +41,7 @@ Problem is Shown {
       :past_end(end) => "the file ends at offset {end}"
       :backward_range => "the range ends before it starts"
       :past_time(now) => "the time is already {now}, and can't be set back"
+      :future_cutoff(now) => "the cutoff is later than the present time, {now}"
       :dropped(time) => "the file has lost bytes from as late as time {time}"
     }
   }
@@ -67,6 +69,9 @@ pub type Volume {
   // Has each file that has a runway, under the time of one of its appends. Later appends leave the
   // entry alone, to stay fast, so it's brought up to date when it reaches the front.
   idle_queue: SortedMap<Size, Id<File>> = SortedMap(),
+
+  // Has each file that holds a byte, under the time of its oldest and the number of its id.
+  by_age: SortedMap<(Int, u64), Id<File>> = SortedMap(),
 }
   claim @free.is_aligned(@block_size)
   // Each file has just the blocks that its bytes touch and its runway, as its `room` says.
@@ -181,6 +186,7 @@ pub fn Volume.remove(edit self, id: FileId) fails Problem {
 
   file.drop_front(edit @free, file.end, @block_size)
   if file.queued_at is some(time) { _ = @idle_queue.remove(time) }
+  if file.timeline.oldest() is some(time) { _ = @by_age.remove((time, id.key.number())) }
 }
 
 pub fn Volume.status(self, id: FileId) -> Status fails Problem {
@@ -330,8 +336,13 @@ pub fn Volume.drop_front(edit self, id: FileId, offset: Int) fails Problem {
   if offset > file.end { fail Problem.past_end(file.end) }
   if offset <= file.start { return }
 
+  was_oldest = file.timeline.oldest()
   file.drop_front(edit @free, offset, @block_size)
   file.timeline.drop_front(offset, file.end)
+  if file.timeline.oldest() == was_oldest { return }
+
+  if was_oldest is some(time) { _ = @by_age.remove((time, id.key.number())) }
+  if file.timeline.oldest() is some(time) { _ = @by_age.put((time, id.key.number()), id.key) }
 }
 
 // Returns a copy of the bytes in `from..to`.
@@ -484,6 +495,7 @@ fn Volume.append_past_runway(edit self, id: FileId, bytes: [u8]) {
   claim @files.at(id.key).has_full_runway(@free, @block_size)
 
   edit file = @files.at(id.key)
+  if file.start == file.end { _ = @by_age.put((@time, id.key.number()), id.key) }
   file.timeline.extend(file.end, @time)
   file.grow_and_write(edit @free, edit @disk, bytes, @block_size)
   proof write_spares_others(old self, id.key, file, @disk)

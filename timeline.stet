@@ -18,6 +18,9 @@ pub type Timeline {
 
 pub fn Timeline.new() -> Timeline { Timeline {} }
 
+// Returns the time of the first byte still held, or none if there isn't one.
+pub fn Timeline.oldest(self) -> Int? { @marks.first()?.time }
+
 // Returns the offset of the first byte still held whose time is `time` or later, or else `end`.
 pub fn Timeline.offset_of(self, time: Int, end: Size) -> Size {
   var low = 0, high = @marks.size

@@ -240,6 +240,37 @@ fn Trial.move_time(edit self, distance: Int) {
   }
 }
 
+fn Trial.expire(edit self, cutoff: Int) {
+  if cutoff > @now {
+    expect @volume.expire(cutoff) fails :future_cutoff(now) and now == @now
+    return
+  }
+
+  var runways = @files.map(file => @runway_blocks(file))
+  dropped = @drop_before(cutoff)
+  expect @volume.expire(cutoff) == dropped
+  for number, file in @files {
+    expect @runway_blocks(file) == if file.start < file.times.size { runways[number] } else { 0 }
+  }
+}
+
+// Drops the plain version's bytes of earlier times, and counts them.
+fn Trial.drop_before(edit self, cutoff: Int) -> Int {
+  var dropped = 0
+  for edit file in @files {
+    while file.times.get(file.start) is some(time) and time < cutoff {
+      file.start += 1
+      dropped += 1
+    }
+  }
+
+  dropped
+}
+
+fn Trial.oldest_time(self) -> Int? {
+  @files.filter_map(file => file.times[file.start..].min()).min()
+}
+
 // Tries each span between the edges of time, the present, and two times that aren't long past.
 fn Trial.find_spans(self, which: Size, age: Int) {
   times = [Int.min_value(), 0, @now - age, @now - age / 2, @now, @now + 1, Int.max_value()]
@@ -281,7 +312,7 @@ fn Trial.recreate(edit self, which: Size) {
 fn Trial.audit(self) {
   expect @volume.names().sorted() == @files.map(file => copy file.name).sorted()
 
-  expect @volume.now() == @now
+  expect @volume.now() == @now and @volume.oldest_time() == @oldest_time()
 
   var owners = List.filled(@block_count, 0)
   for file in @files {
@@ -321,6 +352,7 @@ type Step =
   | recreate(Which)
   | move_time(Distance)
   | find_spans(Which, Amount)
+  | expire(Distance)
 
 type BlockCount = Int where 0 <= it <= 24
 type SmallBlock = Int where 1 <= it <= 5
@@ -339,6 +371,7 @@ test "a volume agrees with the plain version" (
       :recreate(which) => trial.recreate(which)
       :move_time(distance) => trial.move_time(distance)
       :find_spans(which, age) => trial.find_spans(which, age)
+      :expire(age) => trial.expire(trial.now - age)
     }
 
     trial.audit()
@@ -372,7 +405,8 @@ test "they still agree after a long run in which time passes" {
       0 => trial.recreate(which)
       1..=8 => trial.drop_front(which, rng.below(40))
       9..=14 => trial.find_spans(which, rng.below(40))
-      15..=35 => trial.move_time(rng.between(-1, 3))
+      15..=16 => trial.expire(trial.now - rng.between(-1, 60))
+      17..=35 => trial.move_time(rng.between(-1, 3))
       else => trial.append(which, rng.below(7))
     }
 

@@ -65,12 +65,22 @@ pub fn File.trim_runway(edit self, edit free: FreeSpace, kept: Size, block_size:
   }
 }
 
-// How much free space it takes to append `size` bytes, when they don't fit in the file's room.
+// How much spare space it takes to append `size` bytes, from the runway or from elsewhere.
 pub fn File.space_needed(self, size: Size, block_size: Size) -> Size {
-  proved require @is_valid(block_size) and @runway_size(block_size) == 0 and size > 0
+  proved require @is_valid(block_size) and size > 0
   claim result == @growth(size, block_size)
 
-  (@end + size).round_up(block_size) - @first_unplaced(block_size)
+  first_new = if @start == @end { @end - @end % block_size } else { @end.round_up(block_size) }
+  (@end + size).round_up(block_size) - first_new
+}
+
+// How much space would stop holding data, if the bytes before `offset` were dropped.
+pub fn File.space_before(self, offset: Size, block_size: Size) -> Size {
+  proved require @is_valid(block_size) and @start < offset <= @end
+  claim result == @data_size(block_size) - space_touched(offset, @end, block_size)
+
+  kept_from = if offset == @end { @end.round_up(block_size) } else { offset - offset % block_size }
+  kept_from - (@start - @start % block_size)
 }
 
 // Appends bytes that fit in the file's room.
@@ -326,11 +336,14 @@ pub spec fn File.has_full_runway(self, free: FreeSpace, block_size: Int) -> Bool
 pub spec fn File.data_size(self, block_size: Int) -> Int {
   require block_size > 0
 
-  if @start == @end {
-    0
-  } else {
-    block_end(@end, block_size) - block_start(@start, block_size)
-  }
+  space_touched(@start, @end, block_size)
+}
+
+// The size of the blocks that the offsets `from..to` touch.
+pub spec fn space_touched(from: Int, to: Int, block_size: Int) -> Int {
+  require block_size > 0, from >= 0
+
+  if from >= to { 0 } else { block_end(to, block_size) - block_start(from, block_size) }
 }
 
 // How much `data_size` would grow by, if `size` bytes were appended.

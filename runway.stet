@@ -54,6 +54,7 @@ pub type Volume {
   disk: List<u8>,
   free: FreeSpace,
   files: NamedIdMap<Text, File> = NamedIdMap(),
+  used: Size = 0,  // The size of the blocks that hold data.
 
   // The time that appended bytes get. It plays no part in pace or idleness.
   time: Int = 0,
@@ -92,6 +93,7 @@ pub type Volume {
       == Int(0 <= address < @disk.size)
   }
   claim @free.total + @files.by_id.values.sum(file => file.layout.size()) == @disk.size
+  claim @used == @data_size()
 
   // The next append is later than any so far.
   claim every key: Id<File> {
@@ -184,6 +186,7 @@ pub fn Volume.remove(edit self, id: FileId) fails Problem {
   var file = @files.remove(id.key) else fail Problem.no_such_file
   prove identical(@files.by_id.values, before.values.swap_removed(before.position_of(id.key)))
 
+  if file.start < file.end { @used -= file.space_before(file.end, @block_size) }
   file.drop_front(edit @free, file.end, @block_size)
   if file.queued_at is some(time) { _ = @idle_queue.remove(time) }
   if file.timeline.oldest() is some(time) { _ = @by_age.remove((time, id.key.number())) }
@@ -213,24 +216,15 @@ pub fn Volume.status(self, id: FileId) -> Status fails Problem {
   }
 }
 
-// Counts the blocks of each kind, by looking at every file.
+// Counts the blocks of each kind.
 pub fn Volume.usage(self) -> Usage {
   claim result.data_blocks == @data_size() / @block_size
   claim result.free_blocks + result.runway_blocks <= (@disk.size - @data_size()) / @block_size
 
   proof space_is_data_or_spare(self)
-  proof values_are_files(self)
-  var in_runways = 0
-  for position, file in @files.by_id.values {
-    invariant in_runways
-      == @files.by_id.values[..position].sum(done => done.runway_size(@block_size))
-
-    in_runways += (file.runway(@block_size)?.size else 0)
-  }
-
   Usage {
-    data_blocks: (@disk.size - @free.total - in_runways) / @block_size,
-    runway_blocks: in_runways / @block_size,
+    data_blocks: @used / @block_size,
+    runway_blocks: (@disk.size - @used - @free.total) / @block_size,
     free_blocks: @free.total / @block_size,
   }
 }
@@ -288,6 +282,7 @@ pub fn Volume.append(edit self, id: FileId, bytes: [u8]) -> ignorable Size fails
   if bytes.is_empty() { return offset }
 
   if bytes.size <= file.room {
+    @used += file.space_needed(bytes.size, @block_size)
     file.write(edit @disk, bytes)
     proof write_spares_others(old self, id.key, file, @disk)
     file.timeline.extend(offset, @time)
@@ -337,6 +332,7 @@ pub fn Volume.drop_front(edit self, id: FileId, offset: Int) fails Problem {
   if offset <= file.start { return }
 
   was_oldest = file.timeline.oldest()
+  @used -= file.space_before(offset, @block_size)
   file.drop_front(edit @free, offset, @block_size)
   file.timeline.drop_front(offset, file.end)
   if file.timeline.oldest() == was_oldest { return }
@@ -497,6 +493,7 @@ fn Volume.append_past_runway(edit self, id: FileId, bytes: [u8]) {
   edit file = @files.at(id.key)
   if file.start == file.end { _ = @by_age.put((@time, id.key.number()), id.key) }
   file.timeline.extend(file.end, @time)
+  @used += file.space_needed(bytes.size, @block_size)
   file.grow_and_write(edit @free, edit @disk, bytes, @block_size)
   proof write_spares_others(old self, id.key, file, @disk)
   file.last_append = @traffic

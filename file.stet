@@ -8,25 +8,25 @@ import ./timeline { Timeline }
 // The file's bytes are at `start..end`, and the layout covers the blocks that they touch. Any
 // blocks that it has beyond those are the runway, which is always the tail of the last piece.
 pub type File {
+  // Most appends use only the first five fields, which are together to share a cache line.
   pub readonly start: Size = 0,
   pub readonly end: Size = 0,
+
+  // These repeat what the layout says, so that most appends needn't look at it.
+  pub readonly room: Size = 0,  // How many bytes can be appended before it needs more blocks.
+  next_address: Size = 0,       // Where the next byte goes, if there's room.
+
+  // The volume keeps these. The first two go by its traffic, and the timeline by its time.
+  pub last_append: Size = 0,
+  pub queued_at: Size? = none,  // The file's key in the idle queue.
+  pub timeline: Timeline = Timeline(),
+
   pub readonly layout: Layout = Layout(),
   pub readonly goal: Size = 0,  // In blocks.
   end_before_round: Size = 0,
 
   // Every byte that was ever appended. Only proofs have this, and a build keeps none of them.
   pub readonly history: ProofOnly<List<u8>> = proof_only([]),
-
-  // These repeat what the layout says, so that most appends needn't look at it.
-  pub readonly room: Size = 0,  // How many bytes can be appended before it needs more blocks.
-  next_address: Size = 0,       // Where the next byte goes, if there's room.
-
-  // The volume keeps this, by the time that its user sets.
-  pub timeline: Timeline = Timeline(),
-
-  // The volume keeps these, by its traffic.
-  pub last_append: Size = 0,
-  pub queued_at: Size? = none,  // The file's key in the idle queue.
 }
 
 pub fn File.new() -> File { File {} }
@@ -67,9 +67,10 @@ pub fn File.trim_runway(edit self, edit free: FreeSpace, kept: Size, block_size:
 
 // How much spare space it takes to append `size` bytes, from the runway or from elsewhere.
 pub fn File.space_needed(self, size: Size, block_size: Size) -> Size {
-  proved require @is_valid(block_size) and size > 0
+  proved require @is_valid(block_size)
   claim result == @growth(size, block_size)
 
+  if size <= @room % block_size { return 0 }  // They fit in the last block, as most appends do.
   first_new = if @start == @end { @end - @end % block_size } else { @end.round_up(block_size) }
   (@end + size).round_up(block_size) - first_new
 }

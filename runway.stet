@@ -59,6 +59,10 @@ pub type Volume {
   // The time that appended bytes get. It plays no part in pace or idleness.
   time: Int = 0,
 
+  // What the traffic was when the time last moved. A file that has had an append since then has a
+  // mark for the time already, so most appends needn't look at a timeline.
+  time_began: Size = 0,
+
   // How many bytes have ever been appended. It's the clock for pace and idleness.
   traffic: Size = 0,
   round_end: Size,
@@ -285,7 +289,7 @@ pub fn Volume.append(edit self, id: FileId, bytes: [u8]) -> ignorable Size fails
     @used += file.space_needed(bytes.size, @block_size)
     file.write(edit @disk, bytes)
     proof write_spares_others(old self, id.key, file, @disk)
-    file.timeline.extend(offset, @time)
+    if file.last_append < @time_began { file.timeline.extend(offset, @time) }
     file.last_append = @traffic
     @traffic += bytes.size
   } else {

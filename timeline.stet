@@ -9,9 +9,6 @@ pub type Timeline {
   marks: Deque<Mark> = Deque(),
   marks_cut: Size = 0,  // How many have been cut off the front since `marks` was last shrunk.
 
-  // This repeats the last mark's time, so that most appends needn't look at the marks.
-  newest_time: Int = 0,
-
   // The time of the newest byte that has been dropped.
   pub readonly newest_dropped: Int? = none,
 }
@@ -34,10 +31,7 @@ pub fn Timeline.offset_of(self, time: Int, end: Size) -> Size {
 
 // Records that the bytes from `offset` on were appended at `time`.
 pub fn Timeline.extend(edit self, offset: Size, time: Int) {
-  if @marks.is_empty() or time != @newest_time {
-    @marks.push_back(Mark { time, offset })
-    @newest_time = time
-  }
+  if @marks.last()?.time != time { @marks.push_back(Mark { time, offset }) }
 }
 
 // Forgets the times of the bytes before `offset`, apart from the newest.

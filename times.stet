@@ -10,6 +10,7 @@ pub fn Volume.now(self) -> Int { @time }
 // Sets the time that appended bytes get from now on. It's in any unit, and can't go back.
 pub fn Volume.set_time(edit self, time: Int) fails Problem {
   if time < @time { fail Problem.past_time(@time) }
+  if time > @time { @time_began = @traffic }
   @time = time
 }
 

@@ -4,6 +4,9 @@ part of runway
 // The offsets `from..to` of a file, which can be given to `read`, `scan` or `pieces`.
 pub data Offsets { from: Size, to: Size }
 
+// Where a rolling append put its bytes, and how many it dropped to make room.
+pub data Appended { offset: Size, dropped: Size }
+
 // Returns the present time. It starts at 0, and only `set_time` moves it.
 pub fn Volume.now(self) -> Int { @time }
 
@@ -41,4 +44,55 @@ pub fn Volume.expire(edit self, cutoff: Int) -> ignorable Size fails Problem {
   }
 
   dropped
+}
+
+// Appends, but if that would leave under a tenth of the blocks spare, it first expires the oldest
+// times until a fifth would be. Bytes of time `cutoff` or later are protected. If the append
+// wouldn't fit even without all of the others, it drops nothing.
+pub fn Volume.append_rolling(edit self, id: FileId, bytes: [u8], cutoff: Int) -> ignorable Appended
+    fails Problem {
+  if not @files.has(id.key) { fail Problem.no_such_file }
+  if cutoff > @time { fail Problem.future_cutoff(@time) }
+
+  // Waiting until the volume is full would shred the busy files.
+  is_crowded = not bytes.is_empty() and 10 * @spare_after(id, bytes.size) < @disk.size
+  var dropped = 0
+  if is_crowded and @fits_after_expiring(id, bytes.size, cutoff) {
+    dropped = @expire_for(id, bytes.size, cutoff)
+  }
+
+  Appended { offset: @append(id, bytes), dropped }
+}
+
+// Expires one time after another, until `size` more bytes in a file would leave a fifth of the
+// blocks spare or only protected bytes remain. Returns how many bytes it dropped.
+fn Volume.expire_for(edit self, id: FileId, size: Size, cutoff: Int) -> Size fails Problem {
+  var dropped = 0
+  while 5 * @spare_after(id, size) < @disk.size
+      and @oldest_time() is some(oldest)
+      and oldest < cutoff {
+    dropped += @expire(oldest + 1)
+  }
+
+  dropped
+}
+
+// How much space would hold no data if a file had `size` more bytes. It's negative if they don't
+// fit.
+fn Volume.spare_after(self, id: FileId, size: Size) -> Int {
+  @disk.size - @used - @files.at(id.key).space_needed(size, @block_size)
+}
+
+// Whether `size` more bytes in a file would fit, if every byte from before `cutoff` were gone. It
+// only looks at files that have such bytes, and at no more of them than it has to.
+fn Volume.fits_after_expiring(self, id: FileId, size: Size, cutoff: Int) -> Bool {
+  var spare = @spare_after(id, size)
+  for entry in @by_age.iter() {
+    if spare >= 0 or entry.key.0 >= cutoff { break }
+    file = @files.at(entry.value)
+    more = if entry.value == id.key { size } else { 0 }
+    spare += file.space_before(file.offset_of(cutoff), @block_size, more)
+  }
+
+  spare >= 0
 }

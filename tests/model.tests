@@ -1,7 +1,7 @@
 // Compares a volume with a plain version that's written from SPEC.md and README.md. It uses only
 // the public calls, and leaves open which of two equal gaps a new piece is put in.
 import random
-import runway { FileId, Offsets, Problem, Usage, Volume }
+import runway { Appended, FileId, Offsets, Problem, Usage, Volume }
 
 // The plain version keeps every byte that was ever appended, and has no disk.
 data PlainFile {
@@ -25,6 +25,7 @@ type Trial {
   bytes_left_if_cut_short: Int = 0,
   reclaims_in_round: Int = 0,
   rounds_cut_short: Int = 0,
+  bytes_rolled: Int = 0,
   rng: random.Rng = random.new(1),
 }
 
@@ -267,6 +268,60 @@ fn Trial.drop_before(edit self, cutoff: Int) -> Int {
   dropped
 }
 
+// Counts the blocks that would be spare if a file had `size` more bytes.
+fn Trial.spare_after(self, which: Size, size: Size) -> Int {
+  start = @files[which].start
+  end = @files[which].history.size
+  @block_count - @data_blocks() + @blocks_touched(start, end) - @blocks_touched(start, end + size)
+}
+
+// Expects a rolling append to leave a copy of the volume just as expiring and appending leave the
+// volume itself. Those two are compared with the plain version in their turn.
+fn Trial.append_rolling(edit self, which: Size, size: Size, cutoff: Int) {
+  id = @files[which].id
+  var rolled = copy @volume, rng = copy @rng
+  bytes = rng.bytes(size)
+  if cutoff > @now {
+    expect rolled.append_rolling(id, bytes, cutoff) fails :future_cutoff(now) and now == @now
+    @adopt(rolled)
+    return
+  }
+
+  var emptied = copy self, dropped = 0
+  _ = emptied.drop_before(cutoff)
+  fits = emptied.spare_after(which, size) >= 0
+  if fits and size > 0 and @spare_after(which, size) * 10 < @block_count {
+    for time in Set.of(@files.flat_map(file => file.times[file.start..])).keys().sorted() {
+      if time >= cutoff or @spare_after(which, size) * 5 >= @block_count { break }
+      dropped += @files.sum(file => file.times[file.start..].count(other => other == time))
+      @expire(time + 1)
+    }
+  }
+
+  if fits {
+    offset = @files[which].history.size
+    expect rolled.append_rolling(id, bytes, cutoff) == Appended { offset, dropped }
+  } else {
+    expect rolled.append_rolling(id, bytes, cutoff) fails :no_space
+  }
+
+  @append(which, size)
+  @bytes_rolled += dropped
+  @adopt(rolled)
+}
+
+// Goes on with another volume, which has to have the same files, runways and pieces.
+fn Trial.adopt(edit self, take volume: Volume) {
+  for file in @files {
+    status = @volume.status(file.id)
+    expect volume.status(file.id) == status
+    expect volume.pieces(file.id, status.start, status.end)
+      == @volume.pieces(file.id, status.start, status.end)
+  }
+
+  @volume = volume
+}
+
 fn Trial.oldest_time(self) -> Int? {
   @files.filter_map(file => file.times[file.start..].min()).min()
 }
@@ -301,6 +356,7 @@ fn Trial.recreate(edit self, which: Size) {
 
   expect @volume.append(removed, "a") fails :no_such_file
   expect @volume.append(removed, "") fails :no_such_file
+  expect @volume.append_rolling(removed, "", @now + 1) fails :no_such_file
   expect @volume.drop_front(removed, 0) fails :no_such_file
   expect @volume.read(removed, 0, 0) fails :no_such_file
   expect @volume.span(removed, 1, 0) fails :no_such_file
@@ -353,6 +409,7 @@ type Step =
   | move_time(Distance)
   | find_spans(Which, Amount)
   | expire(Distance)
+  | append_rolling(Which, Amount, Distance)
 
 type BlockCount = Int where 0 <= it <= 24
 type SmallBlock = Int where 1 <= it <= 5
@@ -372,6 +429,7 @@ test "a volume agrees with the plain version" (
       :move_time(distance) => trial.move_time(distance)
       :find_spans(which, age) => trial.find_spans(which, age)
       :expire(age) => trial.expire(trial.now - age)
+      :append_rolling(which, size, age) => trial.append_rolling(which, size, trial.now - age)
     }
 
     trial.audit()
@@ -412,6 +470,29 @@ test "they still agree after a long run in which time passes" {
 
     trial.audit()
   }
+}
+
+// Some of the cutoffs protect more than the volume can hold, and some appends need most of it.
+test "they still agree after a long run of rolling appends" {
+  var rng = random.new(each(0..2)), trial = Trial(each(13, 100), each(1, 4), 8)
+  for _ in 0..800 {
+    which = rng.below(rng.between(1, 8))
+    cutoff = trial.now - rng.between(-1, rng.between(0, 80))
+    match rng.below(100) {
+      0 => trial.recreate(which)
+      1..=3 => trial.drop_front(which, rng.below(20))
+      4..=9 => trial.find_spans(which, rng.below(40))
+      10..=29 => trial.move_time(rng.below(3))
+      30..=34 => trial.append(which, rng.below(20))
+      35..=39 =>
+        trial.append_rolling(which, rng.below(trial.block_count * trial.block_size), cutoff)
+      else => trial.append_rolling(which, rng.below(7), cutoff)
+    }
+
+    trial.audit()
+  }
+
+  expect trial.bytes_rolled > 3 * trial.block_count * trial.block_size
 }
 
 // With few files, a round ends before four of its appends have had to reclaim a runway.

@@ -1,5 +1,5 @@
 // Worked examples of the calls that go by time.
-import runway { FileId, Offsets, Usage, Volume }
+import runway { Appended, FileId, Offsets, Usage, Volume }
 
 // Makes a volume of 20 blocks of 4 bytes, with three empty files.
 fn three_files() -> (Volume, FileId, FileId, FileId) {
@@ -97,4 +97,87 @@ test "expiring drops every file's bytes of earlier times, and the emptied files 
   expect volume.span(b, 2, 3) == offsets(2, 2)
   expect volume.span(b, 1, 3) fails :dropped(1)
   expect volume.span(c, 1, 3) == offsets(0, 0)
+}
+
+// Fills 17 of the 20 blocks over four times, and sets the time to 5. Returns the first file too.
+fn nearly_full() -> (Volume, FileId) {
+  var (volume, a, b, c) = three_files()
+  append_at(edit volume, 1, a, 4)
+  append_at(edit volume, 2, a, 4)
+  append_at(edit volume, 2, b, 4)
+  append_at(edit volume, 3, b, 8)
+  append_at(edit volume, 4, c, 48)
+  volume.set_time(5)
+  expect volume.usage() == usage(17, 0, 3)
+  (volume, a)
+}
+
+test "a rolling append drops nothing while a tenth is spare, and then makes a fifth spare" {
+  var (volume, a) = nearly_full()
+  expect volume.append_rolling(a, bytes(4), 5) == Appended { offset: 8, dropped: 0 }
+  expect volume.usage() == usage(18, 1, 1)
+  expect volume.append_rolling(a, bytes(4), 5) == Appended { offset: 12, dropped: 12 }
+  expect volume.usage() == usage(16, 0, 4) and volume.oldest_time() == 3
+}
+
+test "a rolling append fills the volume, and is then refused, before it drops a protected byte" {
+  var (volume, a) = nearly_full()
+  expect volume.append_rolling(a, bytes(8), 2) == Appended { offset: 8, dropped: 4 }
+  expect volume.append_rolling(a, bytes(8), 2) == Appended { offset: 16, dropped: 0 }
+  expect volume.usage() == usage(20, 0, 0)
+  expect volume.append_rolling(a, "", 5) == Appended { offset: 24, dropped: 0 }
+  expect volume.append_rolling(a, bytes(1), 2) fails :no_space
+  expect volume.append_rolling(a, bytes(1), 6) fails :future_cutoff(5)
+  expect volume.oldest_time() == 2
+}
+
+test "a rolling append drops nothing if dropping all that it may wouldn't be enough" {
+  var (volume, a) = nearly_full()
+  expect volume.append_rolling(a, bytes(33), 4) fails :no_space
+  expect volume.usage() == usage(17, 0, 3) and volume.oldest_time() == 1
+  expect volume.append_rolling(a, bytes(32), 4) == Appended { offset: 8, dropped: 20 }
+  expect volume.usage() == usage(20, 0, 0) and volume.oldest_time() == 4
+}
+
+test "a rolling append that would empty its own file counts the block that it resumes in" {
+  var volume = Volume(2, block_size: 4)
+  a = volume.create("a")
+  volume.append(a, bytes(3))
+  volume.set_time(1)
+  expect volume.append_rolling(a, bytes(6), 1) fails :no_space
+  expect held(volume, a) == offsets(0, 3)
+  expect volume.append_rolling(a, bytes(5), 1) == Appended { offset: 3, dropped: 3 }
+  expect held(volume, a) == offsets(3, 8)
+}
+
+test "a rolling append only costs the runways if it's refused for space" {
+  var (volume, a, b, _) = three_files()
+  volume.append(a, bytes(4))
+  volume.remove(b)
+  expect volume.append_rolling(b, bytes(100), 1) fails :no_such_file
+  expect volume.append_rolling(a, bytes(100), 1) fails :future_cutoff(0)
+  expect volume.append_rolling(a, "", 1) fails :future_cutoff(0)
+  expect volume.usage() == usage(1, 1, 18)
+  expect volume.append_rolling(a, bytes(100), 0) fails :no_space
+  expect volume.usage() == usage(1, 0, 19)
+}
+
+test "a tenth and a fifth of the blocks aren't rounded down" {
+  var volume = Volume(29, block_size: 1)
+  log = volume.create("log")
+  for time in 0..26 { append_at(edit volume, time, log, 1) }
+  expect volume.append_rolling(log, "x", 25) == Appended { offset: 26, dropped: 4 }
+}
+
+test "times and cutoffs can be as large or as small as any Int" {
+  var (volume, a, _, _) = three_files()
+  (earliest, latest) = (Int.min_value(), Int.max_value())
+  expect volume.set_time(earliest) fails :past_time(0)
+  append_at(edit volume, latest - 1, a, 80)
+  volume.set_time(latest)
+  expect volume.expire(earliest) == 0
+  expect volume.append_rolling(a, "x", earliest) fails :no_space
+  expect volume.span(a, earliest, latest) == offsets(0, 80)
+  expect volume.append_rolling(a, "x", latest) == Appended { offset: 80, dropped: 80 }
+  expect volume.span(a, latest, latest) == offsets(80, 80) and volume.oldest_time() == latest
 }

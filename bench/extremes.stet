@@ -7,7 +7,7 @@ fn check(holds: Bool, what: Str) {
   if not holds { panic("expected that {what}") }
 }
 
-fn main() {
+fn shred_a_full_volume() {
   var volume = Volume(2 * file_count, block_size: 4)
   logs = List.filled_by(file_count, number => volume.create("device {number}"))
   for log in logs { volume.append(log, "abcd") }
@@ -45,4 +45,43 @@ fn main() {
   check(volume.usage() == all_free, "every block is free again")
   volume.append(shredded, List.filled(8 * file_count, u8(0)))
   check(volume.status(shredded).piece_count == 1, "the free blocks have merged")
+}
+
+// Gives every append a time of its own. The volume has space for four from each file.
+fn roll_through_many_files() {
+  block_count = 4 * file_count
+  var volume = Volume(block_count, block_size: 4)
+  logs = List.filled_by(file_count, number => volume.create("device {number}"))
+  for time in 0..block_count {
+    volume.set_time(time)
+    appended = volume.append_rolling(logs[time % file_count], "abcd", cutoff: 0)
+    check(appended.dropped == 0, "nothing is dropped while everything is protected")
+  }
+
+  // The volume is full, and each append has just one unprotected time to take its place from.
+  for time in block_count..block_count + file_count {
+    volume.set_time(time)
+    log = logs[time % file_count]
+    cutoff = time - block_count + 1
+    is_refused = {
+      volume.append_rolling(log, "abcde", cutoff)
+      false
+    } catch :no_space {
+      true
+    }
+
+    check(is_refused, "one unprotected block isn't enough for two")
+    check(volume.append_rolling(log, "abcd", cutoff).dropped == 4, "the oldest block is dropped")
+  }
+
+  now = volume.now()
+  appended = volume.append_rolling(logs[0], "abcd", cutoff: now)
+  check(appended.dropped == 4 * (block_count / 5 + 1), "one append makes a fifth spare")
+  volume.expire(now)
+  check(volume.usage().data_blocks == 2 and volume.oldest_time() == now, "only the present is left")
+}
+
+fn main() {
+  shred_a_full_volume()
+  roll_through_many_files()
 }

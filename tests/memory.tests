@@ -36,3 +36,46 @@ test "they take little memory however their data goes, even if some of it stays"
     if is_removed { volume.remove(log) }
   }))
 }
+
+const time_count = 300_000
+
+test "times take no memory once their bytes are gone, or if they never had any" {
+  way = each("rolling", "expire", "drop_front", "no appends")
+  tasks.isolated(limits: limits, () => {
+    var volume = Volume(100, block_size: 2)
+    log = volume.create("log")
+    for time in 0..time_count {
+      volume.set_time(time)
+      match way {
+        "rolling" => volume.append_rolling(log, "a", cutoff: time)
+        "expire" => {
+          volume.append(log, "a")
+          volume.expire(time)
+        }
+        "drop_front" => volume.drop_front(log, volume.append(log, "a"))
+        else => {}
+      }
+    }
+
+    expect volume.status(log).end == if way == "no appends" { 0 } else { time_count }
+  })
+}
+
+test "files that once held many times take little memory after those are dropped" {
+  bytes_left = each(0, 1)
+  tasks.isolated(limits: limits, () => {
+    times_each = time_count / file_count
+    var volume = Volume(times_each + file_count, block_size: 2)
+    for number in 0..file_count {
+      log = volume.create("log {number}")
+      for _ in 0..times_each {
+        volume.set_time(volume.now() + 1)
+        volume.append(log, "a")
+      }
+
+      volume.drop_front(log, times_each - bytes_left)
+    }
+
+    expect volume.usage().data_blocks == file_count * bytes_left
+  })
+}

@@ -2,7 +2,17 @@
 import cores
 import runway { FileId, Volume }
 
-locked port Logs = Volume { create, append, drop_front, read }
+locked port Logs = Volume {
+  create,
+  append,
+  drop_front,
+  read,
+  now,
+  set_time,
+  append_rolling,
+  span,
+  status,
+}
 
 // Appends to a file of its own and to a common one, and returns where its common lines went.
 fn log_alarms(device: Int, common: FileId) -> List<Int> {
@@ -28,6 +38,37 @@ test "appenders on several cores lose nothing, in whatever order they run" {
       for alarm, offset in offsets[device] {
         expect Logs.read(common, offset, offset + 4) == "{device}:{alarm};".bytes
       }
+    }
+  }
+}
+
+// Logs a line at each of the times 1 to 4, or later if another device has moved the time on.
+// Returns how many bytes it dropped.
+fn roll_alarms(device: Int, log: FileId) -> Int {
+  var dropped = 0
+  for time in 1..=4 {
+    Logs.set_time(time) catch :past_time(_) {}
+    dropped += Logs.append_rolling(log, "{device}:{time};", cutoff: time).dropped
+  }
+
+  dropped
+}
+
+// The 12 lines fit, but only just, and the 12 blocks of time 0 have to make way for them.
+test "rolling appenders on several cores account for every byte, in whatever order they run" {
+  with Logs = Volume(14, block_size: 4) {
+    logs = [0, 1, 2].map(device => Logs.create("device {device}"))
+    for log in logs { _ = Logs.append(log, "x".repeat(16)) }
+    dropped = simulate(only: [], () => {
+      cores.map([0, 1, 2], device => roll_alarms(device, logs[device]))
+    })
+
+    expect dropped.sum() == logs.sum(log => Logs.status(log).start)
+    for device, log in logs {
+      start = Logs.status(log).start
+      lines = "{device}:1;{device}:2;{device}:3;{device}:4;"
+      expect 16 <= start and Logs.read(log, start, 32) == lines.bytes[start - 16..]
+      expect Logs.span(log, Logs.now(), 5).from <= 28
     }
   }
 }

@@ -61,5 +61,5 @@ None.
 - A tenth and a fifth of the blocks aren't rounded: of 25 blocks, 2 are less than a tenth.
 - A rolling append expires a time even if that frees no block, and even if it would fit without.
 - A rolling append that's refused for its file or its cutoff reclaims no runway.
-- A rolling append can end a round, as any append can, and that visits every file. Rule 12 counts
-  that cost as shared among the round's appends.
+- A rolling append can end a round, as any append can, and that one call may visit every file. Rule
+  12 counts that cost as shared among the round's appends.

@@ -245,6 +245,10 @@ pub fn File.end_round(edit self, edit free: FreeSpace, least_goal: Size, block_s
   @end_before_round = @end
 }
 
+// Whether the file has no bytes, no goal and no append in this round. The end of a round leaves
+// such a file as it is, unless the least goal is a block.
+pub fn File.is_dormant(self) -> Bool { @start == @end and @goal == 0 and @end == @end_before_round }
+
 // The least goal that a round leaves this file, if it leaves others `usual`. Files that have yet to
 // write a block get none, since their runways would scatter the spare space in single blocks.
 pub fn File.least_goal(self, usual: Size, block_size: Size) -> Size {

@@ -71,6 +71,10 @@ pub type Volume {
   reclaim_count: Size = 0,
   earliest_round_end: Size = 0,
 
+  // Has each file that isn't dormant, and any that has become so since the last round ended.
+  awake: Set<Id<File>> = Set(),
+  goals: Size = 0,  // The sum of the files' goals.
+
   // Has each file that has a runway, under the time of one of its appends. Later appends leave the
   // entry alone, to stay fast, so it's brought up to date when it reaches the front.
   idle_queue: SortedMap<Size, Id<File>> = SortedMap(),
@@ -97,7 +101,14 @@ pub type Volume {
       == Int(0 <= address < @disk.size)
   }
   claim @free.total + @files.by_id.values.sum(file => file.layout.size()) == @disk.size
-  claim @used == @data_size()
+  claim @used == @data_size() and @goals == @total_goal()
+  claim every key: Id<File> {
+    if @files.get(key) is some(file) {
+      file.is_dormant() or @awake.has(key)
+    } else {
+      not @awake.has(key)
+    }
+  }
 
   // The next append is later than any so far.
   claim every key: Id<File> {
@@ -192,6 +203,8 @@ pub fn Volume.remove(edit self, id: FileId) fails Problem {
 
   if file.start < file.end { @used -= file.space_before(file.end, @block_size) }
   file.drop_front(edit @free, file.end, @block_size)
+  @goals -= file.goal
+  _ = @awake.swap_remove(id.key)
   if file.queued_at is some(time) { _ = @idle_queue.remove(time) }
   if file.timeline.oldest() is some(time) { _ = @by_age.remove((time, id.key.number())) }
 }
@@ -495,10 +508,16 @@ fn Volume.append_past_runway(edit self, id: FileId, bytes: [u8]) {
   claim @files.at(id.key).has_full_runway(@free, @block_size)
 
   edit file = @files.at(id.key)
-  if file.start == file.end { _ = @by_age.put((@time, id.key.number()), id.key) }
+  if file.start == file.end {
+    _ = @awake.add(id.key)
+    _ = @by_age.put((@time, id.key.number()), id.key)
+  }
+
   file.timeline.extend(file.end, @time)
   @used += file.space_needed(bytes.size, @block_size)
+  old_goal = file.goal
   file.grow_and_write(edit @free, edit @disk, bytes, @block_size)
+  @goals += file.goal - old_goal
   proof write_spares_others(old self, id.key, file, @disk)
   file.last_append = @traffic
   if file.queued_at is none {
@@ -576,7 +595,7 @@ fn Volume.end_round(edit self) {
   @halve_quiet_goals(least_goal)
 
   // Nothing has been written since that pass, so each further one halves every goal.
-  while @files.by_id.values.sum(file => file.goal) > most_total_goal {
+  while @goals > most_total_goal {
     decreases @total_goal()
     invariant @is_all_silent() and @files.by_id.size() == file_count
     invariant @only_cut_to_goals(old self) and @has_goals_of_at_least(least_goal)
@@ -608,28 +627,36 @@ fn Volume.halve_quiet_goals(edit self, least_goal: Size) {
     }
   }
 
-  for position in 0..@files.by_id.size() {
+  // A round that's cut short can't pay for visiting any number of dormant files. While they're few,
+  // as they are if the least goal is a block, it's faster to go through all of the files in order.
+  skips_dormant = least_goal == 0 and @files.by_id.size() > 2 * @awake.size
+  keys = if skips_dormant { @awake.keys() } else { @files.by_id.ids() }
+  for position, key in keys {
     invariant @changed_only(none, old self) and @data_size() == (old self).data_size()
     invariant @only_cut_to_goals(old self)
     invariant if follows_a_pass {
       @total_goal() <= (old self).total_goal()
         and (@total_goal() < (old self).total_goal()
-          or (old @files).by_id.values[..position].sum(file => file.goal) <= least_goal * position)
+          or every done in keys[..position] { (old self).files.at(done).goal <= least_goal })
     }
 
-    invariant every key: Id<File> {
-      if @files.get(key) is some(file) {
-        if @files.by_id.position_of(key) < position {
+    invariant every other: Id<File> {
+      if @files.get(other) is some(file) {
+        if keys[..position].has(other) {
           file.least_goal(least_goal, @block_size) <= file.goal
-            and file.goal <= max((old self).files.at(key).goal, least_goal)
+            and file.goal <= max((old self).files.at(other).goal, least_goal)
             and file.is_silent()
         } else {
-          identical(file, (old self).files.at(key))
+          identical(file, (old self).files.at(other))
         }
       }
     }
 
-    @files.at(@files.by_id.id_at(position)).end_round(edit @free, least_goal, @block_size)
+    edit file = @files.at(key)
+    (was_dormant, old_goal) = (file.is_dormant(), file.goal)
+    file.end_round(edit @free, least_goal, @block_size)
+    @goals += file.goal - old_goal
+    if file.is_dormant() { _ = @awake.swap_remove(key) } else if was_dormant { _ = @awake.add(key) }
   }
 }
 

@@ -81,7 +81,21 @@ fn roll_through_many_files() {
   check(volume.usage().data_blocks == 2 and volume.oldest_time() == now, "only the present is left")
 }
 
+// Rounds are cut short every few appends here, so they mustn't visit the files that are dormant.
+fn roll_among_emptied_files() {
+  var volume = Volume(100, block_size: 4)
+  logs = List.filled_by(file_count, number => volume.create("device {number}"))
+  for time in 0..10 * file_count {
+    volume.set_time(time)
+    log = if time < file_count { logs[time] } else { logs[time % 10] }
+    volume.append_rolling(log, "abcd", cutoff: time)
+  }
+
+  check(80 <= volume.usage().data_blocks <= 90, "the newest times are kept")
+}
+
 fn main() {
   shred_a_full_volume()
   roll_through_many_files()
+  roll_among_emptied_files()
 }

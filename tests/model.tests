@@ -512,6 +512,23 @@ test "they still agree when many empty files make rounds long enough to be cut s
   expect trial.rounds_cut_short > 0
 }
 
+// The least goal is a block just when the volume is nearly empty, so the emptied files keep losing
+// their goals and getting them back.
+test "they still agree when most files have been emptied, and some of them speak again" {
+  var rng = random.new(each(0..3)), trial = Trial(100, each(1, 3), 40)
+  for _ in 0..1000 {
+    which = if rng.below(10) == 0 { rng.below(40) } else { rng.below(3) }
+    trial.move_time(1)
+    match rng.below(100) {
+      0 => trial.recreate(which)
+      1..=10 => trial.expire(trial.now - rng.below(40))
+      else => trial.append(which, rng.below(4 * trial.block_size))
+    }
+
+    trial.audit()
+  }
+}
+
 // The other volumes are too small for a goal to pass a few dozen blocks.
 test "they still agree when runways are thousands of blocks long" {
   var rng = random.new(each(0..2)), trial = Trial(30_000, 1, 3), largest_goal = 0

@@ -1,17 +1,18 @@
 import system { FakeLog, FakeStdout }
 
-test "each device's last day takes one seek, and its runways suit its pace" {
+test "each device's last day takes a seek or two, and the oldest days have made way for it" {
   var stdout = FakeStdout.new()
   code = with Console = edit stdout, Log = FakeLog.new() { main() }
   expect code == 0
   expect stdout.out.utf8_lossy() == """
-    router: day 7 has 1440 alarms at 250560..292320
-      1 seek, runways of 256 blocks
-    switch: day 7 has 144 alarms at 25056..29232
-      1 seek, runways of 16 blocks
-    sensor: day 7 has 4 alarms at 696..812
+    router: day 14 has 1440 alarms at 548640..591840
+      2 seeks, runways of 64 blocks
+    switch: day 14 has 144 alarms at 54864..59184
+      2 seeks, runways of 4 blocks
+    sensor: day 14 has 4 alarms at 1524..1644
       1 seek, runways of 1 block
-    day 1 is gone: the file has nothing before offset 167040
+    the oldest alarm is from day 5
+    day 1 is gone: the file has lost bytes from as late as time 6479
 
     """
 }

@@ -3,7 +3,7 @@ import ./proofs/blocks { aligned_multiple, aligned_sum, block_end, block_start, 
 import ./free_space { FreeSpace }
 import ./layout { Layout, Piece }
 import ./pace
-import ./timeline { Timeline }
+import ./timeline { Timeline, count_before }
 
 // The file's bytes are at `start..end`, and the layout covers the blocks that they touch. Any
 // blocks that it has beyond those are the runway, which is always the tail of the last piece.
@@ -46,7 +46,12 @@ pub fn File.runway(self, block_size: Size) -> Piece? {
 }
 
 // The offset of the first byte still held whose time is `time` or later, or else the file's end.
-pub fn File.offset_of(self, time: Int) -> Size { @timeline.offset_of(time, @end) }
+pub fn File.offset_of(self, time: Int) -> Size {
+  proved require @matches_timeline()
+  claim result == @start_after_expiring(time)
+
+  @timeline.offset_of(time, @end)
+}
 
 // Frees whatever the runway has beyond its first `kept` bytes.
 pub fn File.trim_runway(edit self, edit free: FreeSpace, kept: Size, block_size: Size) {
@@ -274,6 +279,19 @@ pub spec fn File.is_valid(self, block_size: Int) -> Bool {
     } else {
       @room_matches_layout() and @layout.last().offset < @end and @starts_in_first_block(block_size)
     }
+}
+
+// Whether the timeline has a time for each byte, and knows which have been dropped.
+pub spec fn File.matches_timeline(self) -> Bool {
+  @timeline.start() == @start and @timeline.times.size == @end
+}
+
+// The time of the file's first byte, or none if it has none left.
+pub spec fn File.oldest_time(self) -> Int? { @timeline.times.get(@start) }
+
+// Where the file would start, if its bytes from before `cutoff` were gone.
+pub spec fn File.start_after_expiring(self, cutoff: Int) -> Int {
+  max(@start, count_before(@timeline.times, cutoff))
 }
 
 // Whether the file has had no append in this round.

@@ -10,6 +10,7 @@ import ./file { File }
 import ./free_space { FreeSpace }
 import ./layout
 import ./pace
+import ./timeline { count_before, repeated }
 
 // Refers to a file until it's removed. Use it only with the volume that it came from.
 pub type FileId { key: Id<File> }
@@ -140,6 +141,30 @@ pub type Volume {
       first.last_append != time and first.last_append != second.last_append
     }
   }
+
+  // Each byte has a time, which isn't in the future.
+  claim every key: Id<File> {
+    if @files.get(key) is some(file) {
+      file.matches_timeline()
+        and if file.timeline.times.last() is some(newest) {
+          newest <= @time and (newest == @time or file.last_append < @time_began)
+        }
+    }
+  }
+  // The index by age has just the files that hold a byte, each under the time of its oldest.
+  claim @by_age.is_valid()
+  claim every key: Id<File> {
+    if @files.get(key) is some(file) and file.oldest_time() is some(time) {
+      @by_age.value_of((time, key.number())) == key
+    }
+  }
+  claim every time: Int, number: u64 {
+    if @by_age.value_of((time, number)) is some(key) {
+      key.number() == number and @files.get(key) is some(file) and file.oldest_time() == time
+    }
+  }
+
+  claim every method except [set_time] { @time == old @time }
   claim every method {
     @disk.size == old @disk.size and @block_size == old @block_size
   }
@@ -171,7 +196,7 @@ pub fn Volume.create(edit self, name: Str) -> FileId fails Problem {
   claim succeeds == ((old self).find(name) is none)
   claim if succeeds {
     (old self).contents(result) is none
-      and @contents(result) == Contents { start: 0, history: [], last_append: 0 }
+      and @contents(result) == Contents { start: 0, history: [], times: [], last_append: 0 }
       and @changed_only(result, old self)
   } else {
     @changed_only(none, old self)
@@ -302,7 +327,7 @@ pub fn Volume.append(edit self, id: FileId, bytes: [u8]) -> ignorable Size fails
     @used += file.space_needed(bytes.size, @block_size)
     file.write(edit @disk, bytes)
     proof write_spares_others(old self, id.key, file, @disk)
-    if file.last_append < @time_began { file.timeline.extend(offset, @time) }
+    file.timeline.extend(offset, bytes.size, @time, is_marked: file.last_append >= @time_began)
     file.last_append = @traffic
     @traffic += bytes.size
   } else {
@@ -513,7 +538,7 @@ fn Volume.append_past_runway(edit self, id: FileId, bytes: [u8]) {
     _ = @by_age.put((@time, id.key.number()), id.key)
   }
 
-  file.timeline.extend(file.end, @time)
+  file.timeline.extend(file.end, bytes.size, @time)
   @used += file.space_needed(bytes.size, @block_size)
   old_goal = file.goal
   file.grow_and_write(edit @free, edit @disk, bytes, @block_size)
@@ -631,6 +656,7 @@ fn Volume.halve_quiet_goals(edit self, least_goal: Size) {
   // as they are if the least goal is a block, it's faster to go through all of the files in order.
   skips_dormant = least_goal == 0 and @files.by_id.size() > 2 * @awake.size
   keys = if skips_dormant { @awake.keys() } else { @files.by_id.ids() }
+  proof some_goal_is_above(self, least_goal)
   for position, key in keys {
     invariant @changed_only(none, old self) and @data_size() == (old self).data_size()
     invariant @only_cut_to_goals(old self)
@@ -662,12 +688,18 @@ fn Volume.halve_quiet_goals(edit self, least_goal: Size) {
 
 // The rest of this file defines the terms that the claims use, and isn't compiled.
 
-// What claims take a file to be. Its history is all that was ever appended, dropped or not.
-pub spec data Contents { start: Int, history: List<u8>, last_append: Int }
+// What claims take a file to be. Its history is all that was ever appended, dropped or not, and
+// `times` says when each of those bytes was.
+pub spec data Contents { start: Int, history: List<u8>, times: List<Int>, last_append: Int }
 
 pub spec fn Volume.contents(self, id: FileId) -> Contents? {
   file = try @files.get(id.key)
-  Contents { start: file.start, history: file.history, last_append: file.last_append }
+  Contents {
+    start: file.start,
+    history: file.history,
+    times: file.timeline.times,
+    last_append: file.last_append,
+  }
 }
 
 // The size of a file's runway, in bytes.
@@ -735,8 +767,12 @@ pub spec fn Volume.changed_only(self, id: FileId?, before: Volume) -> Bool {
 // Whether all that has happened since `before` is that `id` got `bytes`, and so is the least idle.
 pub spec fn Volume.only_appended(self, id: FileId, bytes: [u8], before: Volume) -> Bool {
   before.contents(id) is some(was)
-    and @contents(id)
-      == Contents { start: was.start, history: was.history + bytes, last_append: before.traffic }
+    and @contents(id) == Contents {
+      start: was.start,
+      history: was.history + bytes,
+      times: was.times + repeated(before.time, bytes.size),
+      last_append: before.traffic,
+    }
     and @changed_only(id, before)
 }
 

@@ -11,32 +11,69 @@ pub type Timeline {
 
   // The time of the newest byte that has been dropped.
   pub readonly newest_dropped: Int? = none,
+
+  // The time of every byte that was ever appended. Only proofs have this.
+  pub readonly times: ProofOnly<List<Int>> = proof_only([]),
+}
+  claim never_go_back(@times) and @has_right_marks()
+  claim 0 <= @start() <= @times.size
+  claim @newest_dropped == @times.get(@start() - 1)
+
+pub fn Timeline.new() -> Timeline {
+  claim result.times == [] and result.start() == 0
+
+  Timeline {}
 }
 
-pub fn Timeline.new() -> Timeline { Timeline {} }
-
 // Returns the time of the first byte still held, or none if there isn't one.
-pub fn Timeline.oldest(self) -> Int? { @marks.first()?.time }
+pub fn Timeline.oldest(self) -> Int? {
+  claim result == @times.get(@start())
+
+  @marks.first()?.time
+}
 
 // Returns the offset of the first byte still held whose time is `time` or later, or else `end`.
 pub fn Timeline.offset_of(self, time: Int, end: Size) -> Size {
+  proved require end == @times.size
+  claim result == max(@start(), count_before(@times, time))
+
   var low = 0, high = @marks.size
   while low < high {
+    invariant low == 0 or @marks[low - 1].time < time
+    invariant high == @marks.size or @marks[high].time >= time
+
     middle = (low + high) / 2
     if @marks[middle].time < time { low = middle + 1 } else { high = middle }
   }
 
+  spec found = @end_of_mark(low - 1)
+  proof marks_ascend(self, low - 1)
+  prove low == 0 or (found > @start() and @times[found - 1] < time)
+  prove found == @times.size or @times[found] >= time
   @marks.get(low)?.offset else end
 }
 
-// Records that the bytes from `offset` on were appended at `time`.
-pub fn Timeline.extend(edit self, offset: Size, time: Int) {
-  if @marks.last()?.time != time { @marks.push_back(Mark { time, offset }) }
+// Records that `size` bytes were appended at `offset`. If the caller knows that the last mark
+// already has their time, this does nothing at run time.
+pub fn Timeline.extend(edit self, offset: Size, size: Size, time: Int, is_marked: Bool = false) {
+  proved require offset == @times.size and size > 0 and (@times.last() else time) <= time
+  proved require if is_marked { @start() < offset and @times.last() == time }
+  claim @times == old @times + repeated(time, size) and @start() == (old self).start()
+
+  if not is_marked and @marks.last()?.time != time { @marks.push_back(Mark { time, offset }) }
+  @times = proof_only(@times + repeated(time, size))
 }
 
 // Forgets the times of the bytes before `offset`, apart from the newest.
 pub fn Timeline.drop_front(edit self, offset: Size, end: Size) {
+  proved require @start() <= offset <= end and end == @times.size
+  claim @start() == offset and @times == old @times
+
   while @marks.first() is some(first) and first.offset < offset {
+    decreases offset - @start()
+    invariant @has_right_marks() and @start() <= offset
+    invariant @newest_dropped == @times.get(@start() - 1)
+
     @newest_dropped = first.time
     if offset < (@marks.get(1)?.offset else end) {
       @marks[0].offset = offset
@@ -51,4 +88,58 @@ pub fn Timeline.drop_front(edit self, offset: Size, end: Size) {
     @marks.shrink_to_fit()
     @marks_cut = 0
   }
+}
+
+// The rest of this file defines the terms that the claims use, and isn't compiled.
+
+// The offset of the first byte still held, or else the file's end.
+pub spec fn Timeline.start(self) -> Int { @end_of_mark(-1) }
+
+spec fn Timeline.end_of_mark(self, i: Int) -> Int { @marks.get(i + 1)?.offset else @times.size }
+
+// Whether each mark has some bytes, and the first and last of those have its time.
+spec fn Timeline.has_right_marks(self) -> Bool {
+  every i in 0..@marks.size {
+    @marks[i].offset < @end_of_mark(i) <= @times.size
+      and @times[@marks[i].offset] == @marks[i].time
+      and @times[@end_of_mark(i) - 1] == @marks[i].time
+  }
+}
+
+pub spec fn never_go_back(times: [Int]) -> Bool {
+  opaque
+
+  every j in 0..times.size {
+    every i in 0..j { times[i] <= times[j] }
+  }
+}
+
+// How many of a file's bytes, dropped or not, are from before `time`. They're its first ones.
+pub spec fn count_before(times: [Int], time: Int) -> Int {
+  opaque
+
+  claim 0 <= result <= times.size
+  claim if never_go_back(times) {
+    every offset in 0..times.size { (offset < result) == (times[offset] < time) }
+  }
+
+  times.find_where(other => other >= time) else times.size
+}
+
+pub spec fn repeated(time: Int, count: Int) -> List<Int> {
+  opaque
+
+  decreases count
+  claim result.size == max(count, 0)
+  claim every i in 0..result.size { result[i] == time }
+
+  if count <= 0 { [] } else { repeated(time, count - 1) + [time] }
+}
+
+proof fn marks_ascend(timeline: Timeline, i: Int) {
+  require -1 <= i < timeline.marks.size
+  decreases i + 1
+  claim timeline.end_of_mark(i) > timeline.start() + i or i == -1
+
+  if i >= 0 { marks_ascend(timeline, i - 1) }
 }

@@ -12,17 +12,56 @@ pub fn Volume.now(self) -> Int { @time }
 
 // Sets the time that appended bytes get from now on. It's in any unit, and can't go back.
 pub fn Volume.set_time(edit self, time: Int) fails Problem {
+  claim if time < old @time {
+    fails :past_time(now) and now == @time and identical(self, old self)
+  } else {
+    succeeds and identical(self, Volume { ..old self, time, time_began: @time_began })
+  }
+
   if time < @time { fail Problem.past_time(@time) }
   if time > @time { @time_began = @traffic }
   @time = time
 }
 
 // Returns the oldest time of any byte still held, or none if there are no bytes.
-pub fn Volume.oldest_time(self) -> Int? { (try @by_age.first()).key.0 }
+pub fn Volume.oldest_time(self) -> Int? {
+  claim every id: FileId, offset: Int {
+    if @time_of(id, offset) is some(time) { result is some(oldest) and oldest <= time }
+  }
+
+  claim if result is some(oldest) {
+    any id: FileId {
+      @contents(id) is some(file) and @time_of(id, file.start) == oldest
+    }
+  }
+
+  first = try @by_age.first()
+  spec oldest_file = FileId { key: first.value }
+  prove @contents(oldest_file) is some(file) and @time_of(oldest_file, file.start) == first.key.0
+  first.key.0
+}
 
 // Finds a file's bytes whose time is at least `from` and less than `to`. If there are none, the
 // range is empty, at the first later byte or else at the file's end.
 pub fn Volume.span(self, id: FileId, from: Int, to: Int) -> Offsets fails Problem {
+  claim terminates
+
+  // It's refused rather than leave out a byte that has been dropped.
+  claim succeeds
+    == (@contents(id) is some(file)
+      and from <= to
+      and every offset in 0..file.start { file.times[offset] < from })
+
+  // The bytes before it are just the earlier ones, and those after it are just the later ones.
+  claim if succeeds {
+    @contents(id) is some(file)
+      and @has_range(id, result.from, result.to)
+      and every offset in 0..file.history.size {
+        (offset < result.from) == (file.times[offset] < from)
+          and (offset >= result.to) == (file.times[offset] >= to)
+      }
+  }
+
   file = @files.get(id.key) else fail Problem.no_such_file
   if to < from { fail Problem.backward_range }
   if file.timeline.newest_dropped is some(time) and time >= from { fail Problem.dropped(time) }
@@ -95,4 +134,12 @@ fn Volume.fits_after_expiring(self, id: FileId, size: Size, cutoff: Int) -> Bool
   }
 
   spare >= 0
+}
+
+// The rest of this file defines the terms that the claims use, and isn't compiled.
+
+// The time of a file's byte, or none if the volume doesn't hold that byte.
+pub spec fn Volume.time_of(self, id: FileId, offset: Int) -> Int? {
+  file = try @contents(id)
+  if offset < file.start { none } else { file.times.get(offset) }
 }

@@ -132,3 +132,14 @@ proof fn pieces_are_apart(volume: Volume, a: FileId, first: Piece, b: FileId, se
     }
   }
 }
+
+// If the goals add up to more than `least` for each file, then one of them is larger than that.
+proof fn some_goal_is_above(volume: Volume, least: Size) {
+  claim if volume.total_goal() > least * volume.files.by_id.size() {
+    any key: Id<File> { volume.files.get(key) is some(file) and file.goal > least }
+  }
+
+  if volume.files.by_id.values.find_where(file => file.goal > least) is some(position) {
+    prove volume.files.at(volume.files.by_id.id_at(position)).goal > least
+  }
+}

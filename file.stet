@@ -366,6 +366,13 @@ pub spec fn File.data_size(self, block_size: Int) -> Int {
   space_touched(@start, @end, block_size)
 }
 
+// What that would be if its bytes from before `cutoff` were gone, and `more` had been appended.
+pub spec fn File.data_size_after_expiring(self, cutoff: Int, more: Int, block_size: Int) -> Int {
+  require block_size > 0
+
+  space_touched(@start_after_expiring(cutoff), @end + more, block_size)
+}
+
 // The size of the blocks that the offsets `from..to` touch.
 pub spec fn space_touched(from: Int, to: Int, block_size: Int) -> Int {
   require block_size > 0, from >= 0

@@ -369,6 +369,17 @@ pub fn Volume.drop_front(edit self, id: FileId, offset: Int) fails Problem {
     key == id.key or identical(@files.get(key), (old self).files.get(key))
   }
 
+  // The sums over all of the files change as this one does.
+  claim if succeeds and before is some(was) {
+    @held_size() == (old self).held_size() - max(offset - was.start, 0)
+  }
+
+  claim every cutoff: Int {
+    if before is some(was) and offset <= was.start_after_expiring(cutoff) {
+      @data_size_after_expiring(cutoff) == (old self).data_size_after_expiring(cutoff)
+    }
+  }
+
   edit file = @files.get(id.key) else fail Problem.no_such_file
   if offset > file.end { fail Problem.past_end(file.end) }
   if offset <= file.start { return }

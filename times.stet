@@ -71,13 +71,58 @@ pub fn Volume.span(self, id: FileId, from: Int, to: Int) -> Offsets fails Proble
 // Drops every file's bytes of times before `cutoff`, as `drop_front` would. Returns how many there
 // were.
 pub fn Volume.expire(edit self, cutoff: Int) -> ignorable Size fails Problem {
+  claim terminates
+  claim if cutoff > @time {
+    fails :future_cutoff(now) and now == @time and identical(self, old self)
+  } else {
+    succeeds and result == (old self).held_size() - @held_size() and @only_dropped(old self)
+  }
+
+  // It keeps just the bytes of the cutoff's time or later.
+  claim if succeeds {
+    every id: FileId {
+      if (old self).files.get(id.key) is some(was) {
+        @files.at(id.key).start == was.start_after_expiring(cutoff)
+      }
+    }
+  }
+
+  claim every later: Int {
+    if later >= cutoff {
+      @data_size_after_expiring(later) == (old self).data_size_after_expiring(later)
+    }
+  }
+
+  // A file keeps its runway, unless it has no bytes left.
+  claim every id: FileId {
+    if @files.get(id.key) is some(file) and file.start < file.end {
+      @runway_of(id) == (old self).runway_of(id)
+    }
+  }
+
   if cutoff > @time { fail Problem.future_cutoff(@time) }
 
   var dropped = 0
   while @by_age.first() is some(oldest) and oldest.key.0 < cutoff {
+    decreases @held_size()
+    invariant dropped == (old self).held_size() - @held_size() and @only_dropped(old self)
+    invariant every id: FileId {
+      if @files.get(id.key) is some(file) {
+        file.start <= (old self).files.at(id.key).start_after_expiring(cutoff)
+          and (file.start == file.end or @runway_of(id) == (old self).runway_of(id))
+      }
+    }
+
+    invariant every later: Int {
+      if later >= cutoff {
+        @data_size_after_expiring(later) == (old self).data_size_after_expiring(later)
+      }
+    }
+
     id = FileId { key: oldest.value }
     file = @files.at(id.key)
     offset = file.offset_of(cutoff)
+    prove offset > file.start
     dropped += offset - file.start
     @drop_front(id, offset)
   }
@@ -142,4 +187,29 @@ fn Volume.fits_after_expiring(self, id: FileId, size: Size, cutoff: Int) -> Bool
 pub spec fn Volume.time_of(self, id: FileId, offset: Int) -> Int? {
   file = try @contents(id)
   if offset < file.start { none } else { file.times.get(offset) }
+}
+
+// How many bytes can still be read, in all of the files.
+pub spec fn Volume.held_size(self) -> Int {
+  claim result >= 0
+
+  @files.by_id.values.sum(file => max(file.end - file.start, 0))
+}
+
+// Whether all that has happened to any file since `before` is that some of its front was dropped.
+pub spec fn Volume.only_dropped(self, before: Volume) -> Bool {
+  every id: FileId {
+    if before.contents(id) is some(was) {
+      @contents(id) is some(file)
+        and file == Contents { ..was, start: file.start }
+        and file.start >= was.start
+    } else {
+      @contents(id) is none
+    }
+  }
+}
+
+// The size of the blocks that would hold data, if every byte from before `cutoff` were gone.
+spec fn Volume.data_size_after_expiring(self, cutoff: Int) -> Int {
+  @files.by_id.values.sum(file => file.data_size_after_expiring(cutoff, 0, @block_size))
 }

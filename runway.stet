@@ -2,11 +2,11 @@
 
 pub module
 
-part times, proofs/rules, proofs/volume
+part times, proofs/rules, proofs/volume, proofs/expiring
 
 import idmap { Id, NamedIdMap }
 import sorted { SortedMap }
-import ./file { File }
+import ./file { File, space_touched }
 import ./free_space { FreeSpace }
 import ./layout
 import ./pace
@@ -295,6 +295,11 @@ pub fn Volume.append(edit self, id: FileId, bytes: [u8]) -> ignorable Size fails
     @changed_only(none, old self)
   }
 
+  claim if succeeds {
+    @held_size() == (old self).held_size() + bytes.size
+      and @disk.size - @data_size() == (old self).spare_with(id, bytes.size)
+  }
+
   // Another file loses its runway just when those of all the idler files wouldn't be enough.
   // Otherwise it keeps all of it, unless a round ends and its goal shrinks.
   claim every other: FileId {
@@ -466,7 +471,7 @@ fn Volume.bytes_in(self, piece: Piece) -> [u8] { @disk[piece.address..piece.addr
 // Reclaims runways until there's enough free space for `size` bytes that a file has no room for.
 fn Volume.make_space(edit self, id: FileId, size: Size) fails Problem {
   proved require @files.get(id.key) is some(file) and size > file.room
-  claim @changed_only(none, old self) and @runway_of(id) == 0
+  claim @changed_only(none, old self) and @has_totals_of(old self) and @runway_of(id) == 0
   claim succeeds == (old self).could_hold(id, size)
   claim if succeeds { @round_end == (old self).round_end_after(id, size) }
   claim if succeeds {
@@ -507,9 +512,7 @@ fn Volume.make_space(edit self, id: FileId, size: Size) fails Problem {
       }
     }
 
-    invariant @changed_only(none, old self)
-      and @runway_of(id) == 0
-      and @data_size() == (old self).data_size()
+    invariant @changed_only(none, old self) and @runway_of(id) == 0 and @has_totals_of(old self)
     invariant @disk.size == old @disk.size and size > @files.at(id.key).room
 
     if not @reclaim_longest_idle() {
@@ -542,6 +545,8 @@ fn Volume.append_past_runway(edit self, id: FileId, bytes: [u8]) {
   }
 
   claim @files.at(id.key).has_full_runway(@free, @block_size)
+  claim @held_size() == (old self).held_size() + bytes.size
+  claim @disk.size - @data_size() == (old self).spare_with(id, bytes.size)
 
   edit file = @files.at(id.key)
   if file.start == file.end {
@@ -567,7 +572,7 @@ fn Volume.append_past_runway(edit self, id: FileId, bytes: [u8]) {
 // Takes from the queue the file that has gone longest without an append, and frees its runway.
 // Returns false if the queue is empty.
 fn Volume.reclaim_longest_idle(edit self) -> Bool {
-  claim @changed_only(none, old self) and @data_size() == (old self).data_size()
+  claim @changed_only(none, old self) and @has_totals_of(old self)
   claim result or @free.total == old @free.total
   claim if result { @queued_count() < (old self).queued_count() }
   claim every other: FileId {
@@ -587,7 +592,7 @@ fn Volume.reclaim_longest_idle(edit self) -> Bool {
     invariant @queued_count() == (old self).queued_count()
     invariant @free.total == old @free.total
     invariant every time: Size { @available(time) == (old self).available(time) }
-    invariant @changed_only(none, old self) and @data_size() == (old self).data_size()
+    invariant @changed_only(none, old self) and @has_totals_of(old self)
     invariant every other: FileId { @runway_of(other) == (old self).runway_of(other) }
 
     edit file = @files.at(entry.value)
@@ -620,7 +625,7 @@ fn Volume.reclaim_longest_idle(edit self) -> Bool {
 // Shrinks the runways of the files that were quiet, or of all if it has to, and starts another
 // round.
 fn Volume.end_round(edit self) {
-  claim @changed_only(none, old self) and @can_meet_every_goal()
+  claim @changed_only(none, old self) and @has_totals_of(old self) and @can_meet_every_goal()
   claim @only_cut_to_goals(old self)
 
   blocks = @usage()
@@ -649,7 +654,7 @@ fn Volume.end_round(edit self) {
 fn Volume.halve_quiet_goals(edit self, least_goal: Size) {
   spec follows_a_pass = (old self).is_all_silent() and (old self).has_goals_of_at_least(least_goal)
 
-  claim @changed_only(none, old self) and @data_size() == (old self).data_size()
+  claim @changed_only(none, old self) and @has_totals_of(old self)
   claim @only_cut_to_goals(old self) and @is_all_silent()
   claim @files.by_id.size() == (old @files).by_id.size()
   claim if follows_a_pass and (old self).total_goal() > least_goal * @files.by_id.size() {
@@ -669,7 +674,7 @@ fn Volume.halve_quiet_goals(edit self, least_goal: Size) {
   keys = if skips_dormant { @awake.keys() } else { @files.by_id.ids() }
   proof some_goal_is_above(self, least_goal)
   for position, key in keys {
-    invariant @changed_only(none, old self) and @data_size() == (old self).data_size()
+    invariant @changed_only(none, old self) and @has_totals_of(old self)
     invariant @only_cut_to_goals(old self)
     invariant if follows_a_pass {
       @total_goal() <= (old self).total_goal()
@@ -726,6 +731,11 @@ pub spec fn Volume.could_hold(self, id: FileId, size: Size) -> Bool {
 // The size of the blocks that hold data.
 spec fn Volume.data_size(self) -> Int {
   @files.by_id.values.sum(file => file.data_size(@block_size))
+}
+
+// Whether it holds as many bytes as it did `before`, in as many blocks.
+spec fn Volume.has_totals_of(self, before: Volume) -> Bool {
+  @held_size() == before.held_size() and @data_size() == before.data_size()
 }
 
 // Whether the goals add up to at most three quarters of the space that holds no data, which is what

@@ -135,8 +135,46 @@ pub fn Volume.expire(edit self, cutoff: Int) -> ignorable Size fails Problem {
 // wouldn't fit even without all of the others, it drops nothing.
 pub fn Volume.append_rolling(edit self, id: FileId, bytes: [u8], cutoff: Int) -> ignorable Appended
     fails Problem {
+  spec is_allowed = (old self).contents(id) is not none and cutoff <= old @time
+
+  claim terminates
+
+  // It's refused only if the data can't fit without a protected byte, and then it drops nothing.
+  claim succeeds == (is_allowed and (old self).spare_after_expiring(id, bytes.size, cutoff) >= 0)
+  claim if fails { @changed_only(none, old self) }
+  claim if not is_allowed { identical(self, old self) }
+  claim if fails and is_allowed {
+    fails :no_space and every other: FileId { @runway_of(other) == 0 }
+  }
+
+  // It adds the bytes at the offset that it returns, and otherwise only drops from files' fronts.
+  claim if succeeds {
+    (old self).contents(id) is some(was)
+      and result.offset == was.history.size
+      and @only_rolled(id, bytes, old self)
+  }
+
+  claim if succeeds {
+    result.dropped == (old self).held_size() + bytes.size - @held_size()
+  }
+
+  claim @lost_only_oldest(cutoff, old self)
+
+  // It drops nothing while a tenth is spare. Otherwise it goes on for as long as a fifth isn't.
+  claim if succeeds {
+    if bytes.is_empty() or 10 * (old self).spare_with(id, bytes.size) >= @disk.size {
+      result.dropped == 0 and @has_lost_nothing(old self)
+    } else {
+      5 * (@disk.size - @data_size()) >= @disk.size or @has_nothing_before(cutoff)
+    }
+  }
+
+  claim @lost_no_more_than_needed(id, bytes.size, old self)
+
   if not @files.has(id.key) { fail Problem.no_such_file }
   if cutoff > @time { fail Problem.future_cutoff(@time) }
+
+  proof expiring_only_helps(self, id, bytes.size, cutoff)
 
   // Waiting until the volume is full would shred the busy files.
   is_crowded = not bytes.is_empty() and 10 * @spare_after(id, bytes.size) < @disk.size
@@ -151,31 +189,88 @@ pub fn Volume.append_rolling(edit self, id: FileId, bytes: [u8], cutoff: Int) ->
 // Expires one time after another, until `size` more bytes in a file would leave a fifth of the
 // blocks spare or only protected bytes remain. Returns how many bytes it dropped.
 fn Volume.expire_for(edit self, id: FileId, size: Size, cutoff: Int) -> Size fails Problem {
+  proved require @files.has(id.key) and cutoff <= @time
+  claim succeeds and result == (old self).held_size() - @held_size() and @only_dropped(old self)
+  claim @lost_only_oldest(cutoff, old self) and @lost_no_more_than_needed(id, size, old self)
+  claim 5 * @spare_with(id, size) >= @disk.size
+    or (@has_nothing_before(cutoff)
+      and @spare_with(id, size) == (old self).spare_after_expiring(id, size, cutoff))
+
+  spec var expired_to = Int.min_value()
   var dropped = 0
   while 5 * @spare_after(id, size) < @disk.size
       and @oldest_time() is some(oldest)
       and oldest < cutoff {
+    decreases cutoff - expired_to
+    invariant dropped == (old self).held_size() - @held_size() and @only_dropped(old self)
+    invariant expired_to <= cutoff and @lost_no_more_than_needed(id, size, old self)
+    invariant every other: FileId {
+      if (old self).files.get(other.key) is some(was) {
+        @files.at(other.key).start == was.start_after_expiring(expired_to)
+      }
+    }
+
+    invariant every later: Int {
+      if later >= expired_to {
+        @data_size_after_expiring(later) == (old self).data_size_after_expiring(later)
+      }
+    }
+
+    prove expired_to <= oldest and @has_nothing_before(oldest)
+    proof expiring_only_helps(self, id, size, oldest)
+    prove @spare_with(id, size) == (old self).spare_after_expiring(id, size, oldest)
     dropped += @expire(oldest + 1)
+    spec expired_to = oldest + 1
   }
 
+  proof expiring_only_helps(self, id, size, cutoff)
   dropped
 }
 
 // How much space would hold no data if a file had `size` more bytes. It's negative if they don't
 // fit.
 fn Volume.spare_after(self, id: FileId, size: Size) -> Int {
+  proved require @files.has(id.key)
+  claim result == @spare_with(id, size)
+
   @disk.size - @used - @files.at(id.key).space_needed(size, @block_size)
 }
 
 // Whether `size` more bytes in a file would fit, if every byte from before `cutoff` were gone. It
 // only looks at files that have such bytes, and at no more of them than it has to.
 fn Volume.fits_after_expiring(self, id: FileId, size: Size, cutoff: Int) -> Bool {
+  proved require @files.has(id.key)
+  claim result == (@spare_after_expiring(id, size, cutoff) >= 0)
+
+  // What each file would free, in the order of their positions, until it has been counted.
+  spec var uncounted = @gains(id, size, cutoff)
   var spare = @spare_after(id, size)
   for entry in @by_age.iter() {
+    invariant spare + uncounted.sum() == @spare_after_expiring(id, size, cutoff)
+    invariant uncounted.size == @files.by_id.size() and every gain in uncounted { gain >= 0 }
+    invariant sorted.is_ascending(_rest.entries()) and not _rest.is_reversed()
+    invariant every next in _rest.entries() {
+      @by_age.value_of(next.key) == next.value
+        and uncounted[@files.by_id.position_of(next.value)] == @gain(next.value, id, size, cutoff)
+    }
+
+    invariant every i in 0..uncounted.size {
+      uncounted[i] == 0 or any next in _rest.entries() {
+        next.value == @files.by_id.id_at(i) and next.key.0 < cutoff
+      }
+    }
+
     if spare >= 0 or entry.key.0 >= cutoff { break }
     file = @files.at(entry.value)
     more = if entry.value == id.key { size } else { 0 }
-    spare += file.space_before(file.offset_of(cutoff), @block_size, more)
+    freed = file.space_before(file.offset_of(cutoff), @block_size, more)
+    spare += freed
+
+    // These steps keep the proof quick.
+    spec position = @files.by_id.position_of(entry.value)
+    prove freed == @gain(entry.value, id, size, cutoff)
+    prove freed == uncounted[position]
+    spec uncounted = uncounted.with_item_at(position, 0)
   }
 
   spare >= 0
@@ -212,4 +307,84 @@ pub spec fn Volume.only_dropped(self, before: Volume) -> Bool {
 // The size of the blocks that would hold data, if every byte from before `cutoff` were gone.
 spec fn Volume.data_size_after_expiring(self, cutoff: Int) -> Int {
   @files.by_id.values.sum(file => file.data_size_after_expiring(cutoff, 0, @block_size))
+}
+
+// The space that would hold no data, if one file had `size` more bytes.
+pub spec fn Volume.spare_with(self, id: FileId, size: Size) -> Int {
+  file = @files.get(id.key) else return 0
+  @disk.size - @data_size() - file.growth(size, @block_size)
+}
+
+// The same, if every byte from before `cutoff` were gone as well.
+pub spec fn Volume.spare_after_expiring(self, id: FileId, size: Size, cutoff: Int) -> Int {
+  file = @files.get(id.key) else return 0
+  growth = file.data_size_after_expiring(cutoff, size, @block_size)
+    - file.data_size_after_expiring(cutoff, 0, @block_size)
+  @disk.size - @data_size_after_expiring(cutoff) - growth
+}
+
+// Whether all that has happened since `before` is that `id` got `bytes`, and fronts were dropped.
+pub spec fn Volume.only_rolled(self, id: FileId, bytes: [u8], before: Volume) -> Bool {
+  every other: FileId {
+    if before.contents(other) is some(was) {
+      @contents(other) is some(file)
+        and was.start <= file.start <= was.history.size
+        and file
+          == if other == id and bytes.size > 0 {
+            Contents {
+              start: file.start,
+              history: was.history + bytes,
+              times: was.times + repeated(before.time, bytes.size),
+              last_append: before.traffic,
+            }
+          } else {
+            Contents { ..was, start: file.start }
+          }
+    } else {
+      @contents(other) is none
+    }
+  }
+}
+
+// The time of a byte that the volume held `before` and has dropped since, or none for any other.
+pub spec fn Volume.time_of_lost(self, id: FileId, offset: Int, before: Volume) -> Int? {
+  if @contents(id) is some(file) and offset >= file.start {
+    none
+  } else {
+    before.time_of(id, offset)
+  }
+}
+
+pub spec fn Volume.has_lost_nothing(self, before: Volume) -> Bool {
+  every id: FileId, offset: Int { @time_of_lost(id, offset, before) is none }
+}
+
+pub spec fn Volume.has_nothing_before(self, cutoff: Int) -> Bool {
+  every id: FileId, offset: Int {
+    if @time_of(id, offset) is some(time) { time >= cutoff }
+  }
+}
+
+// Whether each byte that has been lost is from before `cutoff`, and is older than all that are
+// kept.
+pub spec fn Volume.lost_only_oldest(self, cutoff: Int, before: Volume) -> Bool {
+  every id: FileId, offset: Int {
+    if @time_of_lost(id, offset, before) is some(time) {
+      time < cutoff and @has_nothing_before(time + 1)
+    }
+  }
+}
+
+// Whether each byte that has been lost had to be, for `size` more bytes to leave a fifth spare.
+pub spec fn Volume.lost_no_more_than_needed(
+  self,
+  writer: FileId,
+  size: Size,
+  before: Volume,
+) -> Bool {
+  every id: FileId, offset: Int {
+    if @time_of_lost(id, offset, before) is some(time) {
+      5 * before.spare_after_expiring(writer, size, time) < before.disk.size
+    }
+  }
 }

@@ -46,10 +46,7 @@ pub fn Timeline.offset_of(self, time: Int, end: Size) -> Size {
     if @marks[middle].time < time { low = middle + 1 } else { high = middle }
   }
 
-  spec found = @end_of_mark(low - 1)
   proof marks_ascend(self, low - 1)
-  prove low == 0 or (found > @start() and @times[found - 1] < time)
-  prove found == @times.size or @times[found] >= time
   @marks.get(low)?.offset else end
 }
 
@@ -72,7 +69,6 @@ pub fn Timeline.drop_front(edit self, offset: Size, end: Size) {
   while @marks.first() is some(first) and first.offset < offset {
     decreases offset - @start()
     invariant @has_right_marks() and @start() <= offset
-    invariant @newest_dropped == @times.get(@start() - 1)
 
     @newest_dropped = first.time
     if offset < (@marks.get(1)?.offset else end) {

@@ -51,8 +51,14 @@ pub fn Timeline.offset_of(self, time: Int, end: Size) -> Size {
 }
 
 // Records that `size` bytes were appended at `offset`. If the caller knows that the last mark
-// already has their time, this does nothing at run time.
-pub fn Timeline.extend(edit self, offset: Size, size: Size, time: Int, is_marked: Bool = false) {
+// already has their time, this is inlined to nothing.
+pub inline fn Timeline.extend(
+  edit self,
+  offset: Size,
+  size: Size,
+  time: Int,
+  is_marked: Bool = false,
+) {
   proved require offset == @times.size and size > 0 and (@times.last() else time) <= time
   proved require if is_marked { @start() < offset and @times.last() == time }
   claim @times == old @times + repeated(time, size) and @start() == (old self).start()

@@ -1,7 +1,14 @@
 # Notes
 
 ## Open questions
-None.
+The ticket on late alarms gives no earliest time for an append, but rules 10 and 11 need two limits.
+1. **Is it all right to refuse a time that's earlier than a byte which the file still holds?** Bytes
+   go at a file's end and are dropped from its front. So a span couldn't be one range (rule 11), and
+   the late bytes couldn't expire before the newer ones (rule 10). For now it's refused, and a
+   device has to send its saved alarms oldest first, before any new one.
+2. **Is it all right that a late rolling append never drops a byte that's newer than its own,** even
+   one from before its cutoff? It would keep its own older bytes in their place (rule 10). For now
+   it treats those as protected, so it can leave under a tenth spare, or be refused for space.
 
 ## Rules that must always hold
 1. Runways never overlap each other or anyone's data, so I read back exactly what I appended.
@@ -18,12 +25,17 @@ None.
 9. However many such files I have, my busy files stay in few pieces while a tenth of the volume is
    spare. Blocks that small files free among their neighbors don't count toward that tenth.
 10. Expiring and rolling appends never drop a protected byte, or any byte while an older one is
-    kept. A refused call drops nothing, and nor does an ordinary append.
+    kept, even one that the same call appends. A refused call drops nothing, and nor does an
+    ordinary append.
 11. An accepted span is exactly the bytes that I appended to that file in those times. If any byte
     from its first time on has been dropped, it's refused.
 12. Setting the time, and an accepted rolling append that drops nothing, don't cost in proportion to
     the number of files.
 13. If I never use time, I get the same answers as I would without it, about as fast.
+14. Bytes that are accepted with a time have exactly that time.
+15. Giving a time never moves the volume's own, and giving the present time is just the same as
+    giving none.
+16. If I give my appends no times, they need no change and get the same answers, about as fast.
 
 ## Other rules
 - A file with no bytes left holds no blocks and no runway. Its next append goes on from its old end.
@@ -32,8 +44,8 @@ None.
 - Dropping to an offset at or before a file's start does nothing.
 - A read fails if any of its range is outside the file, and is never cut short. An empty range has
   to be between the file's start and its end too.
-- An empty append always succeeds. Neither it, a refused append, a read nor a drop makes a file less
-  idle.
+- An empty append is never refused for space, or for a time that's too early. Neither it, a refused
+  append, a read nor a drop makes a file less idle.
 - A runway is smaller than its goal if its gap is, since no runway is reclaimed to make another.
 - Bytes that have been dropped count toward a file's first block, and a refused append doesn't. A
   file that's removed and made again starts from nothing.
@@ -55,11 +67,15 @@ None.
 - A removed file's id stays invalid, even if its name is used again.
 - A span whose two times are equal is empty, at the first byte of that time or later. It's refused
   like any other if such a byte has been dropped.
-- A span's times may be negative or in the future. A cutoff may be negative, and then protects
-  everything.
+- A span's times may be negative or in the future. An append's time and a cutoff may be negative,
+  and are then like any others.
+- An append is checked for its file, any cutoff, a time in the future, a time that's too early and
+  space, in that order. Only a refusal for space reclaims runways.
+- A file with no bytes left accepts any time up to the present, even one that's earlier than bytes
+  which it has lost. Its spans are still refused if they start at or before the newest lost time.
+- A late rolling append may drop bytes of its own time, if that's before its cutoff.
 - A file that's removed and made again has lost nothing, so no span of it is refused for that.
 - A tenth and a fifth of the blocks aren't rounded: of 25 blocks, 2 are less than a tenth.
 - A rolling append expires a time even if that frees no block, and even if it would fit without.
-- A rolling append that's refused for its file or its cutoff reclaims no runway.
 - A rolling append can end a round, as any append can, and that one call may visit every file. Rule
   12 counts that cost as shared among the round's appends.

@@ -31,6 +31,8 @@ pub type Problem =
   | past_time(Int)      // This holds the present time.
   | future_cutoff(Int)  // So does this.
   | dropped(Int)        // This holds the time of the file's newest dropped byte.
+  | future_time(Int)    // This holds the present time.
+  | out_of_order(Int)   // This holds the time of the newest byte that the file still has.
 
 Problem is Shown {
   fn text(self) -> Text {
@@ -44,6 +46,8 @@ Problem is Shown {
       :past_time(now) => "the time is already {now}, and can't be set back"
       :future_cutoff(now) => "the cutoff is later than the present time, {now}"
       :dropped(time) => "the file has lost bytes from as late as time {time}"
+      :future_time(now) => "the append's time is later than the present time, {now}"
+      :out_of_order(time) => "the file already has bytes of a later time, {time}"
     }
   }
 }
@@ -57,11 +61,12 @@ pub type Volume {
   files: NamedIdMap<Text, File> = NamedIdMap(),
   used: Size = 0,  // The size of the blocks that hold data.
 
-  // The time that appended bytes get. It plays no part in pace or idleness.
+  // The time that appended bytes get, unless they're given one. It plays no part in pace or
+  // idleness.
   time: Int = 0,
 
-  // What the traffic was when the time last moved. A file that has had an append since then has a
-  // mark for the time already, so most appends needn't look at a timeline.
+  // From this point in the traffic on, every append has had the present time. A file that has had
+  // one of those has a mark for the time already, so most appends needn't look at a timeline.
   time_began: Size = 0,
 
   // How many bytes have ever been appended. It's the clock for pace and idleness.
@@ -273,6 +278,14 @@ pub fn Volume.usage(self) -> Usage {
 
 // Adds all of `bytes` to the end of a file, or none of them. Returns the offset where they start.
 pub fn Volume.append(edit self, id: FileId, bytes: [u8]) -> ignorable Size fails Problem {
+  @append_with_time(id, bytes, @time)
+}
+
+// Appends bytes that get `time` in place of the present time. It can't be in the future, or earlier
+// than a byte that the file still holds. This isn't a parameter of `append` with a default, since a
+// port that shares a volume would make every caller pass it.
+pub fn Volume.append_with_time(edit self, id: FileId, bytes: [u8], time: Int) -> ignorable Size
+    fails Problem {
   spec ends_round = (old self).would_end_round(id, bytes.size)
 
   claim terminates
@@ -323,21 +336,26 @@ pub fn Volume.append(edit self, id: FileId, bytes: [u8]) -> ignorable Size fails
   // If it ends a round, there's space for every file's goal at once.
   claim if succeeds and bytes.size > 0 and ends_round { @can_meet_every_goal() }
 
+  // The present time is always allowed, so most appends needn't look at the timeline.
+  if time != @time { @check_time(id, bytes.size, time) }
   edit file = @files.get(id.key) else fail Problem.no_such_file
   offset = file.end
   proof room_is_enough(old self, id, bytes.size)
   if bytes.is_empty() { return offset }
 
+  // This file's last mark won't have the present time, so its next append has to look.
+  if time < @time { @time_began = @traffic + bytes.size }
+
   if bytes.size <= file.room {
     @used += file.space_needed(bytes.size, @block_size)
     file.write(edit @disk, bytes)
     proof write_spares_others(old self, id.key, file, @disk)
-    file.timeline.extend(offset, bytes.size, @time, is_marked: file.last_append >= @time_began)
+    file.timeline.extend(offset, bytes.size, time, is_marked: file.last_append >= @time_began)
     file.last_append = @traffic
     @traffic += bytes.size
   } else {
     @make_space(id, bytes.size)
-    @append_past_runway(id, bytes)
+    @append_past_runway(id, bytes, time)
   }
 
   if @traffic >= @round_end { @end_round() }
@@ -537,7 +555,7 @@ fn Volume.make_space(edit self, id: FileId, size: Size) fails Problem {
 }
 
 // Appends bytes that the file has no room for, and gives it a new runway after them.
-fn Volume.append_past_runway(edit self, id: FileId, bytes: [u8]) {
+fn Volume.append_past_runway(edit self, id: FileId, bytes: [u8], time: Int) {
   proved require @is_ready_to_grow(id, bytes.size)
   claim @only_appended(id, bytes, old self) and @traffic == old @traffic + bytes.size
   claim every other: FileId {
@@ -551,10 +569,10 @@ fn Volume.append_past_runway(edit self, id: FileId, bytes: [u8]) {
   edit file = @files.at(id.key)
   if file.start == file.end {
     _ = @awake.add(id.key)
-    _ = @by_age.put((@time, id.key.number()), id.key)
+    _ = @by_age.put((time, id.key.number()), id.key)
   }
 
-  file.timeline.extend(file.end, bytes.size, @time)
+  file.timeline.extend(file.end, bytes.size, time)
   @used += file.space_needed(bytes.size, @block_size)
   old_goal = file.goal
   file.grow_and_write(edit @free, edit @disk, bytes, @block_size)

@@ -1,6 +1,7 @@
-// Says when each of a file's bytes was appended.
+// Keeps the time of each of a file's bytes. Those that it still holds are in order of time, but
+// once it has been emptied, it may go on from an earlier one.
 
-// The bytes from `offset` up to the next mark, or else the file's end, were appended at `time`.
+// The bytes from `offset` up to the next mark, or else the file's end, have the time `time`.
 data Mark { time: Int, offset: Size }
 
 // Has a mark for each time of which the file still holds a byte. It leaves the file to keep its
@@ -31,6 +32,9 @@ pub fn Timeline.oldest(self) -> Int? {
 
   @marks.first()?.time
 }
+
+// Returns the time of the last byte still held, or none if there isn't one.
+pub fn Timeline.newest(self) -> Int? { @marks.last()?.time }
 
 // Returns the offset of the first byte still held whose time is `time` or later, or else `end`.
 pub fn Timeline.offset_of(self, time: Int, end: Size) -> Size {
@@ -63,7 +67,7 @@ pub inline fn Timeline.extend(
   proved require if is_marked { @start() < offset and @times.last() == time }
   claim @times == old @times + repeated(time, size) and @start() == (old self).start()
 
-  if not is_marked and @marks.last()?.time != time { @marks.push_back(Mark { time, offset }) }
+  if not is_marked and @newest() != time { @marks.push_back(Mark { time, offset }) }
   @times = proof_only(@times + repeated(time, size))
 }
 
@@ -76,7 +80,7 @@ pub fn Timeline.drop_front(edit self, offset: Size, end: Size) {
     decreases offset - @start()
     invariant @has_right_marks() and @start() <= offset
 
-    @newest_dropped = first.time
+    @newest_dropped = max(first.time, @newest_dropped else first.time)
     if offset < (@marks.get(1)?.offset else end) {
       @marks[0].offset = offset
     } else {

@@ -10,7 +10,8 @@ pub data Appended { offset: Size, dropped: Size }
 // Returns the present time. It starts at 0, and only `set_time` moves it.
 pub fn Volume.now(self) -> Int { @time }
 
-// Sets the time that appended bytes get from now on. It's in any unit, and can't go back.
+// Sets the time that appended bytes get, unless they're given one. It's in any unit, and can't go
+// back.
 pub fn Volume.set_time(edit self, time: Int) fails Problem {
   claim if time < old @time {
     fails :past_time(now) and now == @time and identical(self, old self)
@@ -184,6 +185,18 @@ pub fn Volume.append_rolling(edit self, id: FileId, bytes: [u8], cutoff: Int) ->
   }
 
   Appended { offset: @append(id, bytes), dropped }
+}
+
+// Fails unless `size` bytes can be appended to a file with the time `time`.
+fn Volume.check_time(self, id: FileId, size: Size, time: Int) fails Problem {
+  file = @files.get(id.key) else fail Problem.no_such_file
+  if time > @time { fail Problem.future_time(@time) }
+
+  // Behind a newer byte, they could neither be in one range with the rest of their span, nor be
+  // dropped before that byte.
+  if size > 0 and file.timeline.newest() is some(newest) and time < newest {
+    fail Problem.out_of_order(newest)
+  }
 }
 
 // Expires one time after another, until `size` more bytes in a file would leave a fifth of the

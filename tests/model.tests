@@ -8,7 +8,7 @@ data PlainFile {
   id: FileId,
   name: Text,
   history: List<u8> = [],
-  times: List<Int> = [],  // When each byte of the history was appended.
+  times: List<Int> = [],  // The time of each byte of the history.
   start: Size = 0,
   goal: Int = 0,
   bytes_this_round: Int = 0,
@@ -54,13 +54,34 @@ fn Trial.data_blocks(self) -> Int {
   @files.sum(file => @blocks_touched(file.start, file.history.size))
 }
 
-fn Trial.append(edit self, which: Size, size: Size) {
+fn append_to(edit volume: Volume, id: FileId, bytes: [u8], time: Int?) -> Size {
+  given = time else return volume.append(id, bytes)
+  volume.append_with_time(id, bytes, given)
+}
+
+// Says why `size` bytes can't be appended to a file with the time `time`, if they can't.
+fn Trial.time_refusal(self, which: Size, size: Size, time: Int?) -> Problem? {
+  given = try time
+  if given > @now { return :future_time(@now) }
+  file = @files[which]
+  newest = try file.times[file.start..].max()
+  if size > 0 and given < newest { :out_of_order(newest) } else { none }
+}
+
+fn Trial.append(edit self, which: Size, size: Size, time: Int? = none) {
   PlainFile { id, start, .. } = @files[which]
   end = @files[which].history.size
   bytes = @rng.bytes(size)
+  if @time_refusal(which, size, time) is some(expected) {
+    var refused = copy @volume
+    expect append_to(edit refused, id, bytes, time) fails problem and problem == expected
+    @adopt(refused)
+    return
+  }
+
   new_blocks = @blocks_touched(start, end + size) - @blocks_touched(start, end)
   if @data_blocks() + new_blocks > @block_count {
-    expect @volume.append(id, bytes) fails :no_space
+    expect append_to(edit @volume, id, bytes, time) fails :no_space
     expect @files.all(file => @runway_blocks(file) == 0)
     return
   }
@@ -69,7 +90,7 @@ fn Trial.append(edit self, which: Size, size: Size) {
   if runways != @files.map(file => @runway_blocks(file)) { @reclaims_in_round += 1 }
   var piece_count = @volume.status(id).piece_count
   ran_out = new_blocks > runways[which]
-  if size > 0 { @record_append(which, bytes, ran_out) }
+  if size > 0 { @record_append(which, bytes, time else @now, ran_out) }
   if ran_out {
     runways[which] = 0
     growth = @plan_growth(which, new_blocks, runways)
@@ -86,7 +107,7 @@ fn Trial.append(edit self, which: Size, size: Size) {
     @end_round()
   }
 
-  expect @volume.append(id, bytes) == end
+  expect append_to(edit @volume, id, bytes, time) == end
   expect @volume.status(id).piece_count == piece_count
   for number, file in @files {
     expect @runway_blocks(file) == min(runways[number], file.goal)
@@ -137,13 +158,13 @@ fn Trial.blocks_with_data(self, file: PlainFile) -> List<Int> {
   blocks
 }
 
-fn Trial.record_append(edit self, which: Size, bytes: [u8], ran_out: Bool) {
+fn Trial.record_append(edit self, which: Size, bytes: [u8], time: Int, ran_out: Bool) {
   @longest_idle_first.retain(other => other != which)
   @longest_idle_first.push(which)
 
   edit writer = @files[which]
   writer.history.extend(bytes)
-  writer.times.grow_by(bytes.size, @now)
+  writer.times.grow_by(bytes.size, time)
   writer.bytes_this_round += bytes.size
   is_busy = writer.bytes_this_round >= max(writer.goal, 1) * @block_size
   if ran_out and is_busy {
@@ -343,6 +364,7 @@ fn Trial.find_span(self, file: PlainFile, from: Int, to: Int) {
     first = file.times.find_where(time => time >= from) else file.times.size
     size = file.times.count(time => from <= time < to)
     expect @volume.span(file.id, from, to) == Offsets { from: first, to: first + size }
+    expect file.times[first..first + size].all(time => from <= time < to)
   }
 }
 
@@ -356,6 +378,7 @@ fn Trial.recreate(edit self, which: Size) {
 
   expect @volume.append(removed, "a") fails :no_such_file
   expect @volume.append(removed, "") fails :no_such_file
+  expect @volume.append_with_time(removed, "", time: @now + 1) fails :no_such_file
   expect @volume.append_rolling(removed, "", @now + 1) fails :no_such_file
   expect @volume.drop_front(removed, 0) fails :no_such_file
   expect @volume.read(removed, 0, 0) fails :no_such_file
@@ -410,6 +433,7 @@ type Step =
   | find_spans(Which, Amount)
   | expire(Distance)
   | append_rolling(Which, Amount, Distance)
+  | append_late(Which, Amount, Distance)
 
 type BlockCount = Int where 0 <= it <= 24
 type SmallBlock = Int where 1 <= it <= 5
@@ -430,6 +454,7 @@ test "a volume agrees with the plain version" (
       :find_spans(which, age) => trial.find_spans(which, age)
       :expire(age) => trial.expire(trial.now - age)
       :append_rolling(which, size, age) => trial.append_rolling(which, size, trial.now - age)
+      :append_late(which, size, delay) => trial.append(which, size, time: trial.now - delay)
     }
 
     trial.audit()
@@ -493,6 +518,27 @@ test "they still agree after a long run of rolling appends" {
   }
 
   expect trial.bytes_rolled > 3 * trial.block_count * trial.block_size
+}
+
+// Each device is behind by its own delay, give or take, so some times are out of order or in the
+// future. A few appends have no time.
+test "they still agree after a long run of late appends" {
+  var rng = random.new(each(0..2)), trial = Trial(each(40, 200), each(1, 3), 8)
+  for _ in 0..1500 {
+    which = rng.below(8)
+    time = trial.now - 4 * which + rng.between(-2, 2)
+    match rng.below(100) {
+      0 => trial.recreate(which)
+      1..=10 => trial.drop_front(which, rng.below(40))
+      11..=18 => trial.find_spans(which, rng.below(40))
+      19..=20 => trial.expire(trial.now - rng.below(60))
+      21..=44 => trial.move_time(rng.below(4))
+      45..=49 => trial.append(which, rng.below(7))
+      else => trial.append(which, rng.below(7), time)
+    }
+
+    trial.audit()
+  }
 }
 
 // With few files, a round ends before four of its appends have had to reclaim a runway.

@@ -181,3 +181,94 @@ test "times and cutoffs can be as large or as small as any Int" {
   expect volume.append_rolling(a, "x", latest) == Appended { offset: 80, dropped: 80 }
   expect volume.span(a, latest, latest) == offsets(80, 80) and volume.oldest_time() == latest
 }
+
+test "bytes that are given a time are found under it, and the present time stays as it was" {
+  var (volume, a, _, _) = three_files()
+  append_at(edit volume, 2, a, 3)
+  volume.set_time(9)
+  expect volume.append_with_time(a, bytes(4), time: 5) == 3
+  expect volume.append_with_time(a, bytes(2), time: 7) == 7
+  expect volume.append(a, bytes(2)) == 9
+  expect volume.now() == 9
+  expect volume.span(a, 2, 5) == offsets(0, 3)
+  expect volume.span(a, 5, 6) == offsets(3, 7)
+  expect volume.span(a, 6, 9) == offsets(7, 9)
+  expect volume.span(a, 9, 10) == offsets(9, 11)
+}
+
+test "the oldest time and expiring go by the time that was given" {
+  var (volume, a, b, _) = three_files()
+  append_at(edit volume, 6, a, 4)
+  volume.append_with_time(b, bytes(4), time: 3)
+  expect volume.oldest_time() == 3
+  expect volume.expire(4) == 4
+  expect volume.oldest_time() == 6
+  expect volume.span(a, 0, 7) == offsets(0, 4)
+  expect volume.span(b, 0, 7) fails :dropped(3)
+}
+
+test "a time in the future is refused even with no bytes, but the file is checked first" {
+  var (volume, a, b, _) = three_files()
+  volume.set_time(4)
+  expect volume.append_with_time(a, bytes(each(2, 0)), time: 5) fails :future_time(4)
+  expect volume.append_with_time(a, "", time: 1) == 0
+  expect volume.oldest_time() is none and volume.usage() == usage(0, 0, 20)
+  expect volume.append_with_time(a, bytes(2), time: 4) == 0
+  expect volume.span(a, 4, 5) == offsets(0, 2)
+  volume.remove(b)
+  expect volume.append_with_time(b, bytes(2), time: 5) fails :no_such_file
+}
+
+test "a time can be negative, and a negative cutoff is like any other" {
+  var (volume, a, _, _) = three_files()
+  volume.append_with_time(a, bytes(3), time: -10)
+  expect volume.oldest_time() == -10
+  expect volume.span(a, -10, -9) == offsets(0, 3)
+  expect volume.expire(-10) == 0
+  expect volume.expire(-9) == 3
+}
+
+test "bytes are refused behind a newer one, and a refusal for their time costs no runway" {
+  var (volume, a, _, _) = three_files()
+  append_at(edit volume, 5, a, 4)
+  volume.set_time(9)
+  size = each(1, 100)
+  expect volume.append_with_time(a, bytes(size), time: 4) fails :out_of_order(5)
+  expect volume.append_with_time(a, bytes(size), time: 10) fails :future_time(9)
+  expect held(volume, a) == offsets(0, 4) and volume.usage() == usage(1, 1, 18)
+  expect volume.append_with_time(a, "", time: 4) == 4
+  expect volume.append_with_time(a, bytes(1), time: 5) == 4
+  expect volume.span(a, 5, 6) == offsets(0, 5)
+}
+
+test "an emptied file accepts an earlier time, and still knows the newest that it has lost" {
+  var (volume, a, _, _) = three_files()
+  append_at(edit volume, 7, a, 3)
+  volume.set_time(9)
+  volume.drop_front(a, 3)
+  expect volume.append_with_time(a, bytes(2), time: 3) == 3
+  expect volume.append_with_time(a, bytes(2), time: 8) == 5
+  expect volume.oldest_time() == 3
+  expect volume.span(a, 3, 4) fails :dropped(7)
+  expect volume.span(a, 8, 9) == offsets(5, 7)
+  expect volume.expire(4) == 2
+  expect volume.span(a, 5, 9) fails :dropped(7)
+}
+
+test "a device that was cut off for a day has its alarms under that day" {
+  var volume = Volume(1000, block_size: 4096)
+  (steady, cut_off) = (volume.create("steady"), volume.create("cut off"))
+  for minute in 0..4320 {
+    append_at(edit volume, minute, steady, 100)
+    if minute == 2880 {
+      for missed in 1440..2880 { volume.append_with_time(cut_off, bytes(100), time: missed) }
+    }
+
+    if not (1440 <= minute < 2880) { volume.append(cut_off, bytes(100)) }
+  }
+
+  for log in [steady, cut_off] {
+    expect volume.span(log, 1440, 2880) == offsets(144_000, 288_000)
+    expect volume.span(log, 2880, 2881) == offsets(288_000, 288_100)
+  }
+}

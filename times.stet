@@ -136,6 +136,18 @@ pub fn Volume.expire(edit self, cutoff: Int) -> ignorable Size fails Problem {
 // wouldn't fit even without all of the others, it drops nothing.
 pub fn Volume.append_rolling(edit self, id: FileId, bytes: [u8], cutoff: Int) -> ignorable Appended
     fails Problem {
+  @append_rolling_with_time(id, bytes, cutoff, @time)
+}
+
+// Makes a rolling append whose bytes get `time`, as in `append_with_time`. Any bytes that are newer
+// than that are protected too, since older ones would be kept in their place.
+pub fn Volume.append_rolling_with_time(
+  edit self,
+  id: FileId,
+  bytes: [u8],
+  cutoff: Int,
+  time: Int,
+) -> ignorable Appended fails Problem {
   spec is_allowed = (old self).contents(id) is not none and cutoff <= old @time
 
   claim terminates
@@ -174,17 +186,19 @@ pub fn Volume.append_rolling(edit self, id: FileId, bytes: [u8], cutoff: Int) ->
 
   if not @files.has(id.key) { fail Problem.no_such_file }
   if cutoff > @time { fail Problem.future_cutoff(@time) }
+  if time != @time { @check_time(id, bytes.size, time) }
 
-  proof expiring_only_helps(self, id, bytes.size, cutoff)
+  protected_from = if time < cutoff { time + 1 } else { cutoff }
+  proof expiring_only_helps(self, id, bytes.size, protected_from)
 
   // Waiting until the volume is full would shred the busy files.
   is_crowded = not bytes.is_empty() and 10 * @spare_after(id, bytes.size) < @disk.size
   var dropped = 0
-  if is_crowded and @fits_after_expiring(id, bytes.size, cutoff) {
-    dropped = @expire_for(id, bytes.size, cutoff)
+  if is_crowded and @fits_after_expiring(id, bytes.size, protected_from) {
+    dropped = @expire_for(id, bytes.size, protected_from)
   }
 
-  Appended { offset: @append(id, bytes), dropped }
+  Appended { offset: @append_with_time(id, bytes, time), dropped }
 }
 
 // Fails unless `size` bytes can be appended to a file with the time `time`.

@@ -59,6 +59,11 @@ fn append_to(edit volume: Volume, id: FileId, bytes: [u8], time: Int?) -> Size {
   volume.append_with_time(id, bytes, given)
 }
 
+fn roll_to(edit volume: Volume, id: FileId, bytes: [u8], cutoff: Int, time: Int?) -> Appended {
+  given = time else return volume.append_rolling(id, bytes, cutoff)
+  volume.append_rolling_with_time(id, bytes, cutoff, given)
+}
+
 // Says why `size` bytes can't be appended to a file with the time `time`, if they can't.
 fn Trial.time_refusal(self, which: Size, size: Size, time: Int?) -> Problem? {
   given = try time
@@ -298,35 +303,45 @@ fn Trial.spare_after(self, which: Size, size: Size) -> Int {
 
 // Expects a rolling append to leave a copy of the volume just as expiring and appending leave the
 // volume itself. Those two are compared with the plain version in their turn.
-fn Trial.append_rolling(edit self, which: Size, size: Size, cutoff: Int) {
+fn Trial.append_rolling(edit self, which: Size, size: Size, cutoff: Int, time: Int? = none) {
   id = @files[which].id
   var rolled = copy @volume, rng = copy @rng
   bytes = rng.bytes(size)
-  if cutoff > @now {
-    expect rolled.append_rolling(id, bytes, cutoff) fails :future_cutoff(now) and now == @now
+  refusal: Problem? = if cutoff > @now {
+    :future_cutoff(@now)
+  } else {
+    @time_refusal(which, size, time)
+  }
+
+  if refusal is some(expected) {
+    expect roll_to(edit rolled, id, bytes, cutoff, time) fails problem and problem == expected
     @adopt(rolled)
     return
   }
 
+  // It may drop no protected byte, and none that's newer than those it will keep of its own.
+  var droppable = Set.of(@files.flat_map(file => file.times[file.start..])).keys().sorted()
+  droppable.retain(held => held < cutoff and held <= (time else @now))
+
   var emptied = copy self, dropped = 0
-  _ = emptied.drop_before(cutoff)
+  if droppable.last() is some(last) { _ = emptied.drop_before(last + 1) }
   fits = emptied.spare_after(which, size) >= 0
   if fits and size > 0 and @spare_after(which, size) * 10 < @block_count {
-    for time in Set.of(@files.flat_map(file => file.times[file.start..])).keys().sorted() {
-      if time >= cutoff or @spare_after(which, size) * 5 >= @block_count { break }
-      dropped += @files.sum(file => file.times[file.start..].count(other => other == time))
-      @expire(time + 1)
+    for oldest in droppable {
+      if @spare_after(which, size) * 5 >= @block_count { break }
+      dropped += @files.sum(file => file.times[file.start..].count(other => other == oldest))
+      @expire(oldest + 1)
     }
   }
 
   if fits {
     offset = @files[which].history.size
-    expect rolled.append_rolling(id, bytes, cutoff) == Appended { offset, dropped }
+    expect roll_to(edit rolled, id, bytes, cutoff, time) == Appended { offset, dropped }
   } else {
-    expect rolled.append_rolling(id, bytes, cutoff) fails :no_space
+    expect roll_to(edit rolled, id, bytes, cutoff, time) fails :no_space
   }
 
-  @append(which, size)
+  @append(which, size, time)
   @bytes_rolled += dropped
   @adopt(rolled)
 }
@@ -380,6 +395,7 @@ fn Trial.recreate(edit self, which: Size) {
   expect @volume.append(removed, "") fails :no_such_file
   expect @volume.append_with_time(removed, "", time: @now + 1) fails :no_such_file
   expect @volume.append_rolling(removed, "", @now + 1) fails :no_such_file
+  expect @volume.append_rolling_with_time(removed, "", @now + 1, @now + 1) fails :no_such_file
   expect @volume.drop_front(removed, 0) fails :no_such_file
   expect @volume.read(removed, 0, 0) fails :no_such_file
   expect @volume.span(removed, 1, 0) fails :no_such_file
@@ -434,6 +450,7 @@ type Step =
   | expire(Distance)
   | append_rolling(Which, Amount, Distance)
   | append_late(Which, Amount, Distance)
+  | roll_late(Which, Amount, Distance, Distance)
 
 type BlockCount = Int where 0 <= it <= 24
 type SmallBlock = Int where 1 <= it <= 5
@@ -455,6 +472,8 @@ test "a volume agrees with the plain version" (
       :expire(age) => trial.expire(trial.now - age)
       :append_rolling(which, size, age) => trial.append_rolling(which, size, trial.now - age)
       :append_late(which, size, delay) => trial.append(which, size, time: trial.now - delay)
+      :roll_late(which, size, age, delay) =>
+        trial.append_rolling(which, size, trial.now - age, time: trial.now - delay)
     }
 
     trial.audit()
@@ -539,6 +558,31 @@ test "they still agree after a long run of late appends" {
 
     trial.audit()
   }
+}
+
+// The slowest devices are further behind than the volume reaches back, so their own times limit
+// what they may drop.
+test "they still agree after a long run of late rolling appends" {
+  var rng = random.new(each(0..2)), trial = Trial(each(13, 100), each(1, 4), 8)
+  for _ in 0..800 {
+    which = rng.below(8)
+    cutoff = trial.now - rng.between(-1, rng.between(0, 40))
+    time = trial.now - which * which + rng.between(-2, 1)
+    match rng.below(100) {
+      0 => trial.recreate(which)
+      1..=3 => trial.drop_front(which, rng.below(20))
+      4..=9 => trial.find_spans(which, rng.below(40))
+      10..=29 => trial.move_time(rng.below(4))
+      30..=32 => trial.append_rolling(which, rng.below(7), cutoff)
+      33..=37 =>
+        trial.append_rolling(which, rng.below(trial.block_count * trial.block_size), cutoff, time)
+      else => trial.append_rolling(which, rng.below(7), cutoff, time)
+    }
+
+    trial.audit()
+  }
+
+  expect trial.bytes_rolled > 3 * trial.block_count * trial.block_size
 }
 
 // With few files, a round ends before four of its appends have had to reclaim a runway.

@@ -210,7 +210,9 @@ test "the oldest time and expiring go by the time that was given" {
 test "a time in the future is refused even with no bytes, but the file is checked first" {
   var (volume, a, b, _) = three_files()
   volume.set_time(4)
-  expect volume.append_with_time(a, bytes(each(2, 0)), time: 5) fails :future_time(4)
+  size = each(2, 0)
+  expect volume.append_with_time(a, bytes(size), time: 5) fails :future_time(4)
+  expect volume.append_rolling_with_time(a, bytes(size), cutoff: 4, time: 5) fails :future_time(4)
   expect volume.append_with_time(a, "", time: 1) == 0
   expect volume.oldest_time() is none and volume.usage() == usage(0, 0, 20)
   expect volume.append_with_time(a, bytes(2), time: 4) == 0
@@ -253,6 +255,56 @@ test "an emptied file accepts an earlier time, and still knows the newest that i
   expect volume.span(a, 8, 9) == offsets(5, 7)
   expect volume.expire(4) == 2
   expect volume.span(a, 5, 9) fails :dropped(7)
+}
+
+test "a rolling append makes room for bytes that are given a time" {
+  var (volume, a) = nearly_full()
+  expect volume.append_rolling_with_time(a, bytes(8), cutoff: 5, time: 4)
+    == Appended { offset: 8, dropped: 12 }
+  expect volume.usage() == usage(16, 1, 3) and volume.oldest_time() == 3
+  expect volume.span(a, 4, 5) == offsets(8, 16)
+  expect volume.span(a, 5, 6) == offsets(16, 16)
+}
+
+test "a rolling append's cutoff goes by the times that were given" {
+  var (volume, a, b, c) = three_files()
+  volume.set_time(10)
+  volume.append_with_time(a, bytes(40), time: 2)
+  volume.append(b, bytes(32))
+  expect volume.append_rolling(c, bytes(8), 2) == Appended { offset: 0, dropped: 0 }
+  expect volume.append_rolling(c, bytes(4), 3) == Appended { offset: 8, dropped: 40 }
+  expect volume.oldest_time() == 10
+}
+
+test "a rolling append that's refused for its time drops nothing and costs no runway" {
+  var (volume, a) = nearly_full()
+  volume.append(a, bytes(4))
+  size = each(8, 100)
+  expect volume.append_rolling_with_time(a, bytes(size), cutoff: 6, time: 6) fails :future_cutoff(5)
+  expect volume.append_rolling_with_time(a, bytes(size), cutoff: 5, time: 6) fails :future_time(5)
+  expect volume.append_rolling_with_time(a, bytes(size), cutoff: 5, time: 4) fails :out_of_order(5)
+  expect volume.usage() == usage(18, 1, 1) and volume.oldest_time() == 1
+}
+
+test "a late rolling append drops bytes of its own time, but none that are newer" {
+  var (volume, _) = nearly_full()
+  late = volume.create("late")
+  expect volume.append_rolling_with_time(late, bytes(25), cutoff: 5, time: 2) fails :no_space
+  expect volume.usage() == usage(17, 0, 3) and volume.oldest_time() == 1
+  expect volume.append_rolling_with_time(late, bytes(24), cutoff: 5, time: 2)
+    == Appended { offset: 0, dropped: 12 }
+  expect volume.usage() == usage(20, 0, 0) and volume.span(late, 2, 3) == offsets(0, 24)
+}
+
+test "a rolling append can be given the earliest time or the latest" {
+  var (volume, a, _, _) = three_files()
+  (earliest, latest) = (Int.min_value(), Int.max_value())
+  volume.set_time(latest)
+  volume.append_rolling_with_time(a, bytes(80), cutoff: latest, time: earliest)
+  expect volume.span(a, earliest, earliest + 1) == offsets(0, 80)
+  expect volume.append_rolling_with_time(a, "x", cutoff: earliest, time: latest) fails :no_space
+  expect volume.append_rolling_with_time(a, "x", cutoff: latest, time: latest)
+    == Appended { offset: 80, dropped: 80 }
 }
 
 test "a device that was cut off for a day has its alarms under that day" {

@@ -94,8 +94,27 @@ fn roll_among_emptied_files() {
   check(80 <= volume.usage().data_blocks <= 90, "the newest times are kept")
 }
 
+// Every device was cut off from the start, and they all send what they saved at once. It's three
+// times what the volume can hold.
+fn catch_up_in_many_files() {
+  block_count = 4 * file_count
+  var volume = Volume(block_count, block_size: 4)
+  logs = List.filled_by(file_count, number => volume.create("device {number}"))
+  for time in -3 * block_count..0 {
+    log = logs[time.floor_mod(file_count)]
+    offset = volume.append_rolling_with_time(log, "abcd", cutoff: 0, time: time).offset
+    span = volume.span(log, time, time + 1)
+    check(span.from == offset and span.to == offset + 4, "each alarm is under its own time")
+  }
+
+  held = volume.usage().data_blocks
+  check(volume.oldest_time() == -held and volume.now() == 0, "the newest times are kept")
+  check(8 * block_count <= 10 * held <= 9 * block_count, "from a tenth to a fifth is spare")
+}
+
 fn main() {
   shred_a_full_volume()
   roll_through_many_files()
   roll_among_emptied_files()
+  catch_up_in_many_files()
 }

@@ -40,7 +40,7 @@ test "they take little memory however their data goes, even if some of it stays"
 const time_count = 300_000
 
 test "times take no memory once their bytes are gone, or if they never had any" {
-  way = each("rolling", "expire", "drop_front", "no appends")
+  way = each("rolling", "late", "expire", "drop_front", "no appends")
   tasks.isolated(limits: limits, () => {
     var volume = Volume(100, block_size: 2)
     log = volume.create("log")
@@ -48,6 +48,7 @@ test "times take no memory once their bytes are gone, or if they never had any" 
       volume.set_time(time)
       match way {
         "rolling" => volume.append_rolling(log, "a", cutoff: time)
+        "late" => volume.append_rolling_with_time(log, "a", cutoff: time, time: time - 1000)
         "expire" => {
           volume.append(log, "a")
           volume.expire(time)

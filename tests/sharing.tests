@@ -10,6 +10,8 @@ locked port Logs = Volume {
   now,
   set_time,
   append_rolling,
+  append_with_time,
+  append_rolling_with_time,
   span,
   status,
 }
@@ -71,4 +73,44 @@ test "rolling appenders on several cores account for every byte, in whatever ord
       expect Logs.span(log, Logs.now(), 5).from <= 28
     }
   }
+}
+
+// Sends the lines of times 1 to 4 to a file of its own, and offers each to a common one. Returns
+// how many of those came too late.
+fn send_saved_alarms(device: Int, own: FileId, common: FileId) -> Int {
+  var refused = 0
+  for time in 1..=4 {
+    _ = Logs.append_rolling_with_time(own, "{device}:{time};", cutoff: 9, time: time)
+    _ = Logs.append_with_time(common, "{time}", time) catch :out_of_order(_) {
+      refused += 1
+      0
+    }
+  }
+
+  refused
+}
+
+// The lines take up to 15 of the 20 blocks, so the 10 of time 0 have to make way for them.
+test "late appenders on several cores keep their times, in whatever order they run" {
+  with Logs = Volume(20, block_size: 4) {
+    _ = Logs.append(Logs.create("old"), "x".repeat(40))
+    Logs.set_time(9)
+    common = Logs.create("common")
+    logs = [0, 1, 2].map(device => Logs.create("device {device}"))
+    refused = simulate(only: [], () => {
+      cores.map([0, 1, 2], device => send_saved_alarms(device, logs[device], common))
+    })
+
+    expect Logs.now() == 9 and Logs.status(common).end == 12 - refused.sum()
+    for time in 1..=4 {
+      for device, log in logs { expect read_time(log, time) == "{device}:{time};".bytes }
+      lines = read_time(common, time)
+      expect not lines.is_empty() and lines.all(line => line.to_digit(10) == time)
+    }
+  }
+}
+
+fn read_time(log: FileId, time: Int) -> List<u8> {
+  span = Logs.span(log, time, time + 1)
+  Logs.read(log, span.from, span.to)
 }

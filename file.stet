@@ -3,7 +3,7 @@ import ./proofs/blocks { aligned_multiple, aligned_sum, block_end, block_start, 
 import ./free_space { FreeSpace }
 import ./layout { Layout, Piece }
 import ./pace
-import ./timeline { Timeline, count_before }
+import ./timeline { Timeline, end_before }
 
 // The file's bytes are at `start..end`, and the layout covers the blocks that they touch. Any
 // blocks that it has beyond those are the runway, which is always the tail of the last piece.
@@ -138,6 +138,7 @@ pub fn File.grow_and_write(
   claim @start == old @start and @end == old @end + bytes.size
 
   claim @has_full_runway(free, block_size)
+  claim if @end < block_size and old @goal == 0 { @goal == 0 }
 
   new_end = @end + bytes.size
   @goal = pace.goal_after_running_out(@goal, (new_end - @end_before_round) / block_size)
@@ -291,7 +292,7 @@ pub spec fn File.oldest_time(self) -> Int? { @timeline.times.get(@start) }
 
 // Where the file would start, if its bytes from before `cutoff` were gone.
 pub spec fn File.start_after_expiring(self, cutoff: Int) -> Int {
-  max(@start, count_before(@timeline.times, cutoff))
+  max(@start, end_before(@timeline.times, cutoff))
 }
 
 // Whether the file has had no append in this round.

@@ -10,7 +10,7 @@ import ./file { File, space_touched }
 import ./free_space { FreeSpace }
 import ./layout
 import ./pace
-import ./timeline { count_before, repeated }
+import ./timeline { end_before, repeated }
 
 // Refers to a file until it's removed. Use it only with the volume that it came from.
 pub type FileId { key: Id<File> }
@@ -151,8 +151,9 @@ pub type Volume {
   claim every key: Id<File> {
     if @files.get(key) is some(file) {
       file.matches_timeline()
-        and if file.timeline.times.last() is some(newest) {
-          newest <= @time and (newest == @time or file.last_append < @time_began)
+        and (file.timeline.newest_dropped else @time) <= @time
+        and if file.timeline.times.last() is some(last) {
+          last <= @time and (last == @time or file.last_append < @time_began)
         }
     }
   }
@@ -278,6 +279,12 @@ pub fn Volume.usage(self) -> Usage {
 
 // Adds all of `bytes` to the end of a file, or none of them. Returns the offset where they start.
 pub fn Volume.append(edit self, id: FileId, bytes: [u8]) -> ignorable Size fails Problem {
+  // The other claims of `append_with_time` hold too, since this is just that call.
+  claim terminates
+  claim succeeds == (old self).could_hold(id, bytes.size)
+  claim if fails and (old self).contents(id) is not none { fails :no_space }
+  claim if succeeds and bytes.size > 0 { @only_appended(id, bytes, old @time, old self) }
+
   @append_with_time(id, bytes, @time)
 }
 
@@ -286,13 +293,18 @@ pub fn Volume.append(edit self, id: FileId, bytes: [u8]) -> ignorable Size fails
 // port that shares a volume would make every caller pass it.
 pub fn Volume.append_with_time(edit self, id: FileId, bytes: [u8], time: Int) -> ignorable Size
     fails Problem {
+  spec is_allowed = (old self).allows_time(id, bytes.size, time)
   spec ends_round = (old self).would_end_round(id, bytes.size)
 
   claim terminates
 
-  // It's refused only if the data can't fit, and only after every runway has been reclaimed.
-  claim succeeds == (old self).could_hold(id, bytes.size)
-  claim if fails and (old self).contents(id) is not none { fails :no_space }
+  // A refusal for its file or its time changes nothing at all.
+  claim if not is_allowed { identical(self, old self) }
+
+  // Otherwise it's refused only if the data can't fit, and only after every runway has been
+  // reclaimed.
+  claim succeeds == (is_allowed and (old self).could_hold(id, bytes.size))
+  claim if fails and is_allowed { fails :no_space }
   claim if fails :no_space {
     every other: FileId { @runway_of(other) == 0 }
   }
@@ -303,7 +315,7 @@ pub fn Volume.append_with_time(edit self, id: FileId, bytes: [u8], time: Int) ->
   }
 
   claim if succeeds and bytes.size > 0 {
-    @only_appended(id, bytes, old self)
+    @only_appended(id, bytes, time, old self)
   } else {
     @changed_only(none, old self)
   }
@@ -556,8 +568,9 @@ fn Volume.make_space(edit self, id: FileId, size: Size) fails Problem {
 
 // Appends bytes that the file has no room for, and gives it a new runway after them.
 fn Volume.append_past_runway(edit self, id: FileId, bytes: [u8], time: Int) {
-  proved require @is_ready_to_grow(id, bytes.size)
-  claim @only_appended(id, bytes, old self) and @traffic == old @traffic + bytes.size
+  proved require @is_ready_to_grow(id, bytes.size) and @allows_time(id, bytes.size, time)
+  proved require time == @time or @traffic < @time_began
+  claim @only_appended(id, bytes, time, old self) and @traffic == old @traffic + bytes.size
   claim every other: FileId {
     other == id or @runway_of(other) == (old self).runway_of(other)
   }
@@ -723,7 +736,7 @@ fn Volume.halve_quiet_goals(edit self, least_goal: Size) {
 // The rest of this file defines the terms that the claims use, and isn't compiled.
 
 // What claims take a file to be. Its history is all that was ever appended, dropped or not, and
-// `times` says when each of those bytes was.
+// `times` has the time of each of those bytes.
 pub spec data Contents { start: Int, history: List<u8>, times: List<Int>, last_append: Int }
 
 pub spec fn Volume.contents(self, id: FileId) -> Contents? {
@@ -803,13 +816,14 @@ pub spec fn Volume.changed_only(self, id: FileId?, before: Volume) -> Bool {
   every other: FileId { other == id or @contents(other) == before.contents(other) }
 }
 
-// Whether all that has happened since `before` is that `id` got `bytes`, and so is the least idle.
-pub spec fn Volume.only_appended(self, id: FileId, bytes: [u8], before: Volume) -> Bool {
+// Whether all that has happened since `before` is that `id` got `bytes` of the time `time`, and so
+// is the least idle.
+pub spec fn Volume.only_appended(self, id: FileId, bytes: [u8], time: Int, before: Volume) -> Bool {
   before.contents(id) is some(was)
     and @contents(id) == Contents {
       start: was.start,
       history: was.history + bytes,
-      times: was.times + repeated(before.time, bytes.size),
+      times: was.times + repeated(time, bytes.size),
       last_append: before.traffic,
     }
     and @changed_only(id, before)

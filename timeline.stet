@@ -16,9 +16,9 @@ pub type Timeline {
   // The time of every byte that was ever appended. Only proofs have this.
   pub readonly times: ProofOnly<List<Int>> = proof_only([]),
 }
-  claim never_go_back(@times) and @has_right_marks()
   claim 0 <= @start() <= @times.size
-  claim @newest_dropped == @times.get(@start() - 1)
+  claim never_go_back(@times, @start()) and @has_right_marks()
+  claim @has_right_newest_dropped()
 
 pub fn Timeline.new() -> Timeline {
   claim result.times == [] and result.start() == 0
@@ -34,12 +34,17 @@ pub fn Timeline.oldest(self) -> Int? {
 }
 
 // Returns the time of the last byte still held, or none if there isn't one.
-pub fn Timeline.newest(self) -> Int? { @marks.last()?.time }
+pub fn Timeline.newest(self) -> Int? {
+  claim result == if @start() < @times.size { @times.last() } else { none }
+  claim every offset in @start()..@times.size { result is some(time) and @times[offset] <= time }
+
+  @marks.last()?.time
+}
 
 // Returns the offset of the first byte still held whose time is `time` or later, or else `end`.
 pub fn Timeline.offset_of(self, time: Int, end: Size) -> Size {
   proved require end == @times.size
-  claim result == max(@start(), count_before(@times, time))
+  claim result == max(@start(), end_before(@times, time))
 
   var low = 0, high = @marks.size
   while low < high {
@@ -63,7 +68,8 @@ pub inline fn Timeline.extend(
   time: Int,
   is_marked: Bool = false,
 ) {
-  proved require offset == @times.size and size > 0 and (@times.last() else time) <= time
+  proved require offset == @times.size and size > 0
+  proved require if @start() < offset { @times[offset - 1] <= time }
   proved require if is_marked { @start() < offset and @times.last() == time }
   claim @times == old @times + repeated(time, size) and @start() == (old self).start()
 
@@ -78,7 +84,8 @@ pub fn Timeline.drop_front(edit self, offset: Size, end: Size) {
 
   while @marks.first() is some(first) and first.offset < offset {
     decreases offset - @start()
-    invariant @has_right_marks() and @start() <= offset
+    invariant @has_right_marks() and (old self).start() <= @start() <= offset
+    invariant @has_right_newest_dropped()
 
     @newest_dropped = max(first.time, @newest_dropped else first.time)
     if offset < (@marks.get(1)?.offset else end) {
@@ -112,24 +119,36 @@ spec fn Timeline.has_right_marks(self) -> Bool {
   }
 }
 
-pub spec fn never_go_back(times: [Int]) -> Bool {
+// Whether `newest_dropped` is the greatest of the dropped bytes' times.
+pub spec fn Timeline.has_right_newest_dropped(self) -> Bool {
+  newest = @newest_dropped else return @start() == 0
+  0 <= @start() <= @times.size
+    and (any offset in 0..@start() { @times[offset] == newest })
+    and every offset in 0..@start() { @times[offset] <= newest }
+}
+
+// Whether the times from the offset `start` on are in order.
+pub spec fn never_go_back(times: [Int], start: Int) -> Bool {
   opaque
 
   every j in 0..times.size {
-    every i in 0..j { times[i] <= times[j] }
+    every i in 0..j { i < start or times[i] <= times[j] }
   }
 }
 
-// How many of a file's bytes, dropped or not, are from before `time`. They're its first ones.
-pub spec fn count_before(times: [Int], time: Int) -> Int {
+// The offset just after a file's last byte, dropped or not, that's from before `time`.
+pub spec fn end_before(times: [Int], time: Int) -> Int {
   opaque
 
   claim 0 <= result <= times.size
-  claim if never_go_back(times) {
-    every offset in 0..times.size { (offset < result) == (times[offset] < time) }
+  claim every offset in result..times.size { times[offset] >= time }
+  claim every start: Int {
+    if never_go_back(times, start) {
+      every offset in 0..result { offset < start or times[offset] < time }
+    }
   }
 
-  times.find_where(other => other >= time) else times.size
+  (times.find_last_where(other => other < time) else -1) + 1
 }
 
 pub spec fn repeated(time: Int, count: Int) -> List<Int> {

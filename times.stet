@@ -136,6 +136,15 @@ pub fn Volume.expire(edit self, cutoff: Int) -> ignorable Size fails Problem {
 // wouldn't fit even without all of the others, it drops nothing.
 pub fn Volume.append_rolling(edit self, id: FileId, bytes: [u8], cutoff: Int) -> ignorable Appended
     fails Problem {
+  // The other claims of `append_rolling_with_time` hold too, since this is just that call.
+  claim terminates
+  claim succeeds
+    == ((old self).contents(id) is not none
+      and cutoff <= old @time
+      and (old self).spare_after_expiring(id, bytes.size, cutoff) >= 0)
+  claim if succeeds { @only_rolled(id, bytes, old @time, old self) }
+  claim @lost_only_oldest(cutoff, old self)
+
   @append_rolling_with_time(id, bytes, cutoff, @time)
 }
 
@@ -148,12 +157,13 @@ pub fn Volume.append_rolling_with_time(
   cutoff: Int,
   time: Int,
 ) -> ignorable Appended fails Problem {
-  spec is_allowed = (old self).contents(id) is not none and cutoff <= old @time
+  spec is_allowed = cutoff <= old @time and (old self).allows_time(id, bytes.size, time)
+  spec kept_from = min(cutoff, time + 1)
 
   claim terminates
 
   // It's refused only if the data can't fit without a protected byte, and then it drops nothing.
-  claim succeeds == (is_allowed and (old self).spare_after_expiring(id, bytes.size, cutoff) >= 0)
+  claim succeeds == (is_allowed and (old self).spare_after_expiring(id, bytes.size, kept_from) >= 0)
   claim if fails { @changed_only(none, old self) }
   claim if not is_allowed { identical(self, old self) }
   claim if fails and is_allowed {
@@ -164,7 +174,7 @@ pub fn Volume.append_rolling_with_time(
   claim if succeeds {
     (old self).contents(id) is some(was)
       and result.offset == was.history.size
-      and @only_rolled(id, bytes, old self)
+      and @only_rolled(id, bytes, time, old self)
   }
 
   claim if succeeds {
@@ -178,7 +188,7 @@ pub fn Volume.append_rolling_with_time(
     if bytes.is_empty() or 10 * (old self).spare_with(id, bytes.size) >= @disk.size {
       result.dropped == 0 and @has_lost_nothing(old self)
     } else {
-      5 * (@disk.size - @data_size()) >= @disk.size or @has_nothing_before(cutoff)
+      5 * (@disk.size - @data_size()) >= @disk.size or @kept_nothing_before(kept_from, old self)
     }
   }
 
@@ -203,6 +213,8 @@ pub fn Volume.append_rolling_with_time(
 
 // Fails unless `size` bytes can be appended to a file with the time `time`.
 fn Volume.check_time(self, id: FileId, size: Size, time: Int) fails Problem {
+  claim succeeds == @allows_time(id, size, time) and not fails :no_space
+
   file = @files.get(id.key) else fail Problem.no_such_file
   if time > @time { fail Problem.future_time(@time) }
 
@@ -311,6 +323,14 @@ pub spec fn Volume.time_of(self, id: FileId, offset: Int) -> Int? {
   if offset < file.start { none } else { file.times.get(offset) }
 }
 
+// Whether a file exists, and `size` more bytes of the time `time` would be neither in the future
+// nor behind a newer byte.
+pub spec fn Volume.allows_time(self, id: FileId, size: Size, time: Int) -> Bool {
+  @contents(id) is some(file)
+    and time <= @time
+    and (size == 0 or every offset in file.start..file.times.size { file.times[offset] <= time })
+}
+
 // How many bytes can still be read, in all of the files.
 pub spec fn Volume.held_size(self) -> Int {
   claim result >= 0
@@ -350,8 +370,9 @@ pub spec fn Volume.spare_after_expiring(self, id: FileId, size: Size, cutoff: In
   @disk.size - @data_size_after_expiring(cutoff) - growth
 }
 
-// Whether all that has happened since `before` is that `id` got `bytes`, and fronts were dropped.
-pub spec fn Volume.only_rolled(self, id: FileId, bytes: [u8], before: Volume) -> Bool {
+// Whether all that has happened since `before` is that `id` got `bytes` of the time `time`, and
+// fronts were dropped.
+pub spec fn Volume.only_rolled(self, id: FileId, bytes: [u8], time: Int, before: Volume) -> Bool {
   every other: FileId {
     if before.contents(other) is some(was) {
       @contents(other) is some(file)
@@ -361,7 +382,7 @@ pub spec fn Volume.only_rolled(self, id: FileId, bytes: [u8], before: Volume) ->
             Contents {
               start: file.start,
               history: was.history + bytes,
-              times: was.times + repeated(before.time, bytes.size),
+              times: was.times + repeated(time, bytes.size),
               last_append: before.traffic,
             }
           } else {
@@ -392,12 +413,19 @@ pub spec fn Volume.has_nothing_before(self, cutoff: Int) -> Bool {
   }
 }
 
-// Whether each byte that has been lost is from before `cutoff`, and is older than all that are
-// kept.
+// Whether every byte from before `cutoff` that the volume held `before` is gone.
+pub spec fn Volume.kept_nothing_before(self, cutoff: Int, before: Volume) -> Bool {
+  every id: FileId, offset: Int {
+    if before.time_of(id, offset) is some(time) and time < cutoff { @time_of(id, offset) is none }
+  }
+}
+
+// Whether each byte that has been lost is from before `cutoff`, and no older one is held, even one
+// that was appended since. All the others of its own time have gone with it.
 pub spec fn Volume.lost_only_oldest(self, cutoff: Int, before: Volume) -> Bool {
   every id: FileId, offset: Int {
     if @time_of_lost(id, offset, before) is some(time) {
-      time < cutoff and @has_nothing_before(time + 1)
+      time < cutoff and @has_nothing_before(time) and @kept_nothing_before(time + 1, before)
     }
   }
 }

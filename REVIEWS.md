@@ -60,3 +60,66 @@ hurt a user. The files are a and b, on `Volume(20, 4)` unless it says otherwise.
    `remove` on a second volume deleted that one's first file, with no error.
 5. **An empty volume can refuse an append of its own size.** On `Volume(2, 4)`, append 1 byte and drop
    it. An append of 8 bytes then fails with `no_space`.
+
+## 2027-01-07, a second review, at f46bca8
+The code is the same as above, so those two bugs stand. I read it, and tried what that review
+doesn't mention, from a new program:
+- Over 150 mixes of busy and slow devices under rolling appends, most for half a year or a year,
+  with up to 200,000 files. Some had quiet nights, replaced devices or a refused append each minute.
+- Small files that keep arriving while busy ones drop old days, and backlogs sent in two orders.
+- 9 million random calls that use no time, here and at the commits before times (9bb8191) and late
+  alarms (d94a42c). The answers and disk addresses were the same. Appends took about as long, and
+  up to about twice as long as at 9bb8191 when mixed with drops.
+- Memory over 20 million removed and created files, which stayed level. Eight tasks sharing a volume
+  on several cores, `scan` against `read` on every range of a small file, `stet release`, the demo,
+  and README.md's table of seeks, which is still exact.
+
+I saw no wrong byte, wrong span or panic. Both new bugs are about seeks. They use 4,096-byte blocks
+and 100-byte alarms, and take "few" to be at most 25, as the project's tests do.
+
+### Bug 3. A steadily busy file takes up to 180 seeks a day, although a tenth is spare
+**Input.** On `Volume(30_000)`, make 10,000 files, and one more for a busy device. In each minute
+from 0, set the time and append 50 alarms, each to the file that `rng.below(10_000)` draws, with
+`rng = random.new(1)`. Follow those with 100 alarms to the busy file. Each is an
+`append_rolling(log, alarm, cutoff: minute - 1440)`. At the end of each day, count the `pieces` of
+the busy file's span for that day.
+
+**Right answer.** A few seeks, as SPEC.md and rules 6 and 9 of NOTES.md say. At least 3,000 blocks
+were spare at the end of every minute. Neither of README.md's two exceptions applies, since no
+device falls quiet, and no file was emptied or removed.
+
+**What it did.** Days 9, 10 and 15 (counting from 0) took **180, 57 and 71 seeks**. The other days
+from 1 to 19 took 2 to 6. With `Volume(100_000)`, 50,000 files, and 167 alarms a minute of each
+kind, days 13 and 14 took 636 and 688, though 121 files were emptied in that run.
+
+This is like bug 1, but nobody's pace ever changes, so being busy from the start isn't a way around
+it. Try a cure for either on both.
+
+### Bug 4. After devices send their backlogs, README.md's advice doesn't keep busy files whole
+**Input.** On `Volume(100_000)`, make 10,000 files. To one file after another, append 150 alarms by
+`append_with_time`, with the times -150 to -1. Then make ten more files, and have them take turns
+to `append` an alarm until 80,000 blocks hold data. Nothing is dropped.
+
+**Right answer.** A few pieces each. README.md says to leave a tenth spare, and one more block for
+each file that writes a block and then falls quiet. That's 20,000 blocks, and 20,000 are spare.
+
+**What it did.** Six of the ten were in **142 to 417 pieces**. If the same backlogs are sent a minute
+at a time across all of the files, none is in more than 15. With 3,000 files of 500 alarms, and
+87,000 blocks of data, all ten were in 95 to 215 pieces, against at most 16.
+
+### For the owner to decide
+README.md or NOTES.md gives each of these, so they aren't counted as bugs. I saw each, and it could
+hurt a user. They go on from the five above.
+
+6. **One rolling append can drop nearly all of the history, and gain nothing by it.** On
+   `Volume(10_000)`, 9,000 devices each log one 100-byte alarm a day for 30 days, with the last day
+   protected. Then a new device logs its first. It would fit, with 999 blocks to spare. Yet that call
+   drops 28 days from every file, which is 25.2 of the 27 MB, and frees no block. Should a rolling
+   append drop bytes when that can't make any room?
+7. **One wrong `set_time` can't be put right.** Set the time to 6,000 by mistake, where it was 100.
+   Setting it to 101 is then refused, and `append` files each alarm under 6,000, so the span
+   100..200 is empty, with no error. A file that has such an alarm also refuses its true times, with
+   `out_of_order`.
+8. **README.md's two exceptions are costly.** On `Volume(100_000)`, with 40,000 files that wrote one
+   block each, the worst of ten busy files was in 1,721 pieces at 70% full. With 40,000 files of one
+   byte, and every second one removed, it was in 1,290 at 90% full.

@@ -279,11 +279,56 @@ pub fn Volume.usage(self) -> Usage {
 
 // Adds all of `bytes` to the end of a file, or none of them. Returns the offset where they start.
 pub fn Volume.append(edit self, id: FileId, bytes: [u8]) -> ignorable Size fails Problem {
-  // The other claims of `append_with_time` hold too, since this is just that call.
+  spec ends_round = (old self).would_end_round(id, bytes.size)
+
   claim terminates
+
+  // It's refused only if the data can't fit, and only after every runway has been reclaimed.
   claim succeeds == (old self).could_hold(id, bytes.size)
+  claim if (old self).contents(id) is none { identical(self, old self) }
   claim if fails and (old self).contents(id) is not none { fails :no_space }
-  claim if succeeds and bytes.size > 0 { @only_appended(id, bytes, old @time, old self) }
+  claim if fails :no_space {
+    every other: FileId { @runway_of(other) == 0 }
+  }
+
+  // It adds the bytes at the offset that it returns, and changes no other byte of any file.
+  claim if succeeds {
+    (old self).contents(id) is some(was) and result == was.history.size
+  }
+
+  claim if succeeds and bytes.size > 0 {
+    @only_appended(id, bytes, old @time, old self)
+  } else {
+    @changed_only(none, old self)
+  }
+
+  claim if succeeds {
+    @held_size() == (old self).held_size() + bytes.size
+      and @disk.size - @data_size() == (old self).spare_with(id, bytes.size)
+  }
+
+  // Another file loses its runway just when those of all the idler files wouldn't be enough.
+  // Otherwise it keeps all of it, unless a round ends and its goal shrinks.
+  claim every other: FileId {
+    if succeeds and other != id and @files.get(other.key) is some(file) {
+      @runway_of(other)
+        == if (old self).needs_runway_of(other, id, bytes.size) {
+          0
+        } else if not ends_round {
+          (old self).runway_of(other)
+        } else {
+          min((old self).runway_of(other), file.goal * @block_size)
+        }
+    }
+  }
+
+  // A new runway is as large as the goal, unless its gap ends first or the round does.
+  claim if succeeds and bytes.size > (old self).files.at(id.key).room and not ends_round {
+    @files.at(id.key).has_full_runway(@free, @block_size)
+  }
+
+  // If it ends a round, there's space for every file's goal at once.
+  claim if succeeds and bytes.size > 0 and ends_round { @can_meet_every_goal() }
 
   @append_with_time(id, bytes, @time)
 }

@@ -136,14 +136,45 @@ pub fn Volume.expire(edit self, cutoff: Int) -> ignorable Size fails Problem {
 // wouldn't fit even without all of the others, it drops nothing.
 pub fn Volume.append_rolling(edit self, id: FileId, bytes: [u8], cutoff: Int) -> ignorable Appended
     fails Problem {
-  // The other claims of `append_rolling_with_time` hold too, since this is just that call.
+  spec is_allowed = (old self).contents(id) is not none and cutoff <= old @time
+
   claim terminates
-  claim succeeds
-    == ((old self).contents(id) is not none
-      and cutoff <= old @time
-      and (old self).spare_after_expiring(id, bytes.size, cutoff) >= 0)
-  claim if succeeds { @only_rolled(id, bytes, old @time, old self) }
+
+  // It's refused only if the data can't fit without a protected byte, and then it drops nothing.
+  claim succeeds == (is_allowed and (old self).spare_after_expiring(id, bytes.size, cutoff) >= 0)
+  claim if fails { @changed_only(none, old self) }
+  claim if not is_allowed { identical(self, old self) }
+  claim if fails and is_allowed {
+    fails :no_space and every other: FileId { @runway_of(other) == 0 }
+  }
+
+  // It adds the bytes at the offset that it returns, and otherwise only drops from files' fronts.
+  claim if succeeds {
+    (old self).contents(id) is some(was)
+      and result.offset == was.history.size
+      and @only_rolled(id, bytes, old @time, old self)
+  }
+
+  claim if succeeds {
+    result.dropped == (old self).held_size() + bytes.size - @held_size()
+  }
+
+  // Each byte that it drops is from before the cutoff, and is older than all that are kept.
   claim @lost_only_oldest(cutoff, old self)
+  claim every other: FileId, offset: Int {
+    if @time_of_lost(other, offset, old self) is some(time) { @has_nothing_before(time + 1) }
+  }
+
+  // It drops nothing while a tenth is spare. Otherwise it goes on for as long as a fifth isn't.
+  claim if succeeds {
+    if bytes.is_empty() or 10 * (old self).spare_with(id, bytes.size) >= @disk.size {
+      result.dropped == 0 and @has_lost_nothing(old self)
+    } else {
+      5 * (@disk.size - @data_size()) >= @disk.size or @has_nothing_before(cutoff)
+    }
+  }
+
+  claim @lost_no_more_than_needed(id, bytes.size, old self)
 
   @append_rolling_with_time(id, bytes, cutoff, @time)
 }

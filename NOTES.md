@@ -1,15 +1,5 @@
 # Notes
 
-## Open questions
-The ticket on late alarms gives no earliest time for an append, but rules 10 and 11 need two limits.
-1. **Is it all right to refuse a time that's earlier than a byte which the file still holds?** Bytes
-   go at a file's end and are dropped from its front. So a span couldn't be one range (rule 11), and
-   the late bytes couldn't expire before the newer ones (rule 10). For now it's refused, and a
-   device has to send its saved alarms oldest first, before any new one.
-2. **Is it all right that a late rolling append never drops a byte that's newer than its own,** even
-   one from before its cutoff? It would keep its own older bytes in their place (rule 10). For now
-   it treats those as protected, so it can leave under a tenth spare, or be refused for space.
-
 ## Rules that must always hold
 1. Runways never overlap each other or anyone's data, so I read back exactly what I appended.
 2. My append is refused for space only after every unused runway has been reclaimed, and only if it
@@ -36,6 +26,9 @@ The ticket on late alarms gives no earliest time for an append, but rules 10 and
 15. Giving a time never moves the volume's own, and giving the present time is just the same as
     giving none.
 16. If I give my appends no times, they need no change and get the same answers, about as fast.
+17. Bytes are refused if their time is earlier than a byte that their file still holds.
+18. A late rolling append never drops a byte that's newer than its own, even one from before its
+    cutoff. So it can leave under a tenth spare, or be refused for space.
 
 ## Other rules
 - A file with no bytes left holds no blocks and no runway. Its next append goes on from its old end.

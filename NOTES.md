@@ -19,8 +19,8 @@
     ordinary append.
 11. An accepted span is exactly the bytes that I appended to that file in those times. If any byte
     from its first time on has been dropped, it's refused.
-12. Setting the time, and an accepted rolling append that drops nothing, don't cost in proportion to
-    the number of files.
+12. Setting the time doesn't cost in proportion to the number of files. Nor, on average, does a
+    rolling append that drops nothing, whether it's accepted or refused.
 13. If I never use time, I get the same answers as I would without it, about as fast.
 14. Bytes that are accepted with a time have exactly that time.
 15. Giving a time never moves the volume's own, and giving the present time is just the same as

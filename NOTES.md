@@ -72,3 +72,5 @@
 - A rolling append expires a time even if that frees no block, and even if it would fit without.
 - A rolling append can end a round, as any append can, and that one call may visit every file. Rule
   12 counts that cost as shared among the round's appends.
+- A refused rolling append may look at one file for each block that it needs. Rule 12 counts that
+  as a cost of its own size, like the copying that an accepted one does.

@@ -53,6 +53,15 @@ pub fn File.offset_of(self, time: Int) -> Size {
   @timeline.offset_of(time, @end)
 }
 
+// The first time whose expiry would free one of the file's blocks, or none if it has no bytes.
+pub fn File.first_freeing_time(self, block_size: Size) -> Int? {
+  proved require @matches_timeline() and block_size > 0
+  claim if result is some(time) { @keeps_first_block(time, block_size) } else { @start == @end }
+
+  if @start == @end { return none }
+  @timeline.time_at(min(@start - @start % block_size + block_size, @end) - 1)
+}
+
 // Frees whatever the runway has beyond its first `kept` bytes.
 pub fn File.trim_runway(edit self, edit free: FreeSpace, kept: Size, block_size: Size) {
   proved require @is_apart_from(free, block_size) and is_aligned(kept, block_size)
@@ -293,6 +302,14 @@ pub spec fn File.oldest_time(self) -> Int? { @timeline.times.get(@start) }
 // Where the file would start, if its bytes from before `cutoff` were gone.
 pub spec fn File.start_after_expiring(self, cutoff: Int) -> Int {
   max(@start, end_before(@timeline.times, cutoff))
+}
+
+// Whether the last byte that the file has in its first block is from `cutoff` or later.
+pub spec fn File.keeps_first_block(self, cutoff: Int, block_size: Int) -> Bool {
+  require block_size > 0
+
+  last = min(block_start(@start, block_size) + block_size, @end) - 1
+  @timeline.times.get(last) is some(time) and time >= cutoff
 }
 
 // Whether the file has had no append in this round.

@@ -11,6 +11,7 @@ import ./free_space { FreeSpace }
 import ./layout
 import ./pace
 import ./timeline { end_before, repeated }
+import ./timetable { Timetable }
 
 // Refers to a file until it's removed. Use it only with the volume that it came from.
 pub type FileId { key: Id<File> }
@@ -87,6 +88,11 @@ pub type Volume {
 
   // Has each file that holds a byte, under the time of its oldest and the number of its id.
   by_age: SortedMap<(Int, u64), Id<File>> = SortedMap(),
+
+  // Has each file that holds a byte, under a time no later than the first whose expiry would free
+  // one of its blocks. Appends and drops only make that later, so they leave the entry alone, and
+  // a rolling append brings it up to date if it looks at the file in vain.
+  first_frees: Timetable = Timetable(),
 }
   claim @free.is_aligned(@block_size)
   // Each file has just the blocks that its bytes touch and its runway, as its `room` says.
@@ -169,6 +175,15 @@ pub type Volume {
       key.number() == number and @files.get(key) is some(file) and file.oldest_time() == time
     }
   }
+  // No file would free a block by losing its bytes from before its time in `first_frees`.
+  claim every key: Id<File> {
+    if @files.get(key) is some(file) {
+      file.start == file.end
+        or (@first_frees.get(key) is some(time) and file.keeps_first_block(time, @block_size))
+    } else {
+      @first_frees.get(key) is none
+    }
+  }
 
   claim every method except [set_time] { @time == old @time }
   claim every method {
@@ -238,6 +253,7 @@ pub fn Volume.remove(edit self, id: FileId) fails Problem {
   _ = @awake.swap_remove(id.key)
   if file.queued_at is some(time) { _ = @idle_queue.remove(time) }
   if file.timeline.oldest() is some(time) { _ = @by_age.remove((time, id.key.number())) }
+  @first_frees.set(id.key, none)
 }
 
 pub fn Volume.status(self, id: FileId) -> Status fails Problem {
@@ -628,6 +644,8 @@ fn Volume.append_past_runway(edit self, id: FileId, bytes: [u8], time: Int) {
   if file.start == file.end {
     _ = @awake.add(id.key)
     _ = @by_age.put((time, id.key.number()), id.key)
+    is_listed = @first_frees.get(id.key) is some(listed) and listed <= time
+    if not is_listed { @first_frees.set(id.key, time) }
   }
 
   file.timeline.extend(file.end, bytes.size, time)

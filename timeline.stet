@@ -59,6 +59,23 @@ pub fn Timeline.offset_of(self, time: Int, end: Size) -> Size {
   @marks.get(low)?.offset else end
 }
 
+// Returns the time of a byte that's still held.
+pub fn Timeline.time_at(self, offset: Size) -> Int {
+  proved require @start() <= offset < @times.size
+  claim result == @times[offset]
+
+  var low = 0, high = @marks.size
+  while high - low > 1 {
+    invariant 0 <= low < high <= @marks.size
+    invariant @marks[low].offset <= offset < @end_of_mark(high - 1)
+
+    middle = (low + high) / 2
+    if @marks[middle].offset <= offset { low = middle } else { high = middle }
+  }
+
+  @marks[low].time
+}
+
 // Records that `size` bytes were appended at `offset`. If the caller knows that the last mark
 // already has their time, this is inlined to nothing.
 pub inline fn Timeline.extend(

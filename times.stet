@@ -306,21 +306,22 @@ fn Volume.spare_after(self, id: FileId, size: Size) -> Int {
   @disk.size - @used - @files.at(id.key).space_needed(size, @block_size)
 }
 
-// Whether `size` more bytes in a file would fit, if every byte from before `cutoff` were gone. It
-// only looks at files that have such bytes, and at no more of them than it has to.
-fn Volume.fits_after_expiring(self, id: FileId, size: Size, cutoff: Int) -> Bool {
+// Whether `size` more bytes in a file would fit, if every byte from before `cutoff` were gone. Each
+// file that it looks at either has a block to give, or is put off until it might.
+fn Volume.fits_after_expiring(edit self, id: FileId, size: Size, cutoff: Int) -> Bool {
   proved require @files.has(id.key)
-  claim result == (@spare_after_expiring(id, size, cutoff) >= 0)
+  claim result == ((old self).spare_after_expiring(id, size, cutoff) >= 0)
+  claim identical(self, Volume { ..old self, first_frees: @first_frees })
 
   // What each file would free, in the order of their positions, until it has been counted.
   spec var uncounted = @gains(id, size, cutoff)
-  var spare = @spare_after(id, size)
-  for entry in @by_age.iter() {
+  var spare = @spare_after(id, size), too_early = List<Id<File>>()
+  for entry in @first_frees.in_order.iter() {
     invariant spare + uncounted.sum() == @spare_after_expiring(id, size, cutoff)
     invariant uncounted.size == @files.by_id.size() and every gain in uncounted { gain >= 0 }
     invariant sorted.is_ascending(_rest.entries()) and not _rest.is_reversed()
     invariant every next in _rest.entries() {
-      @by_age.value_of(next.key) == next.value
+      @first_frees.in_order.value_of(next.key) == next.value
         and uncounted[@files.by_id.position_of(next.value)] == @gain(next.value, id, size, cutoff)
     }
 
@@ -330,17 +331,25 @@ fn Volume.fits_after_expiring(self, id: FileId, size: Size, cutoff: Int) -> Bool
       }
     }
 
+    invariant every key in too_early { @files.has(key) }
+
     if spare >= 0 or entry.key.0 >= cutoff { break }
     file = @files.at(entry.value)
     more = if entry.value == id.key { size } else { 0 }
-    freed = file.space_before(file.offset_of(cutoff), @block_size, more)
+    offset = file.offset_of(cutoff)
+    freed = if offset > file.start { file.space_before(offset, @block_size, more) } else { 0 }
     spare += freed
+    if freed == 0 { too_early.push(entry.value) }
 
     // These steps keep the proof quick.
     spec position = @files.by_id.position_of(entry.value)
     prove freed == @gain(entry.value, id, size, cutoff)
     prove freed == uncounted[position]
     spec uncounted = uncounted.with_item_at(position, 0)
+  }
+
+  for key in too_early {
+    @first_frees.set(key, @files.at(key).first_freeing_time(@block_size))
   }
 
   spare >= 0

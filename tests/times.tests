@@ -296,6 +296,15 @@ test "a late rolling append drops bytes of its own time, but none that are newer
   expect volume.usage() == usage(20, 0, 0) and volume.span(late, 2, 3) == offsets(0, 24)
 }
 
+test "a rolling append finds the block of a file that was emptied and then given an earlier time" {
+  var (volume, a, b, _) = three_files()
+  append_at(edit volume, 7, a, 4)
+  volume.drop_front(a, 4)
+  volume.append_with_time(a, bytes(4), time: 3)
+  expect volume.append_rolling(b, bytes(80), cutoff: 3) fails :no_space
+  expect volume.append_rolling(b, bytes(80), cutoff: 4) == Appended { offset: 0, dropped: 4 }
+}
+
 test "a rolling append can be given the earliest time or the latest" {
   var (volume, a, _, _) = three_files()
   (earliest, latest) = (Int.min_value(), Int.max_value())

@@ -146,8 +146,41 @@ test "a rolling append that would empty its own file counts the block that it re
   volume.set_time(1)
   expect volume.append_rolling(a, bytes(6), 1) fails :no_space
   expect held(volume, a) == offsets(0, 3)
-  expect volume.append_rolling(a, bytes(5), 1) == Appended { offset: 3, dropped: 3 }
-  expect held(volume, a) == offsets(3, 8)
+  expect volume.append_rolling(a, bytes(5), 1) == Appended { offset: 3, dropped: 0 }
+  expect held(volume, a) == offsets(0, 8)
+}
+
+test "a rolling append that can't make a fifth spare stops after the last time that frees a block" {
+  var (volume, a, b, c) = three_files()
+  append_at(edit volume, 1, a, 4)
+  append_at(edit volume, 2, a, 1)
+  append_at(edit volume, 2, b, 2)
+  append_at(edit volume, 3, a, 1)
+  append_at(edit volume, 3, b, 1)
+  append_at(edit volume, 3, c, 60)
+  volume.set_time(4)
+  expect volume.append_rolling(c, bytes(4), 3) == Appended { offset: 60, dropped: 4 }
+  expect volume.append_rolling(c, bytes(4), 3) == Appended { offset: 64, dropped: 0 }
+  expect volume.oldest_time() == 2 and volume.span(a, 2, 3) == offsets(4, 5)
+  expect volume.append_rolling(c, bytes(4), 4) == Appended { offset: 68, dropped: 65 }
+  expect volume.oldest_time() == 4
+}
+
+test "a month of history is kept if dropping it would free no block" {
+  var volume = Volume(10_000)
+  logs = List.filled_by(9000, number => volume.create("device {number}"))
+  alarm = bytes(100)
+  for day in 0..30 {
+    volume.set_time(day)
+    for log in logs { volume.append_rolling(log, alarm, cutoff: day - 1) }
+  }
+
+  expect volume.append_rolling(volume.create("new"), alarm, cutoff: 28).dropped == 0
+  expect volume.oldest_time() == 0 and volume.usage().data_blocks == 9001
+  volume.set_time(30)
+  for log in logs {
+    expect volume.append_rolling(log, alarm, cutoff: 29).dropped == 0
+  }
 }
 
 test "a rolling append only costs the runways if it's refused for space" {

@@ -29,6 +29,8 @@
 17. Bytes are refused if their time is earlier than a byte that their file still holds.
 18. A late rolling append never drops a byte that's newer than its own, even one from before its
     cutoff. So it can leave under a tenth spare, or be refused for space.
+19. A rolling append never drops a byte if it would leave as many blocks spare by keeping that
+    byte's time and all later ones.
 
 ## Other rules
 - A file with no bytes left holds no blocks and no runway. Its next append goes on from its old end.
@@ -69,7 +71,8 @@
 - A late rolling append may drop bytes of its own time, if that's before its cutoff.
 - A file that's removed and made again has lost nothing, so no span of it is refused for that.
 - A tenth and a fifth of the blocks aren't rounded: of 25 blocks, 2 are less than a tenth.
-- A rolling append expires a time even if that frees no block, and even if it would fit without.
+- A rolling append that would leave under a tenth spare drops what it takes to free a block, even if
+  it would fit without, and however many bytes that is.
 - A rolling append can end a round, as any append can, and that one call may visit every file. Rule
   12 counts that cost as shared among the round's appends.
 - A refused rolling append may look at one file for each block that it needs. Rule 12 counts that

@@ -165,16 +165,18 @@ pub fn Volume.append_rolling(edit self, id: FileId, bytes: [u8], cutoff: Int) ->
     if @time_of_lost(other, offset, old self) is some(time) { @has_nothing_before(time + 1) }
   }
 
-  // It drops nothing while a tenth is spare. Otherwise it goes on for as long as a fifth isn't.
+  // It drops nothing while a tenth is spare. Otherwise it makes a fifth spare, or all that it can.
   claim if succeeds {
     if bytes.is_empty() or 10 * (old self).spare_with(id, bytes.size) >= @disk.size {
       result.dropped == 0 and @has_lost_nothing(old self)
     } else {
-      5 * (@disk.size - @data_size()) >= @disk.size or @has_nothing_before(cutoff)
+      5 * (@disk.size - @data_size()) >= @disk.size
+        or @disk.size - @data_size() == (old self).spare_after_expiring(id, bytes.size, cutoff)
     }
   }
 
   claim @lost_no_more_than_needed(id, bytes.size, old self)
+  claim @lost_nothing_in_vain(id, bytes.size, old self)
 
   @append_rolling_with_time(id, bytes, cutoff, @time)
 }
@@ -214,16 +216,18 @@ pub fn Volume.append_rolling_with_time(
 
   claim @lost_only_oldest(cutoff, old self)
 
-  // It drops nothing while a tenth is spare. Otherwise it goes on for as long as a fifth isn't.
+  // It drops nothing while a tenth is spare. Otherwise it makes a fifth spare, or all that it can.
   claim if succeeds {
     if bytes.is_empty() or 10 * (old self).spare_with(id, bytes.size) >= @disk.size {
       result.dropped == 0 and @has_lost_nothing(old self)
     } else {
-      5 * (@disk.size - @data_size()) >= @disk.size or @kept_nothing_before(kept_from, old self)
+      5 * (@disk.size - @data_size()) >= @disk.size
+        or @disk.size - @data_size() == (old self).spare_after_expiring(id, bytes.size, kept_from)
     }
   }
 
   claim @lost_no_more_than_needed(id, bytes.size, old self)
+  claim @lost_nothing_in_vain(id, bytes.size, old self)
 
   if not @files.has(id.key) { fail Problem.no_such_file }
   if cutoff > @time { fail Problem.future_cutoff(@time) }
@@ -480,6 +484,16 @@ pub spec fn Volume.lost_no_more_than_needed(
   every id: FileId, offset: Int {
     if @time_of_lost(id, offset, before) is some(time) {
       5 * before.spare_after_expiring(writer, size, time) < before.disk.size
+    }
+  }
+}
+
+// Whether keeping any lost byte's time, and all later ones, would have left less space spare than
+// there is now that `writer` has `size` more bytes.
+pub spec fn Volume.lost_nothing_in_vain(self, writer: FileId, size: Size, before: Volume) -> Bool {
+  every id: FileId, offset: Int {
+    if @time_of_lost(id, offset, before) is some(time) {
+      before.spare_after_expiring(writer, size, time) < @disk.size - @data_size()
     }
   }
 }

@@ -323,11 +323,17 @@ fn Trial.append_rolling(edit self, which: Size, size: Size, cutoff: Int, time: I
   var droppable = Set.of(@files.flat_map(file => file.times[file.start..])).keys().sorted()
   droppable.retain(held => held < cutoff and held <= (time else @now))
 
-  var emptied = copy self, dropped = 0
-  if droppable.last() is some(last) { _ = emptied.drop_before(last + 1) }
+  // It goes no further than the last time whose dropping leaves more blocks spare.
+  var emptied = copy self, worth_dropping = 0, dropped = 0
+  for position, oldest in droppable {
+    spare = emptied.spare_after(which, size)
+    _ = emptied.drop_before(oldest + 1)
+    if emptied.spare_after(which, size) > spare { worth_dropping = position + 1 }
+  }
+
   fits = emptied.spare_after(which, size) >= 0
   if fits and size > 0 and @spare_after(which, size) * 10 < @block_count {
-    for oldest in droppable {
+    for oldest in droppable[..worth_dropping] {
       if @spare_after(which, size) * 5 >= @block_count { break }
       dropped += @files.sum(file => file.times[file.start..].count(other => other == oldest))
       @expire(oldest + 1)

@@ -132,8 +132,8 @@ pub fn Volume.expire(edit self, cutoff: Int) -> ignorable Size fails Problem {
 }
 
 // Appends, but if that would leave under a tenth of the blocks spare, it first expires the oldest
-// times until a fifth would be. Bytes of time `cutoff` or later are protected. If the append
-// wouldn't fit even without all of the others, it drops nothing.
+// times until a fifth would be, or no later one would help. Bytes of time `cutoff` or later are
+// protected. If the append wouldn't fit even without all of the others, it drops nothing.
 pub fn Volume.append_rolling(edit self, id: FileId, bytes: [u8], cutoff: Int) -> ignorable Appended
     fails Problem {
   spec is_allowed = (old self).contents(id) is not none and cutoff <= old @time
@@ -176,7 +176,9 @@ pub fn Volume.append_rolling(edit self, id: FileId, bytes: [u8], cutoff: Int) ->
   }
 
   claim @lost_no_more_than_needed(id, bytes.size, old self)
-  claim @lost_nothing_in_vain(id, bytes.size, old self)
+
+  // It never drops a byte if keeping that byte's time and all later ones would leave as much spare.
+  claim @lost_only_to_reach(@disk.size - @data_size(), id, bytes.size, old self)
 
   @append_rolling_with_time(id, bytes, cutoff, @time)
 }
@@ -227,7 +229,9 @@ pub fn Volume.append_rolling_with_time(
   }
 
   claim @lost_no_more_than_needed(id, bytes.size, old self)
-  claim @lost_nothing_in_vain(id, bytes.size, old self)
+
+  // It never drops a byte if keeping that byte's time and all later ones would leave as much spare.
+  claim @lost_only_to_reach(@disk.size - @data_size(), id, bytes.size, old self)
 
   if not @files.has(id.key) { fail Problem.no_such_file }
   if cutoff > @time { fail Problem.future_cutoff(@time) }
@@ -239,8 +243,11 @@ pub fn Volume.append_rolling_with_time(
   // Waiting until the volume is full would shred the busy files.
   is_crowded = not bytes.is_empty() and 10 * @spare_after(id, bytes.size) < @disk.size
   var dropped = 0
-  if is_crowded and @fits_after_expiring(id, bytes.size, protected_from) {
-    dropped = @expire_for(id, bytes.size, protected_from)
+  if is_crowded {
+    wanted = @spare_within_reach(id, bytes.size, protected_from, most: @disk.size.ceil_div(5))
+    if wanted >= 0 {
+      dropped = @expire_for(id, bytes.size, protected_from, wanted)
+    }
   }
 
   Appended { offset: @append_with_time(id, bytes, time), dropped }
@@ -260,24 +267,22 @@ fn Volume.check_time(self, id: FileId, size: Size, time: Int) fails Problem {
   }
 }
 
-// Expires one time after another, until `size` more bytes in a file would leave a fifth of the
-// blocks spare or only protected bytes remain. Returns how many bytes it dropped.
-fn Volume.expire_for(edit self, id: FileId, size: Size, cutoff: Int) -> Size fails Problem {
+// Expires one time after another, until `size` more bytes in a file would leave `wanted` spare.
+// Returns how many bytes it dropped.
+fn Volume.expire_for(edit self, id: FileId, size: Size, cutoff: Int, wanted: Int) -> Size
+    fails Problem {
   proved require @files.has(id.key) and cutoff <= @time
+  proved require wanted <= @spare_after_expiring(id, size, cutoff)
   claim succeeds and result == (old self).held_size() - @held_size() and @only_dropped(old self)
-  claim @lost_only_oldest(cutoff, old self) and @lost_no_more_than_needed(id, size, old self)
-  claim 5 * @spare_with(id, size) >= @disk.size
-    or (@has_nothing_before(cutoff)
-      and @spare_with(id, size) == (old self).spare_after_expiring(id, size, cutoff))
+  claim @lost_only_oldest(cutoff, old self) and @lost_only_to_reach(wanted, id, size, old self)
+  claim wanted <= @spare_with(id, size) <= (old self).spare_after_expiring(id, size, cutoff)
 
   spec var expired_to = Int.min_value()
   var dropped = 0
-  while 5 * @spare_after(id, size) < @disk.size
-      and @oldest_time() is some(oldest)
-      and oldest < cutoff {
+  while @spare_after(id, size) < wanted and @oldest_time() is some(oldest) and oldest < cutoff {
     decreases cutoff - expired_to
     invariant dropped == (old self).held_size() - @held_size() and @only_dropped(old self)
-    invariant expired_to <= cutoff and @lost_no_more_than_needed(id, size, old self)
+    invariant expired_to <= cutoff and @lost_only_to_reach(wanted, id, size, old self)
     invariant every other: FileId {
       if (old self).files.get(other.key) is some(was) {
         @files.at(other.key).start == was.start_after_expiring(expired_to)
@@ -310,11 +315,11 @@ fn Volume.spare_after(self, id: FileId, size: Size) -> Int {
   @disk.size - @used - @files.at(id.key).space_needed(size, @block_size)
 }
 
-// Whether `size` more bytes in a file would fit, if every byte from before `cutoff` were gone. Each
-// file that it looks at either has a block to give, or is put off until it might.
-fn Volume.fits_after_expiring(edit self, id: FileId, size: Size, cutoff: Int) -> Bool {
+// The same, if every byte from before `cutoff` were gone as well, but it only counts up to `most`.
+// Each file that it looks at either has a block to give, or is put off until it might.
+fn Volume.spare_within_reach(edit self, id: FileId, size: Size, cutoff: Int, most: Int) -> Int {
   proved require @files.has(id.key)
-  claim result == ((old self).spare_after_expiring(id, size, cutoff) >= 0)
+  claim result == min((old self).spare_after_expiring(id, size, cutoff), most)
   claim identical(self, Volume { ..old self, first_frees: @first_frees })
 
   // What each file would free, in the order of their positions, until it has been counted.
@@ -337,7 +342,7 @@ fn Volume.fits_after_expiring(edit self, id: FileId, size: Size, cutoff: Int) ->
 
     invariant every key in too_early { @files.has(key) }
 
-    if spare >= 0 or entry.key.0 >= cutoff { break }
+    if spare >= most or entry.key.0 >= cutoff { break }
     file = @files.at(entry.value)
     more = if entry.value == id.key { size } else { 0 }
     offset = file.offset_of(cutoff)
@@ -356,7 +361,7 @@ fn Volume.fits_after_expiring(edit self, id: FileId, size: Size, cutoff: Int) ->
     @first_frees.set(key, @files.at(key).first_freeing_time(@block_size))
   }
 
-  spare >= 0
+  min(spare, most)
 }
 
 // The rest of this file defines the terms that the claims use, and isn't compiled.
@@ -474,6 +479,22 @@ pub spec fn Volume.lost_only_oldest(self, cutoff: Int, before: Volume) -> Bool {
   }
 }
 
+// Whether keeping any lost byte's time, and all later ones, would have left less than `spare` once
+// `writer` had `size` more bytes.
+pub spec fn Volume.lost_only_to_reach(
+  self,
+  spare: Int,
+  writer: FileId,
+  size: Size,
+  before: Volume,
+) -> Bool {
+  every id: FileId, offset: Int {
+    if @time_of_lost(id, offset, before) is some(time) {
+      before.spare_after_expiring(writer, size, time) < spare
+    }
+  }
+}
+
 // Whether each byte that has been lost had to be, for `size` more bytes to leave a fifth spare.
 pub spec fn Volume.lost_no_more_than_needed(
   self,
@@ -484,16 +505,6 @@ pub spec fn Volume.lost_no_more_than_needed(
   every id: FileId, offset: Int {
     if @time_of_lost(id, offset, before) is some(time) {
       5 * before.spare_after_expiring(writer, size, time) < before.disk.size
-    }
-  }
-}
-
-// Whether keeping any lost byte's time, and all later ones, would have left less space spare than
-// there is now that `writer` has `size` more bytes.
-pub spec fn Volume.lost_nothing_in_vain(self, writer: FileId, size: Size, before: Volume) -> Bool {
-  every id: FileId, offset: Int {
-    if @time_of_lost(id, offset, before) is some(time) {
-      before.spare_after_expiring(writer, size, time) < @disk.size - @data_size()
     }
   }
 }

@@ -115,7 +115,23 @@ fn compare_file_counts(seed: Int) {
   check(many <= limit, "a call that drops nothing doesn't cost in proportion to the files")
 }
 
+// The volume has under a tenth spare, and each file has a month of alarms in one block.
+fn log_a_month_in_first_blocks() {
+  var volume = Volume(9999)
+  logs = List.filled_by(9000, number => volume.create("device {number}"))
+  alarm = List.filled(100, u8('!'))
+  for day in 0..=30 {
+    volume.set_time(day)
+    start = Clock.monotonic()
+    for log in logs { volume.append_rolling(log, alarm, cutoff: day - 1) }
+    check(Clock.monotonic() - start < 500ms, "a day's alarms take well under a second")
+  }
+
+  check(volume.oldest_time() == 0, "nothing is dropped")
+}
+
 fn main() {
+  log_a_month_in_first_blocks()
   for seed in 0..20 { compare_file_counts(seed) }
 
   brief = Overload { block_count: 20_000, minutes: 82, protected: 70, shortest: 100, longest: 100 }

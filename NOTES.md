@@ -31,6 +31,8 @@
     cutoff. So it can leave under a tenth spare, or be refused for space.
 19. A rolling append never drops a byte if it would leave as many blocks spare by keeping that
     byte's time and all later ones.
+20. A device that turns busy among steady ones takes few seeks a day while a tenth is spare, within
+    the limits that README.md gives.
 
 ## Other rules
 - A file with no bytes left holds no blocks and no runway. Its next append goes on from its old end.

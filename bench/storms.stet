@@ -18,6 +18,7 @@ data Storm {
   busy_rate: Size,
   first_day: Size,
   days: Size,
+  alarm_size: Size = 100,
   seed: Int = 1,
 }
 
@@ -29,7 +30,7 @@ fn Storm.run(self) -> Seeks {
   var worst = 0, steady_seeks = List<Int>()
   steady = List.filled_by(@steady_files, number => volume.create("device {number}"))
   busy = volume.create("busy")
-  alarm = List.filled(100, u8('!'))
+  alarm = List.filled(@alarm_size, u8('!'))
   for minute in 0..(@first_day + @days) * day {
     volume.set_time(minute)
     for _ in 0..@steady_rate {
@@ -75,7 +76,30 @@ const large_storm = Storm {
   days: 10,
 }
 
+// Draws a storm that's within README.md's limits, on a volume that has been rolling for a while.
+fn draw_storm(seed: Int) -> Storm {
+  var rng = random.new(seed)
+  (block_count, days_held) = (rng.between(10_000, 30_000), rng.between(7, 14))
+  alarm_size = rng.between(200, 600)
+  blocks_each = 30 << rng.below(5)
+  steady_rate = block_count * 4096 * 85 / 100 / (days_held * day * alarm_size)
+  Storm {
+    block_count,
+    steady_files: block_count / rng.between(blocks_each, 2 * blocks_each),
+    steady_rate,
+    busy_rate: rng.between(1, 2 * steady_rate),
+    first_day: rng.between(days_held, 4 * days_held),
+    days: 5,
+    alarm_size,
+    seed,
+  }
+}
+
 fn main() {
+  drawn = cores.map(List.filled_by(100, draw_storm), storm => storm.run().worst)
+  check(drawn.all(worst => worst <= 70), "no storm within the limits takes over 70 seeks a day")
+  check(10 * drawn.count(worst => worst > 25) <= drawn.size, "nine in ten take at most 25")
+
   // The steady devices may take a seek a day more than the 2.06 and 1.88 that best fit gives them.
   seeks = cores.map([storm_after_a_month, large_storm], storm => storm.run())
   check(seeks[0].worst <= 25 and seeks[1].worst <= 60, "a storm's day takes few seeks")

@@ -152,6 +152,7 @@ pub fn File.grow_and_write(
   new_end = @end + bytes.size
   @goal = pace.goal_after_running_out(@goal, (new_end - @end_before_round) / block_size)
   wanted_end = new_end.round_up(block_size) + @goal * block_size
+  is_small = wanted_end - @first_unplaced(block_size) <= pace.most_small_blocks * block_size
 
   proof aligned_multiple(@goal, block_size)
   proof aligned_sum(block_end(new_end, block_size), @goal * block_size, block_size)
@@ -187,7 +188,7 @@ pub fn File.grow_and_write(
     prove is_aligned(offset, block_size) and offset <= @end < offset + block_size
     proof aligned_sum(wanted_end, offset, block_size)
     prove free.total > 0  // So the panic below is never reached.
-    span = free.allocate(wanted_end - offset, preferred: @layout.end_address())
+    span = free.allocate(wanted_end - offset, preferred: @layout.end_address(), is_small)
       else panic("the caller checked that there's enough free space")
 
     @layout.extend(offset, span)

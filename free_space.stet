@@ -14,11 +14,12 @@ pub spec fn Span.is_aligned(self, block_size: Int) -> Bool {
 }
 
 // A gap is a free span with no free neighbor. Each is indexed twice: by address, to merge it with
-// what's released beside it, and by size, to find the best fit.
+// what's released beside it, and by size, to find the largest.
 pub type FreeSpace {
   size_by_address: SortedMap<Size, Size>,
   by_size: SortedMap<(Size, Size), ()>,  // Each key is a size and an address.
   pub readonly total: Size,
+  last_large_end: Size = 0,  // Where the last large allocation ended.
 }
   claim @size_by_address.is_valid() and @by_size.is_valid()
   claim @total == @size_by_address.entries().sum(gap => gap.value)
@@ -98,9 +99,12 @@ pub fn FreeSpace.release(edit self, span: Span) {
 }
 
 // Allocates up to `wanted` bytes in one span, or returns none if nothing is free. It uses the gap
-// that starts at `preferred`, however small that is. If there's none, it uses the smallest gap
-// that's large enough, or else the largest.
-pub fn FreeSpace.allocate(edit self, wanted: Size, preferred: Size?) -> Span? {
+// that starts at `preferred`, however small that is.
+//
+// Otherwise it puts spans of about the same age side by side, since those are freed together and
+// leave large gaps. A small allocation takes the first gap on the disk, whatever its size. A large
+// one follows the last large one if there's room, and otherwise takes the largest gap.
+pub fn FreeSpace.allocate(edit self, wanted: Size, preferred: Size?, is_small: Bool) -> Span? {
   require wanted > 0
   claim (result is none) == (old @total == 0)
   claim if result is none { identical(self, old self) }
@@ -120,11 +124,14 @@ pub fn FreeSpace.allocate(edit self, wanted: Size, preferred: Size?) -> Span? {
   // It only gives less than was wanted if the gap has no more.
   claim if result is some(span) and span.size < wanted { not @has(span.address + span.size) }
 
-  // It takes the preferred gap if there is one, and otherwise a large enough one if there is one.
+  // It takes the preferred gap if there is one. Otherwise a small allocation takes the first gap,
+  // and a large one gets all that it wants if any gap has that much.
   claim every gap: Span {
     if (old self).has_gap(gap) and result is some(span) {
       if gap.address == preferred {
         span.address == gap.address
+      } else if is_small {
+        span.address <= gap.address or span.address == preferred
       } else if gap.size >= wanted {
         span.size == wanted or span.address == preferred
       }
@@ -139,7 +146,7 @@ pub fn FreeSpace.allocate(edit self, wanted: Size, preferred: Size?) -> Span? {
     }
   }
 
-  gap = try @choose_gap(wanted, preferred)
+  gap = try @choose_gap(wanted, preferred, is_small)
   span = Span { address: gap.address, size: min(wanted, gap.size) }
   prove every block_size: Int {
     if @is_aligned(block_size) and is_aligned(wanted, block_size) { span.is_aligned(block_size) }
@@ -150,6 +157,7 @@ pub fn FreeSpace.allocate(edit self, wanted: Size, preferred: Size?) -> Span? {
     @add_gap(Span { address: span.end(), size: gap.size - span.size })
   }
 
+  if not is_small { @last_large_end = span.end() }
   span
 }
 
@@ -158,12 +166,14 @@ pub fn FreeSpace.gaps(self) -> List<Span> {
   @size_by_address.iter().map((address, size) => Span { address, size })
 }
 
-fn FreeSpace.choose_gap(self, wanted: Size, preferred: Size?) -> Span? {
+fn FreeSpace.choose_gap(self, wanted: Size, preferred: Size?, is_small: Bool) -> Span? {
   claim if result is some(gap) { @has_gap(gap) } else { @total == 0 }
   claim every gap: Span {
     if @has_gap(gap) and result is some(chosen) {
       if gap.address == preferred {
         chosen == gap
+      } else if is_small {
+        chosen.address <= gap.address or chosen.address == preferred
       } else if gap.size >= wanted {
         chosen.size >= wanted or chosen.address == preferred
       }
@@ -176,8 +186,13 @@ fn FreeSpace.choose_gap(self, wanted: Size, preferred: Size?) -> Span? {
     prove @has_gap(Span { address: first.key, size: first.value })
   }
 
-  best_fit = @by_size.iter().at_least((wanted, 0)).first()
-  (size, address) = (best_fit else try @by_size.last()).key
+  if is_small {
+    first = try @size_by_address.first()
+    return Span { address: first.key, size: first.value }
+  }
+
+  if @gap_at(@last_large_end) is some(gap) and gap.size >= wanted { return gap }
+  (size, address) = (try @by_size.last()).key
   Span { address, size }
 }
 

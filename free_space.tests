@@ -12,11 +12,18 @@ test "a released span merges with the gaps on both sides" {
   expect free.gaps() == [span_of(0, 8)] and free.total == 8
 }
 
-test "it takes the preferred gap, or else the best fit, or else the largest" {
-  var free = free_space_with([span_of(0, 9), span_of(10, 1), span_of(20, 4), span_of(30, 6)])
-  expect free.allocate(4, preferred: 10) == span_of(10, 1)
-  expect free.allocate(5, preferred: 11) == span_of(30, 5)
-  expect free.allocate(50, preferred: none) == span_of(0, 9)
+test "a small allocation takes the preferred gap, or else the first" {
+  var free = free_space_with([span_of(0, 2), span_of(10, 1), span_of(20, 4)])
+  expect free.allocate(4, preferred: 10, is_small: true) == span_of(10, 1)
+  expect free.allocate(4, preferred: 11, is_small: true) == span_of(0, 2)
+}
+
+test "a large one takes the preferred gap, or else follows the last, or else takes the largest" {
+  var free = free_space_with([span_of(1, 9), span_of(11, 1), span_of(20, 4), span_of(30, 7)])
+  expect free.allocate(4, preferred: 11, is_small: false) == span_of(11, 1)
+  expect free.allocate(4, preferred: 12, is_small: false) == span_of(1, 4)
+  expect free.allocate(4, preferred: none, is_small: false) == span_of(5, 4)
+  expect free.allocate(50, preferred: none, is_small: false) == span_of(30, 7)
 }
 
 // The plain version has a flag for each byte, and searches them from the start.
@@ -31,11 +38,12 @@ fn plain_gaps(is_free: [Bool]) -> List<Span> {
   gaps
 }
 
-fn plain_choice(is_free: [Bool], wanted: Size, preferred: Size) -> Span? {
+// `last_large_end` is none for a small allocation.
+fn plain_choice(is_free: [Bool], wanted: Size, preferred: Size, last_large_end: Size?) -> Span? {
   gaps = plain_gaps(is_free)
-  large_enough = gaps.filter(gap => gap.size >= wanted)
   chosen = gaps.first_where(gap => gap.address == preferred)
-    else large_enough.min_by(gap => (gap.size, gap.address))
+    else gaps.first_where(_ => last_large_end is none)
+    else gaps.first_where(gap => gap.address == last_large_end and gap.size >= wanted)
     else try gaps.max_by(gap => (gap.size, gap.address))
 
   span_of(chosen.address, min(wanted, chosen.size))
@@ -43,16 +51,18 @@ fn plain_choice(is_free: [Bool], wanted: Size, preferred: Size) -> Span? {
 
 type Wanted = Int where 1 <= it <= 12
 type Address = Int where 0 <= it <= 32
-type Step = allocate(Wanted, Address) | release(u8)
+type Step = allocate(Wanted, Address, Bool) | release(u8)
 
 test "it agrees with a flag for each byte" (steps: List<Step>) {
-  var free = FreeSpace.new(32), is_free = [true; 32], held = List<Span>()
+  var free = FreeSpace.new(32), is_free = [true; 32], held = List<Span>(), last_large_end = 0
   for step in steps {
     match step {
-      :allocate(wanted, preferred) => {
-        expected = plain_choice(is_free, wanted, preferred)
-        expect free.allocate(wanted, preferred) == expected
+      :allocate(wanted, preferred, is_small) => {
+        follows: Size? = if is_small { none } else { last_large_end }
+        expected = plain_choice(is_free, wanted, preferred, follows)
+        expect free.allocate(wanted, preferred, is_small) == expected
         span = expected else continue
+        if not is_small { last_large_end = span.end() }
         is_free[span.address..span.end()].fill(false)
         held.push(span)
       }

@@ -1,5 +1,5 @@
 // Compares a volume with a plain version that's written from SPEC.md and README.md. It uses only
-// the public calls, and leaves open which of two equal gaps a new piece is put in.
+// the public calls.
 import random
 import runway { Appended, FileId, Offsets, Problem, Usage, Volume }
 
@@ -26,6 +26,7 @@ type Trial {
   reclaims_in_round: Int = 0,
   rounds_cut_short: Int = 0,
   bytes_rolled: Int = 0,
+  after_last_large: Int = 0,  // The block after those that were last taken for a large need.
   rng: random.Rng = random.new(1),
 }
 
@@ -120,9 +121,10 @@ fn Trial.append(edit self, which: Size, size: Size, time: Int? = none) {
 }
 
 data Growth { new_pieces: Int, runway: Int }
+data Gap { first: Int, size: Int }
 
 // Works out how a file takes `new_blocks` and a new runway, once the others have only `runways`.
-fn Trial.plan_growth(self, which: Size, new_blocks: Int, runways: [Int]) -> Growth {
+fn Trial.plan_growth(edit self, which: Size, new_blocks: Int, runways: [Int]) -> Growth {
   var is_free = List.filled(@block_count, true), next_block: Int? = none
   for number, file in @files {
     blocks = @blocks_with_data(file)
@@ -132,23 +134,33 @@ fn Trial.plan_growth(self, which: Size, new_blocks: Int, runways: [Int]) -> Grow
     if number == which { next_block = last + 1 }
   }
 
-  // It uses up the gap that follows it, before it looks for another.
-  var gap = 0
-  while next_block is some(next) and is_free.get(next + gap) == true {
-    is_free[next + gap] = false
-    gap += 1
+  var gaps = List<Gap>()
+  for block, free in is_free {
+    if not free { continue }
+    if is_free.get(block - 1) != true { gaps.push(Gap { first: block, size: 0 }) }
+    gaps[gaps.size - 1].size += 1
   }
 
   goal = @files[which].goal
-  var gaps = is_free.split_where(free => not free).map(run => run.size).sorted()
+  is_small = new_blocks + goal <= 4
   var left = new_blocks, new_pieces = 0
-  while gap < left {
-    left -= gap
-    gap = gaps.remove(gaps.find_where(size => size >= left + goal) else (gaps.size - 1))
-    new_pieces += 1
+  loop {
+    // It uses up the gap that follows it, before it looks for another.
+    in_place = gaps.find_where(gap => gap.first == next_block)
+    if in_place is none { new_pieces += 1 }
+    gap = gaps.remove(in_place else if is_small { 0 } else { @choose_large_gap(gaps, left + goal) })
+    taken = min(gap.size, left + goal)
+    if not is_small { @after_last_large = gap.first + taken }
+    if taken >= left { return Growth { new_pieces, runway: taken - left } }
+    left -= taken
   }
+}
 
-  Growth { new_pieces, runway: min(gap - left, goal) }
+// Of two gaps that are equally large, it takes the later.
+fn Trial.choose_large_gap(self, gaps: [Gap], wanted: Int) -> Size {
+  gaps.find_where(gap => gap.first == @after_last_large and gap.size >= wanted)
+    else gaps.find_max_by(gap => (gap.size, gap.first))
+    else panic("the append was found to fit")
 }
 
 // Asks the volume which blocks hold a file's bytes, in the order of their offsets.

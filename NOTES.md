@@ -7,13 +7,14 @@
 3. Runways are reclaimed starting with the longest idle file, and no more of them than are needed.
 4. Dropping the front of my file leaves every remaining byte at its original offset.
 5. No block is lost: each is free, in one runway, or holds a byte that can still be read.
-6. My runway doubles while I'm busy and shrinks while I'm quiet, so my file stays in few pieces.
-   It shrinks too when there isn't space for everyone's.
+6. My runway doubles while I'm busy and shrinks while I'm quiet. It shrinks too when there isn't
+   space for everyone's. So my file stays in few pieces, if I leave spare what README.md advises.
 7. A volume's memory doesn't grow with the amount of data or the number of times that have passed,
    only with what it still holds.
 8. A file to which less than a block has ever been appended has no runway.
 9. However many such files I have, my busy files stay in few pieces while a tenth of the volume is
-   spare. Blocks that small files free among their neighbors don't count toward that tenth.
+   spare. Blocks that small or slow files free among their neighbors don't count toward that tenth,
+   even if it's a rolling append that frees them.
 10. Expiring and rolling appends never drop a protected byte, or any byte while an older one is
     kept, even one that the same call appends. A refused call drops nothing, and nor does an
     ordinary append.

@@ -10,6 +10,9 @@ fn check(holds: Bool, what: Str) {
   if not holds { panic("expected that {what}") }
 }
 
+// What the caller expires at the start of each minute, besides what rolling appends do.
+type Upkeep = nothing | all_unprotected | enough_for_a_third
+
 // The rates are in alarms a minute. The steady devices share theirs at random, from day 0 on.
 data Storm {
   block_count: Size,
@@ -19,6 +22,8 @@ data Storm {
   first_day: Size,
   days: Size,
   alarm_size: Size = 100,
+  is_skewed: Bool = false,  // If so, the nth steady device sends about 1/n as much as the first.
+  upkeep: Upkeep = :nothing,
   seed: Int = 1,
 }
 
@@ -33,8 +38,9 @@ fn Storm.run(self) -> Seeks {
   alarm = List.filled(@alarm_size, u8('!'))
   for minute in 0..(@first_day + @days) * day {
     volume.set_time(minute)
+    @keep_up(edit volume, cutoff: minute - day)
     for _ in 0..@steady_rate {
-      volume.append_rolling(steady[rng.below(@steady_files)], alarm, cutoff: minute - day)
+      volume.append_rolling(steady[@pick_device(edit rng)], alarm, cutoff: minute - day)
     }
 
     if minute >= @first_day * day {
@@ -51,6 +57,23 @@ fn Storm.run(self) -> Seeks {
   steady_mean = F64(steady_seeks.sum()) / F64(steady_seeks.count(seeks => seeks > 0))
   Console.print("{self}: at worst {worst} seeks, and {steady_mean.to_fixed(2)} for the others")
   Seeks { worst, steady_mean }
+}
+
+fn Storm.keep_up(self, edit volume: Volume, cutoff: Int) {
+  match @upkeep {
+    :nothing => {}
+    :all_unprotected => volume.expire(cutoff)
+    :enough_for_a_third => while 3 * volume.usage().data_blocks > 2 * @block_count
+        and volume.oldest_time() is some(oldest)
+        and oldest < cutoff {
+      volume.expire(oldest + 1)
+    }
+  }
+}
+
+fn Storm.pick_device(self, edit rng: random.Rng) -> Size {
+  if not @is_skewed { return rng.below(@steady_files) }
+  F64(@steady_files + 1).pow(rng.float()).to_int_clamped(1, @steady_files) - 1
 }
 
 fn seeks_today(volume: Volume, log: FileId) -> Int {
@@ -95,12 +118,40 @@ fn draw_storm(seed: Int) -> Storm {
   }
 }
 
+// Draws one that has too many files for those limits, or else mixed paces, and follows the advice.
+fn draw_advised_storm(seed: Int) -> Storm {
+  var storm = draw_storm(seed), rng = random.new(-seed)
+  storm.upkeep = :enough_for_a_third
+  storm.is_skewed = seed % 2 == 0
+  if not storm.is_skewed { storm.steady_files = storm.block_count / rng.between(3, 30) }
+  storm
+}
+
+// Each of these devices takes most of a week to fill a block.
+const busy_among_slow = Storm {
+  block_count: 30_000,
+  steady_files: 10_000,
+  steady_rate: 50,
+  busy_rate: 100,
+  first_day: 0,
+  days: 20,
+}
+
+fn worst_days(storms: [Storm]) -> List<Int> { cores.map(storms, storm => storm.run().worst) }
+
 fn main() {
-  drawn = cores.map(List.filled_by(100, draw_storm), storm => storm.run().worst)
+  drawn = worst_days(List.filled_by(100, draw_storm))
   check(drawn.all(worst => worst <= 70), "no storm within the limits takes over 70 seeks a day")
   check(10 * drawn.count(worst => worst > 25) <= drawn.size, "nine in ten take at most 25")
 
-  // The steady devices may take a seek a day more than the 2.06 and 1.88 that best fit gives them.
+  advised = worst_days(List.filled_by(40, draw_advised_storm))
+  check(advised.all(worst => worst <= 25), "with a third spare, the others take at most 25")
+
+  among_slow = worst_days(Upkeep.all.map(upkeep => Storm { ..busy_among_slow, upkeep }))
+  check(among_slow[0] <= 200, "a busy device among slow ones takes no more than README.md says")
+  check(among_slow[1..].all(worst => worst <= 25), "it takes few seeks if more is expired")
+
+  // The steady devices may take a seek a day more than the 2.06 and 1.88 that best fit gave them.
   seeks = cores.map([storm_after_a_month, large_storm], storm => storm.run())
   check(seeks[0].worst <= 25 and seeks[1].worst <= 60, "a storm's day takes few seeks")
   check(seeks[0].steady_mean <= 3.06 and seeks[1].steady_mean <= 2.88, "the others take few too")

@@ -14,7 +14,8 @@
 8. A file to which less than a block has ever been appended has no runway.
 9. However many such files I have, my busy files stay in few pieces while a tenth of the volume is
    spare. Blocks that small or slow files free among their neighbors don't count toward that tenth,
-   even if it's a rolling append that frees them.
+   even if it's a rolling append that frees them. Nor do the runways of files that have fallen
+   quiet.
 10. Expiring and rolling appends never drop a protected byte, or any byte while an older one is
     kept, even one that the same call appends. A refused call drops nothing, and nor does an
     ordinary append.

@@ -162,3 +162,49 @@ test "a busy file's day takes few seeks among quiet ones, as old days are droppe
     }
   }
 }
+
+// Has devices send their backlogs one after another and fall quiet. Returns the sum of their goals.
+fn send_backlogs(edit volume: Volume, file_count: Size, alarm_count: Size, alarm: Str) -> Int {
+  var goals = 0
+  for number in 0..file_count {
+    log = volume.create("backlog {number}")
+    for time in -alarm_count..0 { volume.append_with_time(log, alarm, time) }
+    goals += volume.status(log).goal_blocks
+  }
+
+  goals
+}
+
+fn fill_with_alarms(edit volume: Volume, logs: [FileId], data_blocks: Int, alarm: Str) {
+  var turn = 0
+  while volume.usage().data_blocks < data_blocks {
+    volume.append(logs[turn % logs.size], alarm)
+    turn += 1
+  }
+}
+
+test "busy files stay in few pieces after backlogs, if those files' goals are left spare too" {
+  set_time_limit(120s)
+  (file_count, alarm_count) = each((10_000, 150), (3000, 500))
+  var volume = Volume(100_000)
+  alarm = "!".repeat(100)
+  goals = send_backlogs(edit volume, file_count, alarm_count, alarm)
+  logs = create_logs(edit volume, 10)
+  fill_with_alarms(edit volume, logs, 90_000 - goals, alarm)
+  expect volume.usage().data_blocks >= 66_000
+  expect most_pieces(volume, logs) <= few_pieces
+}
+
+test "they stay in few pieces by that advice, however many backlogs there are and however long" {
+  var rng = random.new(each(0..40))
+  block_count = rng.between(5000, 10_000)
+  var volume = Volume(block_count, 16)
+  alarm = "!".repeat(rng.between(4, 24))
+  alarm_count = rng.between(1, 4 << rng.below(7))
+  blocks_each = (alarm_count * alarm.size).ceil_div(volume.block_size)
+  file_count = rng.between(1, block_count * 4 / 10 / blocks_each)
+  goals = send_backlogs(edit volume, file_count, alarm_count, alarm)
+  logs = create_logs(edit volume, rng.between(2, 30))
+  fill_with_alarms(edit volume, logs, block_count * 9 / 10 - goals, alarm)
+  expect most_pieces(volume, logs) <= few_pieces
+}

@@ -619,6 +619,23 @@ fn Volume.make_space(edit self, id: FileId, size: Size) fails Problem {
     available_is_free_or_idler(self, time)
   }
 
+  // This step keeps the proof steady.
+  prove every other: FileId {
+    if other != id {
+      @runway_of(other)
+        == if (old self).needs_runway_of(other, id, size) { 0 } else { (old self).runway_of(other) }
+    }
+  } by {
+    prove @contents(other) == (old self).contents(other)
+    if @files.get(other.key) is some(file) {
+      prove @available(file.last_append) >= needed
+      prove (old self).needs_runway_of(other, id, size)
+        == (trimmed.available(file.last_append) < needed)
+      prove file.is_valid(@block_size)
+      prove file.runway_size(@block_size) >= 0
+    }
+  }
+
   if has_to_reclaim {
     @reclaim_count += 1
     if @reclaim_count >= pace.reclaims_to_cut_round {

@@ -73,6 +73,8 @@ pub fn Timeline.time_at(self, offset: Size) -> Int {
     if @marks[middle].offset <= offset { low = middle } else { high = middle }
   }
 
+  proof marks_ascend(self, low - 1)
+  prove @times[@marks[low].offset] <= @times[offset] <= @times[@end_of_mark(low) - 1]
   @marks[low].time
 }
 

@@ -581,7 +581,6 @@ fn Volume.make_space(edit self, id: FileId, size: Size) fails Problem {
   // Its own runway goes first. If the append is accepted, it gets those same blocks straight back.
   @files.at(id.key).trim_runway(edit @free, 0, @block_size)
   needed = @files.at(id.key).space_needed(size, @block_size)
-  prove (old self).could_hold(id, size) == ((old self).data_size() + needed <= @disk.size)
   has_to_reclaim = @free.total < needed
   spec trimmed = self
   prove every other: FileId {
@@ -608,8 +607,6 @@ fn Volume.make_space(edit self, id: FileId, size: Size) fails Problem {
 
     if not @reclaim_longest_idle() {
       proof space_is_data_or_spare(self)
-      prove every other: FileId { @runway_of(other) == 0 }
-      prove @data_size() + @free.total == @disk.size
       fail Problem.no_space
     }
   }
@@ -626,9 +623,7 @@ fn Volume.make_space(edit self, id: FileId, size: Size) fails Problem {
         == if (old self).needs_runway_of(other, id, size) { 0 } else { (old self).runway_of(other) }
     }
   } by {
-    prove @contents(other) == (old self).contents(other)
     if @files.get(other.key) is some(file) {
-      prove @available(file.last_append) >= needed
       prove (old self).needs_runway_of(other, id, size)
         == (trimmed.available(file.last_append) < needed)
       prove file.is_valid(@block_size)

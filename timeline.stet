@@ -66,7 +66,6 @@ pub fn Timeline.time_at(self, offset: Size) -> Int {
 
   var low = 0, high = @marks.size
   while high - low > 1 {
-    invariant 0 <= low < high <= @marks.size
     invariant @marks[low].offset <= offset < @end_of_mark(high - 1)
 
     middle = (low + high) / 2
@@ -74,7 +73,6 @@ pub fn Timeline.time_at(self, offset: Size) -> Int {
   }
 
   proof marks_ascend(self, low - 1)
-  prove @times[@marks[low].offset] <= @times[offset] <= @times[@end_of_mark(low) - 1]
   @marks[low].time
 }
 

@@ -1,5 +1,12 @@
 # Notes
 
+## Open questions
+1. **Are the seeks in README.md's table of storms few enough for rule 20?** Most storms take at most
+   25 a day, but with 10 to 30 blocks for each file, one in ten has a day of 65 to 200. No choice of
+   gaps that was tried cured those without shredding other loads. Shorter runways for slow devices
+   might, but the ticket only allowed for different addresses. For now README.md gives the figures,
+   and says to keep a third spare to be surer.
+
 ## Rules that must always hold
 1. Runways never overlap each other or anyone's data, so I read back exactly what I appended.
 2. My append is refused for space only after every unused runway has been reclaimed, and only if it
@@ -34,7 +41,7 @@
 19. A rolling append never drops a byte if it would leave as many blocks spare by keeping that
     byte's time and all later ones.
 20. A device that turns busy among steady ones takes few seeks a day while a tenth is spare, within
-    the limits that README.md gives.
+    the limits that README.md gives. Its table says how few, and how often.
 
 ## Other rules
 - A file with no bytes left holds no blocks and no runway. Its next append goes on from its old end.

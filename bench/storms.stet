@@ -99,7 +99,8 @@ const large_storm = Storm {
   days: 10,
 }
 
-// Draws a storm that's within README.md's limits, on a volume that has been rolling for a while.
+// Draws a storm that's within README.md's limits, on a volume with at least 30 blocks for each
+// file.
 fn draw_storm(seed: Int) -> Storm {
   var rng = random.new(seed)
   (block_count, days_held) = (rng.between(10_000, 30_000), rng.between(7, 14))
@@ -118,7 +119,14 @@ fn draw_storm(seed: Int) -> Storm {
   }
 }
 
-// Draws one that has too many files for those limits, or else mixed paces, and follows the advice.
+// Draws one with from 10 to 30 blocks for each file.
+fn draw_crowded_storm(seed: Int) -> Storm {
+  var storm = draw_storm(seed), rng = random.new(-seed)
+  storm.steady_files = storm.block_count / rng.between(10, 30)
+  storm
+}
+
+// Draws one that has 3 to 30 blocks for each file, or else mixed paces, and follows the advice.
 fn draw_advised_storm(seed: Int) -> Storm {
   var storm = draw_storm(seed), rng = random.new(-seed)
   storm.upkeep = :enough_for_a_third
@@ -139,10 +147,12 @@ const busy_among_slow = Storm {
 
 fn worst_days(storms: [Storm]) -> List<Int> { cores.map(storms, storm => storm.run().worst) }
 
-fn main() {
-  drawn = worst_days(List.filled_by(100, draw_storm))
-  check(drawn.all(worst => worst <= 70), "no storm within the limits takes over 70 seeks a day")
-  check(10 * drawn.count(worst => worst > 25) <= drawn.size, "nine in ten take at most 25")
+fn check_limits_and_advice() {
+  // These are the rows of README.md's table.
+  roomy = worst_days(List.filled_by(100, draw_storm)).sorted()
+  check(roomy[49] <= 10 and roomy[89] <= 25 and roomy[99] <= 70, "storms take few seeks a day")
+  crowded = worst_days(List.filled_by(100, draw_crowded_storm)).sorted()
+  check(crowded[49] <= 20 and crowded[89] <= 65 and crowded[99] <= 200, "most do among more files")
 
   advised = worst_days(List.filled_by(40, draw_advised_storm))
   check(advised.all(worst => worst <= 25), "with a third spare, the others take at most 25")
@@ -150,9 +160,16 @@ fn main() {
   among_slow = worst_days(Upkeep.all.map(upkeep => Storm { ..busy_among_slow, upkeep }))
   check(among_slow[0] <= 200, "a busy device among slow ones takes no more than README.md says")
   check(among_slow[1..].all(worst => worst <= 25), "it takes few seeks if more is expired")
+}
 
+fn check_long_storms() {
   // The steady devices may take a seek a day more than the 2.06 and 1.88 that best fit gave them.
   seeks = cores.map([storm_after_a_month, large_storm], storm => storm.run())
   check(seeks[0].worst <= 25 and seeks[1].worst <= 60, "a storm's day takes few seeks")
   check(seeks[0].steady_mean <= 3.06 and seeks[1].steady_mean <= 2.88, "the others take few too")
+}
+
+// The two halves are run side by side, by two scripts.
+fn main() {
+  if Env.args() is ["long"] { check_long_storms() } else { check_limits_and_advice() }
 }

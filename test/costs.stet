@@ -130,7 +130,7 @@ fn log_a_month_in_first_blocks() {
   check(volume.oldest_time() == 0, "nothing is dropped")
 }
 
-fn main() {
+pub fn check_all() {
   log_a_month_in_first_blocks()
   for seed in 0..20 { compare_file_counts(seed) }
 

@@ -147,7 +147,7 @@ const busy_among_slow = Storm {
 
 fn worst_days(storms: [Storm]) -> List<Int> { cores.map(storms, storm => storm.run().worst) }
 
-fn check_limits_and_advice() {
+pub fn check_limits_and_advice() {
   // These are the rows of README.md's table.
   roomy = worst_days(List.filled_by(100, draw_storm)).sorted()
   check(roomy[49] <= 10 and roomy[89] <= 25 and roomy[99] <= 70, "storms take few seeks a day")
@@ -162,14 +162,9 @@ fn check_limits_and_advice() {
   check(among_slow[1..].all(worst => worst <= 25), "it takes few seeks if more is expired")
 }
 
-fn check_long_storms() {
+pub fn check_long_storms() {
   // The steady devices may take a seek a day more than the 2.06 and 1.88 that best fit gave them.
   seeks = cores.map([storm_after_a_month, large_storm], storm => storm.run())
   check(seeks[0].worst <= 25 and seeks[1].worst <= 60, "a storm's day takes few seeks")
   check(seeks[0].steady_mean <= 3.06 and seeks[1].steady_mean <= 2.88, "the others take few too")
-}
-
-// The two halves are run side by side, by two scripts.
-fn main() {
-  if Env.args() is ["long"] { check_long_storms() } else { check_limits_and_advice() }
 }

@@ -112,7 +112,7 @@ fn catch_up_in_many_files() {
   check(8 * block_count <= 10 * held <= 9 * block_count, "from a tenth to a fifth is spare")
 }
 
-fn main() {
+pub fn check_all() {
   shred_a_full_volume()
   roll_through_many_files()
   roll_among_emptied_files()

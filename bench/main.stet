@@ -1,5 +1,5 @@
 // Times appends from 10,000 devices, and counts the seeks that it takes to read a day's history.
-import ./workload { Load }
+import ../test/workload { Load }
 
 fn main() {
   Console.print("traffic  full  ns per append  mean seeks  worst seeks")

@@ -2,10 +2,7 @@
 // is timed against one that expires and appends instead, so a slow machine doesn't matter.
 import random
 import runway { FileId, Volume }
-
-fn check(holds: Bool, what: Str) {
-  if not holds { panic("expected that {what}") }
-}
+import ./large_helpers { check }
 
 type Way = rolling | expiring
 

@@ -1,11 +1,8 @@
 // Takes a volume through its worst cases at a size where quadratic work would never finish.
 import runway { Usage, Volume }
+import ./large_helpers { check }
 
 const file_count = 300_000
-
-fn check(holds: Bool, what: Str) {
-  if not holds { panic("expected that {what}") }
-}
 
 fn shred_a_full_volume() {
   var volume = Volume(2 * file_count, block_size: 4)

@@ -1,14 +1,10 @@
 // Has 1,000 devices log 70 alarms a minute for 30 days, on a volume that holds about nine.
 import random
-import runway { FileId, Volume }
+import runway { Volume }
+import ./large_helpers { check, count_seeks, day, day_before }
 
 const block_count = 30_000
 const device_count = 1000
-const day = 1440
-
-fn check(holds: Bool, what: Str) {
-  if not holds { panic("expected that {what}") }
-}
 
 // Lists the running totals of the devices' shares. The nth device's goes as 1/n.
 fn running_shares() -> List<Int> {
@@ -17,12 +13,6 @@ fn running_shares() -> List<Int> {
     total += 1_000_000_000 / (number + 1)
     total
   })
-}
-
-// Counts the seeks that it takes to read a file from the time `from` up to the present.
-fn seeks_since(volume: Volume, log: FileId, from: Int) -> Int {
-  span = volume.span(log, from, volume.now())
-  volume.pieces(log, span.from, span.to).size
 }
 
 // Returns the most seeks that one device's day took, from day 11 on.
@@ -46,7 +36,7 @@ fn run(seed: Int) -> Int {
     volume.set_time(minute + 1)
     if volume.now() % day == 0 and volume.now() >= 11 * day {
       for log in logs {
-        worst = max(worst, seeks_since(volume, log, volume.now() - day))
+        worst = max(worst, count_seeks(volume, log, day_before(volume, log, volume.now())))
       }
     }
   }

@@ -2,13 +2,8 @@
 // time is in minutes, and the last day is protected.
 import cores
 import random
-import runway { FileId, Volume }
-
-const day = 1440
-
-fn check(holds: Bool, what: Str) {
-  if not holds { panic("expected that {what}") }
-}
+import runway { Volume }
+import ./large_helpers { check, count_seeks, day, day_before, pick_device }
 
 // What the caller expires at the start of each minute, besides what rolling appends do.
 type Upkeep = nothing | all_unprotected | enough_for_a_third
@@ -40,7 +35,8 @@ fn Storm.run(self) -> Seeks {
     volume.set_time(minute)
     @keep_up(edit volume, cutoff: minute - day)
     for _ in 0..@steady_rate {
-      volume.append_rolling(steady[@pick_device(edit rng)], alarm, cutoff: minute - day)
+      log = steady[pick_device(edit rng, @steady_files, @is_skewed)]
+      volume.append_rolling(log, alarm, cutoff: minute - day)
     }
 
     if minute >= @first_day * day {
@@ -49,8 +45,10 @@ fn Storm.run(self) -> Seeks {
 
     check(10 * volume.usage().data_blocks <= 9 * @block_count, "a tenth is spare")
     if (minute + 1) % day == 0 {
-      worst = max(worst, seeks_today(volume, busy))
-      for log in steady { steady_seeks.push(seeks_today(volume, log)) }
+      worst = max(worst, count_seeks(volume, busy, day_before(volume, busy, minute + 1)))
+      for log in steady {
+        steady_seeks.push(count_seeks(volume, log, day_before(volume, log, minute + 1)))
+      }
     }
   }
 
@@ -69,16 +67,6 @@ fn Storm.keep_up(self, edit volume: Volume, cutoff: Int) {
       volume.expire(oldest + 1)
     }
   }
-}
-
-fn Storm.pick_device(self, edit rng: random.Rng) -> Size {
-  if not @is_skewed { return rng.below(@steady_files) }
-  F64(@steady_files + 1).pow(rng.float()).to_int_clamped(1, @steady_files) - 1
-}
-
-fn seeks_today(volume: Volume, log: FileId) -> Int {
-  span = volume.span(log, volume.now() + 1 - day, volume.now() + 1)
-  volume.pieces(log, span.from, span.to).size
 }
 
 const storm_after_a_month = Storm {

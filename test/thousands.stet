@@ -1,5 +1,5 @@
 // Runs thousands of appenders for months, and checks their data and the seeks that a day takes.
-import ../bench/workload { Load }
+import ./workload { Load }
 
 // The busiest device writes over 500 blocks a day, so without runways its day would take about that
 // many seeks.

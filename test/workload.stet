@@ -1,6 +1,7 @@
 // A network operations center that logs alarms, and drops each device's oldest day at midnight.
 import random
-import runway { FileId, Volume }
+import runway { FileId, Offsets, Volume }
+import ./large_helpers { count_seeks, pick_device }
 
 const block_size = 4096
 const alarm_size = 128
@@ -30,8 +31,10 @@ pub fn run(load: Load) -> Outcome {
       volume.drop_front(device.log, device.midnights[max(day + 1 - load.days_kept, 0)])
     }
 
+    // Under a skewed load, other devices become the busy ones every 25 days.
+    busiest = 1 + day / 25 * 997
     logs = List.filled_by(load.alarms_per_day, i => {
-      number = pick_device(load, day, edit rng)
+      number = pick_device(edit rng, load.devices, load.is_skewed, busiest)
       alarms.store_le64(i * alarm_size, stamp(number, devices[number].alarm_count))
       devices[number].alarm_count += 1
       devices[number].log
@@ -46,7 +49,10 @@ pub fn run(load: Load) -> Outcome {
     for edit device in devices { device.midnights.push(device.alarm_count * alarm_size) }
   }
 
-  seeks = devices.flat_map(device => daily_seeks(volume, device, load.days_kept))
+  seeks = devices.flat_map(device => {
+    device.last_days(load.days_kept).map(offsets => count_seeks(volume, device.log, offsets))
+  })
+
   Outcome {
     append_ns: append_time.micros() * 1000 / (load.alarms_per_day * load.days),
     mean_seeks: F64(seeks.sum()) / F64(seeks.size),
@@ -55,22 +61,14 @@ pub fn run(load: Load) -> Outcome {
   }
 }
 
-// Under a skewed load, other devices become the busy ones every 25 days.
-fn pick_device(load: Load, day: Size, edit rng: random.Rng) -> Size {
-  if not load.is_skewed { return rng.below(load.devices) }
-  rank = F64(load.devices + 1).pow(rng.float()).to_int_clamped(1, load.devices)
-  (rank + day / 25 * 997) % load.devices
-}
-
 // Each alarm begins with a number that says whose it is, and how many came before it.
 fn stamp(device: Size, earlier_alarms: Int) -> u64 { u64((device << 32) + earlier_alarms) }
 
-fn daily_seeks(volume: Volume, device: Device, days: Size) -> List<Int> {
-  midnights = device.midnights.last_items(days + 1)
-  var seeks =
-    List.filled_by(days, i => volume.pieces(device.log, midnights[i], midnights[i + 1]).size)
-  seeks.retain(count => count > 0)
-  seeks
+// Lists the offsets of a device's last days, apart from those on which it sent nothing.
+fn Device.last_days(self, count: Size) -> List<Offsets> {
+  midnights = @midnights.last_items(count + 1)
+  days = List.filled_by(count, i => Offsets { from: midnights[i], to: midnights[i + 1] })
+  days.filter(day => day.from < day.to)
 }
 
 fn count_wrong_alarms(volume: Volume, devices: [Device]) -> Int {

@@ -1,3 +1,5 @@
+import ./test/small_helpers { three_files, usage }
+
 test "files that grow in turn each read back their own bytes" {
   var volume = Volume(8, block_size: 4)
   router = volume.create("router")
@@ -158,7 +160,7 @@ test "a refusal leaves no runway, and files then grow in place again" {
   for log in logs { volume.append(log, "1234") }
   expect volume.usage().runway_blocks == 2
   expect volume.append(logs[0], "x".repeat(17)) fails :no_space
-  expect volume.usage() == Usage { data_blocks: 2, runway_blocks: 0, free_blocks: 4 }
+  expect volume.usage() == usage(2, 0, 4)
   for log in reverse logs { volume.append(log, "5678") }
   expect logs.all(log => volume.status(log).piece_count == 1)
 }
@@ -233,7 +235,7 @@ test "on a crowded volume, a quiet file gives up its last block of runway" {
   expect volume.runway_size(quiet) == 0 and volume.status(quiet).goal_blocks == 0
 }
 
-test "a file that outgrows its runway stays in place, even if another gap is a better fit" {
+test "a file that outgrows its runway stays in place, even if an earlier gap is large enough" {
   var volume = Volume(100, block_size: 1)
   (removed, log) = (volume.create("removed"), volume.create("log"))
   volume.append(removed, "0123456789")
@@ -243,45 +245,32 @@ test "a file that outgrows its runway stays in place, even if another gap is a b
   expect volume.pieces(log, 0, 5) == [Piece { offset: 0, address: 11, size: 5 }]
 }
 
-// Makes a volume of 100 blocks of 4 bytes, with three empty files.
-fn three_files() -> (Volume, FileId, FileId, FileId) {
-  var volume = Volume(100, block_size: 4)
-  (a, b, c) = (volume.create("a"), volume.create("b"), volume.create("c"))
-  (volume, a, b, c)
-}
-
 fn Volume.goal(self, id: FileId) -> Size { @status(id).goal_blocks }
 
-// Counts the blocks that hold data, are in runways and are free.
-fn Volume.blocks(self) -> (Size, Size, Size) {
-  usage = @usage()
-  (usage.data_blocks, usage.runway_blocks, usage.free_blocks)
-}
-
 test "a file has no runway until it runs out after writing a block" {
-  var (volume, a, _, _) = three_files()
+  var (volume, a, _, _) = three_files(block_count: 100)
   expect volume.goal(a) == 0
   for bytes in ["123", "4"] {
     volume.append(a, bytes)
-    expect volume.goal(a) == 0 and volume.runway_size(a) == 0 and volume.blocks() == (1, 0, 99)
+    expect volume.goal(a) == 0 and volume.runway_size(a) == 0 and volume.usage() == usage(1, 0, 99)
   }
 
   volume.append(a, "5")
   expect volume.goal(a) == 1 and volume.status(a).piece_count == 1
-  expect volume.blocks() == (2, 1, 97)
+  expect volume.usage() == usage(2, 1, 97)
 }
 
 test "the append that completes a file's first block can give it a runway" {
-  var (volume, a, _, _) = three_files()
+  var (volume, a, _, _) = three_files(block_count: 100)
   volume.append(a, "1234")
   expect volume.goal(a) == 1 and volume.runway_size(a) == 4
   volume.append(a, "12345678")
   expect volume.goal(a) == 2 and volume.status(a).piece_count == 1
-  expect volume.blocks() == (3, 2, 95)
+  expect volume.usage() == usage(3, 2, 95)
 }
 
 test "the end of a round only gives a goal to files that have written a block" {
-  var (volume, a, b, c) = three_files()
+  var (volume, a, b, c) = three_files(block_count: 100)
   volume.append(a, "123")
   volume.append(b, "123")
   volume.append(b, "4")
@@ -296,7 +285,7 @@ test "the end of a round only gives a goal to files that have written a block" {
 }
 
 test "the append that completes a file's first block can end the round that gives it a goal" {
-  var (volume, a, _, c) = three_files()
+  var (volume, a, _, c) = three_files(block_count: 100)
   volume.append(a, "123")
   volume.append(c, "x".repeat(96))
   volume.append(a, "4")
@@ -304,26 +293,26 @@ test "the append that completes a file's first block can end the round that give
 }
 
 test "dropped bytes count toward a file's first block, but a removed file's don't" {
-  var (volume, a, _, _) = three_files()
+  var (volume, a, _, _) = three_files(block_count: 100)
   volume.append(a, "123")
   volume.drop_front(a, 3)
   volume.append(a, "456")
-  expect volume.goal(a) == 1 and volume.blocks() == (2, 1, 97)
+  expect volume.goal(a) == 1 and volume.usage() == usage(2, 1, 97)
 
   volume.remove(a)
   again = volume.create("a")
   volume.append(again, "123")
-  expect volume.goal(again) == 0 and volume.blocks() == (1, 0, 99)
+  expect volume.goal(again) == 0 and volume.usage() == usage(1, 0, 99)
 }
 
 test "a refused append doesn't count toward a file's first block" {
-  var (volume, a, b, c) = three_files()
+  var (volume, a, b, c) = three_files(block_count: 100)
   for log in [a, b] { volume.append(log, "1234") }
-  expect volume.blocks() == (2, 2, 96)
+  expect volume.usage() == usage(2, 2, 96)
   expect volume.append(c, "x".repeat(401)) fails :no_space
-  expect volume.blocks() == (2, 0, 98)
+  expect volume.usage() == usage(2, 0, 98)
   volume.append(c, "123")
-  expect volume.goal(c) == 0 and volume.blocks() == (3, 0, 97)
+  expect volume.goal(c) == 0 and volume.usage() == usage(3, 0, 97)
 }
 
 test "the fourth append in a round that has to reclaim a runway ends it, and refusals don't count" {
@@ -342,5 +331,5 @@ test "the fourth append in a round that has to reclaim a runway ends it, and ref
 
   // Two blocks are spare, so the goals are halved until they add up to at most one.
   volume.append(volume.create("last"), "x")
-  expect logs.all(log => volume.goal(log) == 0) and volume.blocks() == (38, 0, 2)
+  expect logs.all(log => volume.goal(log) == 0) and volume.usage() == usage(38, 0, 2)
 }

@@ -1,12 +1,6 @@
 // Worked examples of the calls that go by time.
-import runway { Appended, FileId, Offsets, Usage, Volume }
-
-// Makes a volume of 20 blocks of 4 bytes, with three empty files.
-fn three_files() -> (Volume, FileId, FileId, FileId) {
-  var volume = Volume(20, block_size: 4)
-  (a, b, c) = (volume.create("a"), volume.create("b"), volume.create("c"))
-  (volume, a, b, c)
-}
+import runway { Appended, FileId, Offsets, Volume }
+import ./small_helpers { three_files, usage }
 
 fn bytes(size: Size) -> Text { "x".repeat(size) }
 
@@ -22,10 +16,6 @@ fn held(volume: Volume, log: FileId) -> Offsets {
   Offsets { from: status.start, to: status.end }
 }
 
-fn usage(data_blocks: Size, runway_blocks: Size, free_blocks: Size) -> Usage {
-  Usage { data_blocks, runway_blocks, free_blocks }
-}
-
 // Gives a file 3 bytes of time 5, 6 of time 7 and 2 of time 9.
 fn append_at_three_times(edit volume: Volume, log: FileId) {
   append_at(edit volume, 5, log, 3)
@@ -37,7 +27,7 @@ fn append_at_three_times(edit volume: Volume, log: FileId) {
 }
 
 test "a span is the bytes of its times, or is empty at the first later byte" {
-  var (volume, a, b, _) = three_files()
+  var (volume, a, b, _) = three_files(block_count: 20)
   expect volume.now() == 0 and volume.oldest_time() is none
   append_at_three_times(edit volume, a)
   expect volume.now() == 9 and volume.oldest_time() == 5
@@ -52,7 +42,7 @@ test "a span is the bytes of its times, or is empty at the first later byte" {
 }
 
 test "a span is refused if the file has lost a byte of its first time or later" {
-  var (volume, a, _, _) = three_files()
+  var (volume, a, _, _) = three_files(block_count: 20)
   append_at_three_times(edit volume, a)
   volume.drop_front(a, 4)
   expect volume.span(a, 7, 9) fails :dropped(7)
@@ -67,7 +57,7 @@ test "a span is refused if the file has lost a byte of its first time or later" 
 }
 
 test "a file that's emptied and appended to at the same time has still lost bytes of that time" {
-  var (volume, a, _, _) = three_files()
+  var (volume, a, _, _) = three_files(block_count: 20)
   append_at(edit volume, 1, a, 3)
   volume.drop_front(a, 3)
   volume.append(a, bytes(2))
@@ -76,7 +66,7 @@ test "a file that's emptied and appended to at the same time has still lost byte
 }
 
 test "an empty or refused append leaves no trace in time" {
-  var (volume, a, _, _) = three_files()
+  var (volume, a, _, _) = three_files(block_count: 20)
   append_at(edit volume, 1, a, 2)
   append_at(edit volume, 2, a, 0)
   expect append_at(edit volume, 3, a, 100) fails :no_space
@@ -85,7 +75,7 @@ test "an empty or refused append leaves no trace in time" {
 }
 
 test "expiring drops every file's bytes of earlier times, and the emptied files remain" {
-  var (volume, a, b, c) = three_files()
+  var (volume, a, b, c) = three_files(block_count: 20)
   append_at(edit volume, 1, a, 6)
   append_at(edit volume, 1, b, 2)
   append_at(edit volume, 2, a, 4)
@@ -101,7 +91,7 @@ test "expiring drops every file's bytes of earlier times, and the emptied files 
 
 // Fills 17 of the 20 blocks over four times, and sets the time to 5. Returns the first file too.
 fn nearly_full() -> (Volume, FileId) {
-  var (volume, a, b, c) = three_files()
+  var (volume, a, b, c) = three_files(block_count: 20)
   append_at(edit volume, 1, a, 4)
   append_at(edit volume, 2, a, 4)
   append_at(edit volume, 2, b, 4)
@@ -142,6 +132,17 @@ test "a rolling append drops nothing if dropping all that it may wouldn't be eno
 test "a rolling append that would empty its own file counts the block that it resumes in" {
   var volume = Volume(2, block_size: 4)
   a = volume.create("a")
+  volume.append(a, bytes(7))
+  volume.set_time(1)
+  expect volume.append_rolling(a, bytes(6), 1) fails :no_space
+  expect held(volume, a) == offsets(0, 7)
+  expect volume.append_rolling(a, bytes(5), 1) == Appended { offset: 7, dropped: 7 }
+  expect held(volume, a) == offsets(7, 12) and volume.usage() == usage(2, 0, 0)
+}
+
+test "a rolling append keeps its own file's old bytes if they're all in the block that it needs" {
+  var volume = Volume(2, block_size: 4)
+  a = volume.create("a")
   volume.append(a, bytes(3))
   volume.set_time(1)
   expect volume.append_rolling(a, bytes(6), 1) fails :no_space
@@ -151,7 +152,7 @@ test "a rolling append that would empty its own file counts the block that it re
 }
 
 test "a rolling append that can't make a fifth spare stops after the last time that frees a block" {
-  var (volume, a, b, c) = three_files()
+  var (volume, a, b, c) = three_files(block_count: 20)
   append_at(edit volume, 1, a, 4)
   append_at(edit volume, 2, a, 1)
   append_at(edit volume, 2, b, 2)
@@ -184,7 +185,7 @@ test "a month of history is kept if dropping it would free no block" {
 }
 
 test "a rolling append only costs the runways if it's refused for space" {
-  var (volume, a, b, _) = three_files()
+  var (volume, a, b, _) = three_files(block_count: 20)
   volume.append(a, bytes(4))
   volume.remove(b)
   expect volume.append_rolling(b, bytes(100), 1) fails :no_such_file
@@ -203,7 +204,7 @@ test "a tenth and a fifth of the blocks aren't rounded down" {
 }
 
 test "times and cutoffs can be as large or as small as any Int" {
-  var (volume, a, _, _) = three_files()
+  var (volume, a, _, _) = three_files(block_count: 20)
   (earliest, latest) = (Int.min_value(), Int.max_value())
   expect volume.set_time(earliest) fails :past_time(0)
   append_at(edit volume, latest - 1, a, 80)
@@ -216,7 +217,7 @@ test "times and cutoffs can be as large or as small as any Int" {
 }
 
 test "bytes that are given a time are found under it, and the present time stays as it was" {
-  var (volume, a, _, _) = three_files()
+  var (volume, a, _, _) = three_files(block_count: 20)
   append_at(edit volume, 2, a, 3)
   volume.set_time(9)
   expect volume.append_with_time(a, bytes(4), time: 5) == 3
@@ -230,7 +231,7 @@ test "bytes that are given a time are found under it, and the present time stays
 }
 
 test "the oldest time and expiring go by the time that was given" {
-  var (volume, a, b, _) = three_files()
+  var (volume, a, b, _) = three_files(block_count: 20)
   append_at(edit volume, 6, a, 4)
   volume.append_with_time(b, bytes(4), time: 3)
   expect volume.oldest_time() == 3
@@ -241,7 +242,7 @@ test "the oldest time and expiring go by the time that was given" {
 }
 
 test "a time in the future is refused even with no bytes, but the file is checked first" {
-  var (volume, a, b, _) = three_files()
+  var (volume, a, b, _) = three_files(block_count: 20)
   volume.set_time(4)
   size = each(2, 0)
   expect volume.append_with_time(a, bytes(size), time: 5) fails :future_time(4)
@@ -255,7 +256,7 @@ test "a time in the future is refused even with no bytes, but the file is checke
 }
 
 test "a time can be negative, and a negative cutoff is like any other" {
-  var (volume, a, _, _) = three_files()
+  var (volume, a, _, _) = three_files(block_count: 20)
   volume.append_with_time(a, bytes(3), time: -10)
   expect volume.oldest_time() == -10
   expect volume.span(a, -10, -9) == offsets(0, 3)
@@ -264,7 +265,7 @@ test "a time can be negative, and a negative cutoff is like any other" {
 }
 
 test "bytes are refused behind a newer one, and a refusal for their time costs no runway" {
-  var (volume, a, _, _) = three_files()
+  var (volume, a, _, _) = three_files(block_count: 20)
   append_at(edit volume, 5, a, 4)
   volume.set_time(9)
   size = each(1, 100)
@@ -277,7 +278,7 @@ test "bytes are refused behind a newer one, and a refusal for their time costs n
 }
 
 test "an emptied file accepts an earlier time, and still knows the newest that it has lost" {
-  var (volume, a, _, _) = three_files()
+  var (volume, a, _, _) = three_files(block_count: 20)
   append_at(edit volume, 7, a, 3)
   volume.set_time(9)
   volume.drop_front(a, 3)
@@ -300,7 +301,7 @@ test "a rolling append makes room for bytes that are given a time" {
 }
 
 test "a rolling append's cutoff goes by the times that were given" {
-  var (volume, a, b, c) = three_files()
+  var (volume, a, b, c) = three_files(block_count: 20)
   volume.set_time(10)
   volume.append_with_time(a, bytes(40), time: 2)
   volume.append(b, bytes(32))
@@ -330,7 +331,7 @@ test "a late rolling append drops bytes of its own time, but none that are newer
 }
 
 test "a rolling append finds the block of a file that was emptied and then given an earlier time" {
-  var (volume, a, b, _) = three_files()
+  var (volume, a, b, _) = three_files(block_count: 20)
   append_at(edit volume, 7, a, 4)
   volume.drop_front(a, 4)
   volume.append_with_time(a, bytes(4), time: 3)
@@ -339,7 +340,7 @@ test "a rolling append finds the block of a file that was emptied and then given
 }
 
 test "a rolling append can be given the earliest time or the latest" {
-  var (volume, a, _, _) = three_files()
+  var (volume, a, _, _) = three_files(block_count: 20)
   (earliest, latest) = (Int.min_value(), Int.max_value())
   volume.set_time(latest)
   volume.append_rolling_with_time(a, bytes(80), cutoff: latest, time: earliest)

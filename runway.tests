@@ -333,3 +333,52 @@ test "the fourth append in a round that has to reclaim a runway ends it, and ref
   volume.append(volume.create("last"), "x")
   expect logs.all(log => volume.goal(log) == 0) and volume.usage() == usage(38, 0, 2)
 }
+
+// Makes a volume of 20 blocks, whose gaps are block 0, block 2 and all from block 4 on. Returns an
+// empty file too.
+fn two_small_gaps() -> (Volume, FileId) {
+  var (volume, a, b, c) = three_files(block_count: 20)
+  (d, e) = (volume.create("d"), volume.create("e"))
+  for log in [a, b, c, d] { volume.append(log, "x") }
+  for log in [a, c] { volume.remove(log) }
+  (volume, e)
+}
+
+test "a need of four blocks takes the first gaps, and a scan is lent each piece in turn" {
+  var (volume, log) = two_small_gaps()
+  volume.append(log, "abcdefghijkl")
+  expect volume.pieces(log, 0, 12).map(piece => (piece.address, piece.size))
+    == [(0, 4), (8, 4), (16, 4)]
+  expect volume.status(log).runway == Piece { offset: 12, address: 20, size: 4 }
+
+  var parts = List<Text>()
+  volume.scan(log, 3, 9, part => parts.push(part.utf8_lossy()))
+  expect parts == ["d", "efgh", "i"]
+}
+
+test "a need of five blocks passes over the small gaps" {
+  var (volume, log) = two_small_gaps()
+  volume.append(log, "x".repeat(13))
+  expect volume.pieces(log, 0, 13) == [Piece { offset: 0, address: 16, size: 13 }]
+  expect volume.status(log).runway == Piece { offset: 16, address: 32, size: 4 }
+}
+
+test "of two gaps that are equally large, a large need takes the later" {
+  var (volume, a, b, c) = three_files(block_count: 11)
+  volume.append(a, "x".repeat(16))
+  volume.append(b, "x")
+  expect volume.pieces(b, 0, 1) == [Piece { offset: 0, address: 20, size: 1 }]
+  volume.remove(a)
+  volume.append(c, "x".repeat(16))
+  expect volume.pieces(c, 0, 16) == [Piece { offset: 0, address: 24, size: 16 }]
+  expect volume.usage() == usage(5, 1, 5)
+}
+
+test "a name can be any text, and is compared exactly" {
+  var volume = Volume(20, block_size: 4)
+  names: List<Text> = ["", "a", "A", "a ", "a/b"]
+  logs = names.map(name => volume.create(name))
+  expect volume.names().sorted() == names.sorted() and volume.usage() == usage(0, 0, 20)
+  expect volume.find("") == logs[0] and volume.find("b") is none
+  expect volume.create("") fails problem and "{problem}" == "a file already has that name"
+}

@@ -367,3 +367,43 @@ test "a device that was cut off for a day has its alarms under that day" {
     expect volume.span(log, 2880, 2881) == offsets(288_000, 288_100)
   }
 }
+
+test "a late rolling append can drop the alarm before it, and no span then finds the new one" {
+  var (volume, a, b, _) = three_files(block_count: 20)
+  append_at(edit volume, 5, b, 68)
+  volume.set_time(100)
+  expect volume.append_rolling_with_time(a, "1234", cutoff: 50, time: 4)
+    == Appended { offset: 0, dropped: 0 }
+  expect volume.append_rolling_with_time(a, "5678", cutoff: 50, time: 4)
+    == Appended { offset: 4, dropped: 4 }
+  expect volume.span(a, 4, 5) fails :dropped(4)
+  expect volume.read(a, 4, 8) == "5678".bytes
+  expect volume.oldest_time() == 4 and volume.span(b, 5, 6) == offsets(0, 68)
+}
+
+test "a rolling append drops a time that frees no block, on the way to one that does" {
+  var (volume, a, b, _) = three_files(block_count: 20)
+  for (time, size) in [(1, 2), (2, 2), (3, 1), (4, 1)] { append_at(edit volume, time, a, size) }
+  volume.append(b, bytes(64))
+  expect volume.append_rolling(b, bytes(4), cutoff: 4) == Appended { offset: 64, dropped: 4 }
+  expect volume.oldest_time() == 3 and volume.span(a, 3, 5) == offsets(4, 6)
+  expect volume.usage().data_blocks == 18
+}
+
+test "a problem's text gives the offset or the time that was in the way" {
+  var (volume, a, _, _) = three_files(block_count: 20)
+  append_at(edit volume, 5, a, 6)
+  volume.drop_front(a, 2)
+  volume.set_time(9)
+  expect volume.read(a, 1, 6) fails problem
+    and "{problem}" == "the file has nothing before offset 2"
+  expect volume.read(a, 2, 7) fails problem and "{problem}" == "the file ends at offset 6"
+  expect volume.set_time(8) fails problem
+    and "{problem}" == "the time is already 9, and can't be set back"
+  expect volume.expire(10) fails problem
+    and "{problem}" == "the cutoff is later than the present time, 9"
+  expect volume.append_with_time(a, "x", time: 10) fails problem
+    and "{problem}" == "the append's time is later than the present time, 9"
+  expect volume.append_with_time(a, "x", time: 4) fails problem
+    and "{problem}" == "the file already has bytes of a later time, 5"
+}

@@ -74,50 +74,71 @@ fn Trial.time_refusal(self, which: Size, size: Size, time: Int?) -> Problem? {
   if size > 0 and given < newest { :out_of_order(newest) } else { none }
 }
 
-fn Trial.append(edit self, which: Size, size: Size, time: Int? = none) {
-  PlainFile { id, start, .. } = @files[which]
+// Counts the blocks that would be spare if a file had `size` more bytes.
+fn Trial.spare_with(self, which: Size, size: Size) -> Int {
+  start = @files[which].start
   end = @files[which].history.size
+  @block_count - @data_blocks() + @blocks_touched(start, end) - @blocks_touched(start, end + size)
+}
+
+fn Trial.append(edit self, which: Size, size: Size, time: Int? = none) {
+  id = @files[which].id
   bytes = @rng.bytes(size)
   if @time_refusal(which, size, time) is some(expected) {
     var refused = copy @volume
     expect append_to(edit refused, id, bytes, time) fails problem and problem == expected
     @adopt(refused)
-    return
-  }
-
-  new_blocks = @blocks_touched(start, end + size) - @blocks_touched(start, end)
-  if @data_blocks() + new_blocks > @block_count {
+  } else if @spare_with(which, size) < 0 {
     expect append_to(edit @volume, id, bytes, time) fails :no_space
-    expect @files.all(file => @runway_blocks(file) == 0)
-    return
-  }
-
-  var runways = @runways_after_taking(which, new_blocks)
-  if runways != @files.map(file => @runway_blocks(file)) { @reclaims_in_round += 1 }
-  var piece_count = @volume.status(id).piece_count
-  ran_out = new_blocks > runways[which]
-  if size > 0 { @record_append(which, bytes, time else @now, ran_out) }
-  if ran_out {
-    runways[which] = 0
-    growth = @plan_growth(which, new_blocks, runways)
-    runways[which] = growth.runway
-    piece_count += growth.new_pieces
+    expect @runways().all(blocks => blocks == 0)
   } else {
+    expected = @plain_append(which, bytes, time else @now)
+    expect append_to(edit @volume, id, bytes, time) == expected.offset
+    expect @volume.status(id).piece_count == expected.piece_count
+    expect @runways() == expected.runways
+  }
+}
+
+// Where an append puts its bytes, how many pieces the file then has, and every file's runway.
+data Accepted { offset: Size, piece_count: Int, runways: List<Int> }
+
+// Makes an append that fits, in just the plain version.
+fn Trial.plain_append(edit self, which: Size, bytes: [u8], time: Int) -> Accepted {
+  offset = @files[which].history.size
+  new_blocks = @spare_with(which, 0) - @spare_with(which, bytes.size)
+  var piece_count = @volume.status(@files[which].id).piece_count
+  var runways = @reclaim(which, new_blocks)
+  ran_out = new_blocks > runways[which]
+  if not bytes.is_empty() { @record_append(which, bytes, time, ran_out) }
+  piece_count += @take_blocks(which, new_blocks, edit runways)
+  @end_round_if_due(bytes.size)
+  for number, file in @files { runways[number] = min(runways[number], file.goal) }
+  Accepted { offset, piece_count, runways }
+}
+
+// Returns the runways that are left once there's space for `new_blocks` of one file's data.
+fn Trial.reclaim(edit self, which: Size, new_blocks: Int) -> List<Int> {
+  var runways = @runways()
+  var available = @block_count - @data_blocks() - runways.sum() + runways[which]
+  for other in @longest_idle_first {
+    if other != which and available < new_blocks { available += replace(edit runways[other], 0) }
+  }
+
+  if runways != @runways() { @reclaims_in_round += 1 }
+  runways
+}
+
+// Has a file take `new_blocks` from its runway, or else grow. Returns how many pieces it gains.
+fn Trial.take_blocks(edit self, which: Size, new_blocks: Int, edit runways: [Int]) -> Int {
+  if new_blocks <= runways[which] {
     runways[which] -= new_blocks
+    return 0
   }
 
-  if size > 0 and @bytes_left_in_round <= 0 {
-    @end_round()
-  } else if @reclaims_in_round >= 4 and @bytes_left_if_cut_short <= 0 {
-    @rounds_cut_short += 1
-    @end_round()
-  }
-
-  expect append_to(edit @volume, id, bytes, time) == end
-  expect @volume.status(id).piece_count == piece_count
-  for number, file in @files {
-    expect @runway_blocks(file) == min(runways[number], file.goal)
-  }
+  runways[which] = 0
+  growth = @plan_growth(which, new_blocks, runways)
+  runways[which] = growth.runway
+  growth.new_pieces
 }
 
 data Growth { new_pieces: Int, runway: Int }
@@ -192,6 +213,15 @@ fn Trial.record_append(edit self, which: Size, bytes: [u8], time: Int, ran_out: 
   @bytes_left_if_cut_short -= bytes.size
 }
 
+fn Trial.end_round_if_due(edit self, appended: Size) {
+  if appended > 0 and @bytes_left_in_round <= 0 {
+    @end_round()
+  } else if @reclaims_in_round >= 4 and @bytes_left_if_cut_short <= 0 {
+    @rounds_cut_short += 1
+    @end_round()
+  }
+}
+
 fn Trial.end_round(edit self) {
   spare = @block_count - @data_blocks()
   @bytes_left_in_round = max(spare / 4, @files.size / 8) * @block_size
@@ -215,16 +245,7 @@ fn Trial.runway_blocks(self, file: PlainFile) -> Int {
   (@volume.status(file.id).runway?.size else 0) / @block_size
 }
 
-// Works out the other files' runways once one file has taken `new_blocks` for its data.
-fn Trial.runways_after_taking(self, which: Size, new_blocks: Int) -> List<Int> {
-  var runways = @files.map(file => @runway_blocks(file))
-  var available = @block_count - @data_blocks() - runways.sum() + runways[which]
-  for other in @longest_idle_first {
-    if other != which and available < new_blocks { available += replace(edit runways[other], 0) }
-  }
-
-  runways
-}
+fn Trial.runways(self) -> List<Int> { @files.map(file => @runway_blocks(file)) }
 
 fn Trial.drop_front(edit self, which: Size, size: Size) {
   edit file = @files[which]
@@ -285,7 +306,7 @@ fn Trial.expire(edit self, cutoff: Int) {
     return
   }
 
-  var runways = @files.map(file => @runway_blocks(file))
+  runways = @runways()
   dropped = @drop_before(cutoff)
   expect @volume.expire(cutoff) == dropped
   for number, file in @files {
@@ -306,13 +327,6 @@ fn Trial.drop_before(edit self, cutoff: Int) -> Int {
   dropped
 }
 
-// Counts the blocks that would be spare if a file had `size` more bytes.
-fn Trial.spare_after(self, which: Size, size: Size) -> Int {
-  start = @files[which].start
-  end = @files[which].history.size
-  @block_count - @data_blocks() + @blocks_touched(start, end) - @blocks_touched(start, end + size)
-}
-
 // Expects a rolling append to leave a copy of the volume just as expiring and appending leave the
 // volume itself. Those two are compared with the plain version in their turn.
 fn Trial.append_rolling(edit self, which: Size, size: Size, cutoff: Int, time: Int? = none) {
@@ -331,37 +345,48 @@ fn Trial.append_rolling(edit self, which: Size, size: Size, cutoff: Int, time: I
     return
   }
 
-  // It may drop no protected byte, and none that's newer than those it will keep of its own.
-  var droppable = Set.of(@files.flat_map(file => file.times[file.start..])).keys().sorted()
-  droppable.retain(held => held < cutoff and held <= (time else @now))
-
-  // It goes no further than the last time whose dropping leaves more blocks spare.
-  var emptied = copy self, worth_dropping = 0, dropped = 0
-  for position, oldest in droppable {
-    spare = emptied.spare_after(which, size)
-    _ = emptied.drop_before(oldest + 1)
-    if emptied.spare_after(which, size) > spare { worth_dropping = position + 1 }
-  }
-
-  fits = emptied.spare_after(which, size) >= 0
-  if fits and size > 0 and @spare_after(which, size) * 10 < @block_count {
-    for oldest in droppable[..worth_dropping] {
-      if @spare_after(which, size) * 5 >= @block_count { break }
-      dropped += @files.sum(file => file.times[file.start..].count(other => other == oldest))
-      @expire(oldest + 1)
-    }
-  }
-
-  if fits {
+  if @plan_roll(which, size, cutoff, time else @now) is some(roll) {
     offset = @files[which].history.size
-    expect roll_to(edit rolled, id, bytes, cutoff, time) == Appended { offset, dropped }
+    expect roll_to(edit rolled, id, bytes, cutoff, time)
+      == Appended { offset, dropped: roll.dropped }
+    for oldest in roll.times { @expire(oldest + 1) }
+    @bytes_rolled += roll.dropped
   } else {
     expect roll_to(edit rolled, id, bytes, cutoff, time) fails :no_space
   }
 
   @append(which, size, time)
-  @bytes_rolled += dropped
   @adopt(rolled)
+}
+
+// The times that a rolling append drops, oldest first, and how many bytes have them.
+data Roll { times: List<Int> = [], dropped: Size = 0 }
+
+// Works out what a rolling append should drop, or returns none if it should be refused for space.
+fn Trial.plan_roll(self, which: Size, size: Size, cutoff: Int, time: Int) -> Roll? {
+  // It may drop no protected byte, and none that's newer than those it will keep of its own.
+  var droppable = Set.of(@files.flat_map(file => file.times[file.start..])).keys().sorted()
+  droppable.retain(held => held < cutoff and held <= time)
+
+  // It goes no further than the last time whose dropping leaves more blocks spare.
+  var emptied = copy self, worth_dropping = 0
+  for position, oldest in droppable {
+    spare = emptied.spare_with(which, size)
+    _ = emptied.drop_before(oldest + 1)
+    if emptied.spare_with(which, size) > spare { worth_dropping = position + 1 }
+  }
+
+  if emptied.spare_with(which, size) < 0 { return none }
+  if size == 0 or @spare_with(which, size) * 10 >= @block_count { return Roll {} }
+
+  var rest = copy self, roll = Roll {}
+  for oldest in droppable[..worth_dropping] {
+    if rest.spare_with(which, size) * 5 >= @block_count { break }
+    roll.times.push(oldest)
+    roll.dropped += rest.drop_before(oldest + 1)
+  }
+
+  roll
 }
 
 // Goes on with another volume, which has to have the same files, runways and pieces.

@@ -2,7 +2,8 @@
 
 pub module
 
-part times, proofs/rules, proofs/volume, proofs/expiring
+part reclaiming, rounds, times
+part proofs/rules, proofs/volume, proofs/expiring
 
 import idmap { Id, NamedIdMap }
 import sorted { SortedMap }
@@ -559,86 +560,6 @@ fn Volume.walk(self, id: FileId, from: Int, to: Int) -> layout.Walk fails Proble
 
 fn Volume.bytes_in(self, piece: Piece) -> [u8] { @disk[piece.address..piece.address + piece.size] }
 
-// Reclaims runways until there's enough free space for `size` bytes that a file has no room for.
-fn Volume.make_space(edit self, id: FileId, size: Size) fails Problem {
-  proved require @files.get(id.key) is some(file) and size > file.room
-  claim @changed_only(none, old self) and @has_totals_of(old self) and @runway_of(id) == 0
-  claim succeeds == (old self).could_hold(id, size)
-  claim if succeeds { @round_end == (old self).round_end_after(id, size) }
-  claim if succeeds {
-    @is_ready_to_grow(id, size)
-  } else {
-    fails :no_space and every other: FileId { @runway_of(other) == 0 }
-  }
-
-  claim every other: FileId {
-    if succeeds and other != id {
-      @runway_of(other)
-        == if (old self).needs_runway_of(other, id, size) { 0 } else { (old self).runway_of(other) }
-    }
-  }
-
-  // Its own runway goes first. If the append is accepted, it gets those same blocks straight back.
-  @files.at(id.key).trim_runway(edit @free, 0, @block_size)
-  needed = @files.at(id.key).space_needed(size, @block_size)
-  has_to_reclaim = @free.total < needed
-  spec trimmed = self
-  prove every other: FileId {
-    if @files.get(other.key) is some(file) {
-      (old self).needs_runway_of(other, id, size) == (@available(file.last_append) < needed)
-    }
-  }
-
-  while @free.total < needed {
-    decreases @queued_count()
-    invariant every other: FileId {
-      if other != id and @files.get(other.key) is some(file) {
-        if @runway_of(other) > 0 {
-          @runway_of(other) == (old self).runway_of(other)
-            and @available(file.last_append) == trimmed.available(file.last_append)
-        } else {
-          (old self).runway_of(other) == 0 or trimmed.available(file.last_append) < needed
-        }
-      }
-    }
-
-    invariant @changed_only(none, old self) and @runway_of(id) == 0 and @has_totals_of(old self)
-    invariant @disk.size == old @disk.size and size > @files.at(id.key).room
-
-    if not @reclaim_longest_idle() {
-      proof space_is_data_or_spare(self)
-      fail Problem.no_space
-    }
-  }
-
-  proof space_is_data_or_spare(self)
-  prove every time: Size { @available(time) >= @free.total } by {
-    available_is_free_or_idler(self, time)
-  }
-
-  // This step keeps the proof steady.
-  prove every other: FileId {
-    if other != id {
-      @runway_of(other)
-        == if (old self).needs_runway_of(other, id, size) { 0 } else { (old self).runway_of(other) }
-    }
-  } by {
-    if @files.get(other.key) is some(file) {
-      prove (old self).needs_runway_of(other, id, size)
-        == (trimmed.available(file.last_append) < needed)
-      prove file.is_valid(@block_size)
-      prove file.runway_size(@block_size) >= 0
-    }
-  }
-
-  if has_to_reclaim {
-    @reclaim_count += 1
-    if @reclaim_count >= pace.reclaims_to_cut_round {
-      @round_end = min(@round_end, @earliest_round_end)
-    }
-  }
-}
-
 // Appends bytes that the file has no room for, and gives it a new runway after them.
 fn Volume.append_past_runway(edit self, id: FileId, bytes: [u8], time: Int) {
   proved require @is_ready_to_grow(id, bytes.size) and @allows_time(id, bytes.size, time)
@@ -673,139 +594,6 @@ fn Volume.append_past_runway(edit self, id: FileId, bytes: [u8], time: Int) {
   }
 
   @traffic += bytes.size
-}
-
-// Takes from the queue the file that has gone longest without an append, and frees its runway.
-// Returns false if the queue is empty.
-fn Volume.reclaim_longest_idle(edit self) -> Bool {
-  claim @changed_only(none, old self) and @has_totals_of(old self)
-  claim result or @free.total == old @free.total
-  claim if result { @queued_count() < (old self).queued_count() }
-  claim every other: FileId {
-    @runway_of(other) == 0 or (result and @runway_of(other) == (old self).runway_of(other))
-  }
-
-  // No file that's idler than the one that loses its runway has one.
-  claim every other: FileId {
-    if (old self).runway_of(other) > 0 and @files.get(other.key) is some(file) {
-      (old self).available(file.last_append)
-        == if @runway_of(other) == 0 { old @free.total } else { @available(file.last_append) }
-    }
-  }
-
-  while @idle_queue.pop_first() is some(entry) {
-    decreases @files.by_id.values.count(file => file.queued_at != file.last_append)
-    invariant @queued_count() == (old self).queued_count()
-    invariant @free.total == old @free.total
-    invariant every time: Size { @available(time) == (old self).available(time) }
-    invariant @changed_only(none, old self) and @has_totals_of(old self)
-    invariant every other: FileId { @runway_of(other) == (old self).runway_of(other) }
-
-    edit file = @files.at(entry.value)
-    if file.last_append == entry.key {
-      prove every other: FileId {
-        if other.key != entry.value and (old self).runway_of(other) > 0 {
-          (old self).files.at(other.key).last_append > entry.key
-        }
-      }
-
-      proof available_is_free_or_idler(old self, entry.key)
-      prove (old self).available(entry.key) == old @free.total
-
-      file.queued_at = none
-      file.trim_runway(edit @free, 0, @block_size)
-      prove every time: Size {
-        if time > entry.key { @available(time) == (old self).available(time) }
-      }
-
-      return true
-    }
-
-    file.queued_at = file.last_append
-    _ = @idle_queue.put(file.last_append, entry.value)
-  }
-
-  false
-}
-
-// Shrinks the runways of the files that were quiet, or of all if it has to, and starts another
-// round.
-fn Volume.end_round(edit self) {
-  claim @changed_only(none, old self) and @has_totals_of(old self) and @can_meet_every_goal()
-  claim @only_cut_to_goals(old self)
-
-  blocks = @usage()
-  spare_blocks = blocks.free_blocks + blocks.runway_blocks
-  file_count = @files.by_id.size()
-  least_goal = pace.least_goal(spare_blocks, file_count)
-  most_total_goal = pace.most_total_goal(spare_blocks, file_count)
-  @halve_quiet_goals(least_goal)
-
-  // Nothing has been written since that pass, so each further one halves every goal.
-  while @goals > most_total_goal {
-    decreases @total_goal()
-    invariant @is_all_silent() and @files.by_id.size() == file_count
-    invariant @only_cut_to_goals(old self) and @has_goals_of_at_least(least_goal)
-
-    @halve_quiet_goals(least_goal)
-  }
-
-  @round_end = @traffic + pace.round_length(spare_blocks, file_count) * @block_size
-  shortest = pace.shortest_round(spare_blocks, @disk.size / @block_size)
-  @earliest_round_end = @traffic + shortest * @block_size
-  @reclaim_count = 0
-}
-
-// Makes one pass over the files. It halves each quiet one's goal, and starts its count again.
-fn Volume.halve_quiet_goals(edit self, least_goal: Size) {
-  spec follows_a_pass = (old self).is_all_silent() and (old self).has_goals_of_at_least(least_goal)
-
-  claim @changed_only(none, old self) and @has_totals_of(old self)
-  claim @only_cut_to_goals(old self) and @is_all_silent()
-  claim @files.by_id.size() == (old @files).by_id.size()
-  claim if follows_a_pass and (old self).total_goal() > least_goal * @files.by_id.size() {
-    @total_goal() < (old self).total_goal()
-  }
-
-  claim every key: Id<File> {
-    if @files.get(key) is some(file) {
-      file.least_goal(least_goal, @block_size) <= file.goal
-        and file.goal <= max((old self).files.at(key).goal, least_goal)
-    }
-  }
-
-  // A round that's cut short can't pay for visiting any number of dormant files. While they're few,
-  // as they are if the least goal is a block, it's faster to go through all of the files in order.
-  skips_dormant = least_goal == 0 and @files.by_id.size() > 2 * @awake.size
-  keys = if skips_dormant { @awake.keys() } else { @files.by_id.ids() }
-  proof some_goal_is_above(self, least_goal)
-  for position, key in keys {
-    invariant @changed_only(none, old self) and @has_totals_of(old self)
-    invariant @only_cut_to_goals(old self)
-    invariant if follows_a_pass {
-      @total_goal() <= (old self).total_goal()
-        and (@total_goal() < (old self).total_goal()
-          or every done in keys[..position] { (old self).files.at(done).goal <= least_goal })
-    }
-
-    invariant every other: Id<File> {
-      if @files.get(other) is some(file) {
-        if keys[..position].has(other) {
-          file.least_goal(least_goal, @block_size) <= file.goal
-            and file.goal <= max((old self).files.at(other).goal, least_goal)
-            and file.is_silent()
-        } else {
-          identical(file, (old self).files.at(other))
-        }
-      }
-    }
-
-    edit file = @files.at(key)
-    (was_dormant, old_goal) = (file.is_dormant(), file.goal)
-    file.end_round(edit @free, least_goal, @block_size)
-    @goals += file.goal - old_goal
-    if file.is_dormant() { _ = @awake.swap_remove(key) } else if was_dormant { _ = @awake.add(key) }
-  }
 }
 
 // The rest of this file defines the terms that the claims use, and isn't compiled.
@@ -844,30 +632,6 @@ spec fn Volume.has_totals_of(self, before: Volume) -> Bool {
   @held_size() == before.held_size() and @data_size() == before.data_size()
 }
 
-// Whether the goals add up to at most three quarters of the space that holds no data, which is what
-// a round leaves of it.
-pub spec fn Volume.can_meet_every_goal(self) -> Bool {
-  4 * @total_goal() <= 3 * ((@disk.size - @data_size()) / @block_size)
-}
-
-// Whether the round would end, if an append of `size` bytes were accepted.
-pub spec fn Volume.would_end_round(self, id: FileId, size: Size) -> Bool {
-  @traffic + size >= @round_end_after(id, size)
-}
-
-// When the round is due to end, which is sooner if `size` more bytes would be one reclaim too many.
-spec fn Volume.round_end_after(self, id: FileId, size: Size) -> Int {
-  if @files.get(id.key) is some(file)
-      and file.growth(size, @block_size) > @free.total + file.runway_size(@block_size)
-      and @reclaim_count + 1 >= pace.reclaims_to_cut_round {
-    min(@round_end, @earliest_round_end)
-  } else {
-    @round_end
-  }
-}
-
-spec fn Volume.total_goal(self) -> Int { @files.by_id.values.sum(file => file.goal) }
-
 // Whether a file exists and has all of `from..to`.
 pub spec fn Volume.has_range(self, id: FileId, from: Int, to: Int) -> Bool {
   @contents(id) is some(file) and file.start <= from <= to <= file.history.size
@@ -902,57 +666,4 @@ pub spec fn Volume.only_appended(self, id: FileId, bytes: [u8], time: Int, befor
       last_append: before.traffic,
     }
     and @changed_only(id, before)
-}
-
-// Whether `size` more bytes in `writer` take more than the free space, its own runway, and the
-// runways of all the files that are idler than `other`.
-pub spec fn Volume.needs_runway_of(self, other: FileId, writer: FileId, size: Size) -> Bool {
-  @files.get(other.key) is some(victim)
-    and @files.get(writer.key) is some(file)
-    and file.growth(size, @block_size)
-      > @available(victim.last_append)
-        + if file.last_append < victim.last_append { 0 } else { file.runway_size(@block_size) }
-}
-
-// The free space, and the runways of the files that have had no append since before `time`.
-spec fn Volume.available(self, time: Int) -> Int {
-  @free.total + @files.by_id.values.sum(file => if file.last_append < time {
-    file.runway_size(@block_size)
-  } else {
-    0
-  })
-}
-
-spec fn Volume.queued_count(self) -> Int {
-  @files.by_id.values.count(file => file.queued_at is not none)
-}
-
-// Whether no file has had an append in this round.
-spec fn Volume.is_all_silent(self) -> Bool {
-  every key: Id<File> {
-    if @files.get(key) is some(file) { file.is_silent() }
-  }
-}
-
-// Whether each runway is what it was `before`, or its file's goal if that's less.
-spec fn Volume.only_cut_to_goals(self, before: Volume) -> Bool {
-  every id: FileId {
-    if @files.get(id.key) is some(file) {
-      @runway_of(id) == min(before.runway_of(id), file.goal * @block_size)
-    }
-  }
-}
-
-spec fn Volume.has_goals_of_at_least(self, least: Size) -> Bool {
-  every key: Id<File> {
-    if @files.get(key) is some(file) { file.goal >= file.least_goal(least, @block_size) }
-  }
-}
-
-// Whether a file needs more blocks for `size` bytes, has no runway, and enough are free.
-spec fn Volume.is_ready_to_grow(self, id: FileId, size: Size) -> Bool {
-  @files.get(id.key) is some(file)
-    and size > file.room
-    and file.runway_size(@block_size) == 0
-    and file.growth(size, @block_size) <= @free.total
 }

@@ -2,7 +2,7 @@
 
 pub module
 
-part reclaiming, rounds, times
+part appending, reading, times, reclaiming, rounds, terms
 part proofs/rules, proofs/volume, proofs/expiring
 
 import idmap { Id, NamedIdMap }
@@ -294,148 +294,6 @@ pub fn Volume.usage(self) -> Usage {
   }
 }
 
-// Adds all of `bytes` to the end of a file, or none of them. Returns the offset where they start.
-pub fn Volume.append(edit self, id: FileId, bytes: [u8]) -> ignorable Size fails Problem {
-  spec ends_round = (old self).would_end_round(id, bytes.size)
-
-  claim terminates
-
-  // It's refused only if the data can't fit, and only after every runway has been reclaimed.
-  claim succeeds == (old self).could_hold(id, bytes.size)
-  claim if (old self).contents(id) is none { identical(self, old self) }
-  claim if fails and (old self).contents(id) is not none { fails :no_space }
-  claim if fails :no_space {
-    every other: FileId { @runway_of(other) == 0 }
-  }
-
-  // It adds the bytes at the offset that it returns, and changes no other byte of any file.
-  claim if succeeds {
-    (old self).contents(id) is some(was) and result == was.history.size
-  }
-
-  claim if succeeds and bytes.size > 0 {
-    @only_appended(id, bytes, old @time, old self)
-  } else {
-    @changed_only(none, old self)
-  }
-
-  claim if succeeds {
-    @held_size() == (old self).held_size() + bytes.size
-      and @disk.size - @data_size() == (old self).spare_with(id, bytes.size)
-  }
-
-  // Another file loses its runway just when those of all the idler files wouldn't be enough.
-  // Otherwise it keeps all of it, unless a round ends and its goal shrinks.
-  claim every other: FileId {
-    if succeeds and other != id and @files.get(other.key) is some(file) {
-      @runway_of(other)
-        == if (old self).needs_runway_of(other, id, bytes.size) {
-          0
-        } else if not ends_round {
-          (old self).runway_of(other)
-        } else {
-          min((old self).runway_of(other), file.goal * @block_size)
-        }
-    }
-  }
-
-  // A new runway is as large as the goal, unless its gap ends first or the round does.
-  claim if succeeds and bytes.size > (old self).files.at(id.key).room and not ends_round {
-    @files.at(id.key).has_full_runway(@free, @block_size)
-  }
-
-  // If it ends a round, there's space for every file's goal at once.
-  claim if succeeds and bytes.size > 0 and ends_round { @can_meet_every_goal() }
-
-  @append_with_time(id, bytes, @time)
-}
-
-// Appends bytes that get `time` in place of the present time. It can't be in the future, or earlier
-// than a byte that the file still holds. This isn't a parameter of `append` with a default, since a
-// port that shares a volume would make every caller pass it.
-pub fn Volume.append_with_time(edit self, id: FileId, bytes: [u8], time: Int) -> ignorable Size
-    fails Problem {
-  spec is_allowed = (old self).allows_time(id, bytes.size, time)
-  spec ends_round = (old self).would_end_round(id, bytes.size)
-
-  claim terminates
-
-  // A refusal for its file or its time changes nothing at all.
-  claim if not is_allowed { identical(self, old self) }
-
-  // Otherwise it's refused only if the data can't fit, and only after every runway has been
-  // reclaimed.
-  claim succeeds == (is_allowed and (old self).could_hold(id, bytes.size))
-  claim if fails and is_allowed { fails :no_space }
-  claim if fails :no_space {
-    every other: FileId { @runway_of(other) == 0 }
-  }
-
-  // It adds the bytes at the offset that it returns, and changes no other byte of any file.
-  claim if succeeds {
-    (old self).contents(id) is some(was) and result == was.history.size
-  }
-
-  claim if succeeds and bytes.size > 0 {
-    @only_appended(id, bytes, time, old self)
-  } else {
-    @changed_only(none, old self)
-  }
-
-  claim if succeeds {
-    @held_size() == (old self).held_size() + bytes.size
-      and @disk.size - @data_size() == (old self).spare_with(id, bytes.size)
-  }
-
-  // Another file loses its runway just when those of all the idler files wouldn't be enough.
-  // Otherwise it keeps all of it, unless a round ends and its goal shrinks.
-  claim every other: FileId {
-    if succeeds and other != id and @files.get(other.key) is some(file) {
-      @runway_of(other)
-        == if (old self).needs_runway_of(other, id, bytes.size) {
-          0
-        } else if not ends_round {
-          (old self).runway_of(other)
-        } else {
-          min((old self).runway_of(other), file.goal * @block_size)
-        }
-    }
-  }
-
-  // A new runway is as large as the goal, unless its gap ends first or the round does.
-  claim if succeeds and bytes.size > (old self).files.at(id.key).room and not ends_round {
-    @files.at(id.key).has_full_runway(@free, @block_size)
-  }
-
-  // If it ends a round, there's space for every file's goal at once.
-  claim if succeeds and bytes.size > 0 and ends_round { @can_meet_every_goal() }
-
-  // The present time is always allowed, so most appends needn't look at the timeline.
-  if time != @time { @check_time(id, bytes.size, time) }
-  edit file = @files.get(id.key) else fail Problem.no_such_file
-  offset = file.end
-  proof room_is_enough(old self, id, bytes.size)
-  if bytes.is_empty() { return offset }
-
-  // This file's last mark won't have the present time, so its next append has to look.
-  if time < @time { @time_began = @traffic + bytes.size }
-
-  if bytes.size <= file.room {
-    @used += file.space_needed(bytes.size, @block_size)
-    file.write(edit @disk, bytes)
-    proof write_spares_others(old self, id.key, file, @disk)
-    file.timeline.extend(offset, bytes.size, time, is_marked: file.last_append >= @time_began)
-    file.last_append = @traffic
-    @traffic += bytes.size
-  } else {
-    @make_space(id, bytes.size)
-    @append_past_runway(id, bytes, time)
-  }
-
-  if @traffic >= @round_end { @end_round() }
-  offset
-}
-
 // Forgets the bytes before `offset`, and frees the blocks that held nothing else. The rest keep
 // their offsets. It does nothing if those bytes have been dropped already.
 pub fn Volume.drop_front(edit self, id: FileId, offset: Int) fails Problem {
@@ -489,181 +347,4 @@ pub fn Volume.drop_front(edit self, id: FileId, offset: Int) fails Problem {
 
   if was_oldest is some(time) { _ = @by_age.remove((time, id.key.number())) }
   if file.timeline.oldest() is some(time) { _ = @by_age.put((time, id.key.number()), id.key) }
-}
-
-// Returns a copy of the bytes in `from..to`.
-pub fn Volume.read(self, id: FileId, from: Int, to: Int) -> List<u8> fails Problem {
-  claim terminates
-  claim succeeds == @has_range(id, from, to)
-  claim if succeeds {
-    @contents(id) is some(file) and result == file.history[from..to]
-  }
-
-  var bytes = List<u8>()
-  for piece in @walk(id, from, to) {
-    invariant bytes == @files.at(id.key).history[from.._rest.offset]
-
-    proof piece_holds_history(self, id.key, piece)
-    bytes.extend(@bytes_in(piece))
-  }
-
-  bytes
-}
-
-// Lends `visit` the bytes in `from..to`, a piece at a time and without copying them.
-pub fn Volume.scan<E>(self, id: FileId, from: Int, to: Int, visit: fn([u8]) fails E)
-    fails E | Problem {
-  for piece in @walk(id, from, to) { visit(@bytes_in(piece)) }
-}
-
-// Says where `from..to` is on the disk. Reading it takes one seek for each piece.
-pub fn Volume.pieces(self, id: FileId, from: Int, to: Int) -> List<Piece> fails Problem {
-  claim terminates
-  claim succeeds == @has_range(id, from, to)
-  claim if succeeds {
-    @contents(id) is some(file)
-      and result.flat_map(piece => @disk_at(piece)) == file.history[from..to]
-  }
-
-  claim if succeeds {
-    every piece in result { @has_piece(id, piece) and piece.end_offset() <= to }
-  }
-
-  var pieces = List<Piece>()
-  for piece in @walk(id, from, to) {
-    invariant every done in pieces { @has_piece(id, done) and done.end_offset() <= to }
-    invariant from <= _rest.offset
-      and _rest.to == to
-      and identical(_rest.layout, @files.at(id.key).layout)
-    invariant pieces.flat_map(done => @disk_at(done))
-      == @files.at(id.key).history[from.._rest.offset]
-
-    proof piece_holds_history(self, id.key, piece)
-    pieces.push(piece)
-  }
-
-  pieces
-}
-
-fn Volume.walk(self, id: FileId, from: Int, to: Int) -> layout.Walk fails Problem {
-  claim succeeds == @has_range(id, from, to)
-  claim if succeeds {
-    identical(result.layout, @files.at(id.key).layout) and result.offset == from and result.to == to
-  }
-
-  file = @files.get(id.key) else fail Problem.no_such_file
-  if to < from { fail Problem.backward_range }
-  if from < file.start { fail Problem.before_start(file.start) }
-  if to > file.end { fail Problem.past_end(file.end) }
-  file.layout.walk(from, to)
-}
-
-fn Volume.bytes_in(self, piece: Piece) -> [u8] { @disk[piece.address..piece.address + piece.size] }
-
-// Appends bytes that the file has no room for, and gives it a new runway after them.
-fn Volume.append_past_runway(edit self, id: FileId, bytes: [u8], time: Int) {
-  proved require @is_ready_to_grow(id, bytes.size) and @allows_time(id, bytes.size, time)
-  proved require time == @time or @traffic < @time_began
-  claim @only_appended(id, bytes, time, old self) and @traffic == old @traffic + bytes.size
-  claim every other: FileId {
-    other == id or @runway_of(other) == (old self).runway_of(other)
-  }
-
-  claim @files.at(id.key).has_full_runway(@free, @block_size)
-  claim @held_size() == (old self).held_size() + bytes.size
-  claim @disk.size - @data_size() == (old self).spare_with(id, bytes.size)
-
-  edit file = @files.at(id.key)
-  if file.start == file.end {
-    _ = @awake.add(id.key)
-    _ = @by_age.put((time, id.key.number()), id.key)
-    is_listed = @first_frees.get(id.key) is some(listed) and listed <= time
-    if not is_listed { @first_frees.set(id.key, time) }
-  }
-
-  file.timeline.extend(file.end, bytes.size, time)
-  @used += file.space_needed(bytes.size, @block_size)
-  old_goal = file.goal
-  file.grow_and_write(edit @free, edit @disk, bytes, @block_size)
-  @goals += file.goal - old_goal
-  proof write_spares_others(old self, id.key, file, @disk)
-  file.last_append = @traffic
-  if file.queued_at is none {
-    file.queued_at = @traffic
-    _ = @idle_queue.put(@traffic, id.key)
-  }
-
-  @traffic += bytes.size
-}
-
-// The rest of this file defines the terms that the claims use, and isn't compiled.
-
-// What claims take a file to be. Its history is all that was ever appended, dropped or not, and
-// `times` has the time of each of those bytes.
-pub spec data Contents { start: Int, history: List<u8>, times: List<Int>, last_append: Int }
-
-pub spec fn Volume.contents(self, id: FileId) -> Contents? {
-  file = try @files.get(id.key)
-  Contents {
-    start: file.start,
-    history: file.history,
-    times: file.timeline.times,
-    last_append: file.last_append,
-  }
-}
-
-// The size of a file's runway, in bytes.
-pub spec fn Volume.runway_of(self, id: FileId) -> Int {
-  if @files.get(id.key) is some(file) { file.runway_size(@block_size) } else { 0 }
-}
-
-// Whether the disk is large enough for every file's data, if one had `size` more bytes.
-pub spec fn Volume.could_hold(self, id: FileId, size: Size) -> Bool {
-  @files.get(id.key) is some(file) and @data_size() + file.growth(size, @block_size) <= @disk.size
-}
-
-// The size of the blocks that hold data.
-spec fn Volume.data_size(self) -> Int {
-  @files.by_id.values.sum(file => file.data_size(@block_size))
-}
-
-// Whether it holds as many bytes as it did `before`, in as many blocks.
-spec fn Volume.has_totals_of(self, before: Volume) -> Bool {
-  @held_size() == before.held_size() and @data_size() == before.data_size()
-}
-
-// Whether a file exists and has all of `from..to`.
-pub spec fn Volume.has_range(self, id: FileId, from: Int, to: Int) -> Bool {
-  @contents(id) is some(file) and file.start <= from <= to <= file.history.size
-}
-
-spec fn Volume.has_piece(self, id: FileId, piece: Piece) -> Bool {
-  @files.get(id.key) is some(file) and file.layout.has_piece(piece)
-}
-
-// What the disk has where `piece` is, or nothing if that's outside it.
-spec fn Volume.disk_at(self, piece: Piece) -> [u8] {
-  if piece.address + piece.size <= @disk.size {
-    @disk[piece.address..piece.address + piece.size]
-  } else {
-    []
-  }
-}
-
-// Whether no file but `id` has been made, removed, appended to or dropped from since `before`.
-pub spec fn Volume.changed_only(self, id: FileId?, before: Volume) -> Bool {
-  every other: FileId { other == id or @contents(other) == before.contents(other) }
-}
-
-// Whether all that has happened since `before` is that `id` got `bytes` of the time `time`, and so
-// is the least idle.
-pub spec fn Volume.only_appended(self, id: FileId, bytes: [u8], time: Int, before: Volume) -> Bool {
-  before.contents(id) is some(was)
-    and @contents(id) == Contents {
-      start: was.start,
-      history: was.history + bytes,
-      times: was.times + repeated(time, bytes.size),
-      last_append: before.traffic,
-    }
-    and @changed_only(id, before)
 }

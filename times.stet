@@ -380,13 +380,6 @@ pub spec fn Volume.allows_time(self, id: FileId, size: Size, time: Int) -> Bool 
     and (size == 0 or every offset in file.start..file.times.size { file.times[offset] <= time })
 }
 
-// How many bytes can still be read, in all of the files.
-pub spec fn Volume.held_size(self) -> Int {
-  claim result >= 0
-
-  @files.by_id.values.sum(file => max(file.end - file.start, 0))
-}
-
 // Whether all that has happened to any file since `before` is that some of its front was dropped.
 pub spec fn Volume.only_dropped(self, before: Volume) -> Bool {
   every id: FileId {

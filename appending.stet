@@ -1,0 +1,200 @@
+// The ordinary appends, which never drop anything.
+part of runway
+
+// Adds all of `bytes` to the end of a file, or none of them. Returns the offset where they start.
+pub fn Volume.append(edit self, id: FileId, bytes: [u8]) -> ignorable Size fails Problem {
+  spec ends_round = (old self).would_end_round(id, bytes.size)
+
+  claim terminates
+
+  // It's refused only if the data can't fit, and only after every runway has been reclaimed.
+  claim succeeds == (old self).could_hold(id, bytes.size)
+  claim if (old self).contents(id) is none { identical(self, old self) }
+  claim if fails and (old self).contents(id) is not none { fails :no_space }
+  claim if fails :no_space {
+    every other: FileId { @runway_of(other) == 0 }
+  }
+
+  // It adds the bytes at the offset that it returns, and changes no other byte of any file.
+  claim if succeeds {
+    (old self).contents(id) is some(was) and result == was.history.size
+  }
+
+  claim if succeeds and bytes.size > 0 {
+    @only_appended(id, bytes, old @time, old self)
+  } else {
+    @changed_only(none, old self)
+  }
+
+  claim if succeeds {
+    @held_size() == (old self).held_size() + bytes.size
+      and @disk.size - @data_size() == (old self).spare_with(id, bytes.size)
+  }
+
+  // Another file loses its runway just when those of all the idler files wouldn't be enough.
+  // Otherwise it keeps all of it, unless a round ends and its goal shrinks.
+  claim every other: FileId {
+    if succeeds and other != id and @files.get(other.key) is some(file) {
+      @runway_of(other)
+        == if (old self).needs_runway_of(other, id, bytes.size) {
+          0
+        } else if not ends_round {
+          (old self).runway_of(other)
+        } else {
+          min((old self).runway_of(other), file.goal * @block_size)
+        }
+    }
+  }
+
+  // A new runway is as large as the goal, unless its gap ends first or the round does.
+  claim if succeeds and bytes.size > (old self).files.at(id.key).room and not ends_round {
+    @files.at(id.key).has_full_runway(@free, @block_size)
+  }
+
+  // If it ends a round, there's space for every file's goal at once.
+  claim if succeeds and bytes.size > 0 and ends_round { @can_meet_every_goal() }
+
+  @append_with_time(id, bytes, @time)
+}
+
+// Appends bytes that get `time` in place of the present time. It can't be in the future, or earlier
+// than a byte that the file still holds. This isn't a parameter of `append` with a default, since a
+// port that shares a volume would make every caller pass it.
+pub fn Volume.append_with_time(edit self, id: FileId, bytes: [u8], time: Int) -> ignorable Size
+    fails Problem {
+  spec is_allowed = (old self).allows_time(id, bytes.size, time)
+  spec ends_round = (old self).would_end_round(id, bytes.size)
+
+  claim terminates
+
+  // A refusal for its file or its time changes nothing at all.
+  claim if not is_allowed { identical(self, old self) }
+
+  // Otherwise it's refused only if the data can't fit, and only after every runway has been
+  // reclaimed.
+  claim succeeds == (is_allowed and (old self).could_hold(id, bytes.size))
+  claim if fails and is_allowed { fails :no_space }
+  claim if fails :no_space {
+    every other: FileId { @runway_of(other) == 0 }
+  }
+
+  // It adds the bytes at the offset that it returns, and changes no other byte of any file.
+  claim if succeeds {
+    (old self).contents(id) is some(was) and result == was.history.size
+  }
+
+  claim if succeeds and bytes.size > 0 {
+    @only_appended(id, bytes, time, old self)
+  } else {
+    @changed_only(none, old self)
+  }
+
+  claim if succeeds {
+    @held_size() == (old self).held_size() + bytes.size
+      and @disk.size - @data_size() == (old self).spare_with(id, bytes.size)
+  }
+
+  // Another file loses its runway just when those of all the idler files wouldn't be enough.
+  // Otherwise it keeps all of it, unless a round ends and its goal shrinks.
+  claim every other: FileId {
+    if succeeds and other != id and @files.get(other.key) is some(file) {
+      @runway_of(other)
+        == if (old self).needs_runway_of(other, id, bytes.size) {
+          0
+        } else if not ends_round {
+          (old self).runway_of(other)
+        } else {
+          min((old self).runway_of(other), file.goal * @block_size)
+        }
+    }
+  }
+
+  // A new runway is as large as the goal, unless its gap ends first or the round does.
+  claim if succeeds and bytes.size > (old self).files.at(id.key).room and not ends_round {
+    @files.at(id.key).has_full_runway(@free, @block_size)
+  }
+
+  // If it ends a round, there's space for every file's goal at once.
+  claim if succeeds and bytes.size > 0 and ends_round { @can_meet_every_goal() }
+
+  // The present time is always allowed, so most appends needn't look at the timeline.
+  if time != @time { @check_time(id, bytes.size, time) }
+  edit file = @files.get(id.key) else fail Problem.no_such_file
+  offset = file.end
+  proof room_is_enough(old self, id, bytes.size)
+  if bytes.is_empty() { return offset }
+
+  // This file's last mark won't have the present time, so its next append has to look.
+  if time < @time { @time_began = @traffic + bytes.size }
+
+  if bytes.size <= file.room {
+    @used += file.space_needed(bytes.size, @block_size)
+    file.write(edit @disk, bytes)
+    proof write_spares_others(old self, id.key, file, @disk)
+    file.timeline.extend(offset, bytes.size, time, is_marked: file.last_append >= @time_began)
+    file.last_append = @traffic
+    @traffic += bytes.size
+  } else {
+    @make_space(id, bytes.size)
+    @append_past_runway(id, bytes, time)
+  }
+
+  if @traffic >= @round_end { @end_round() }
+  offset
+}
+
+// Appends bytes that the file has no room for, and gives it a new runway after them.
+fn Volume.append_past_runway(edit self, id: FileId, bytes: [u8], time: Int) {
+  proved require @is_ready_to_grow(id, bytes.size) and @allows_time(id, bytes.size, time)
+  proved require time == @time or @traffic < @time_began
+  claim @only_appended(id, bytes, time, old self) and @traffic == old @traffic + bytes.size
+  claim every other: FileId {
+    other == id or @runway_of(other) == (old self).runway_of(other)
+  }
+
+  claim @files.at(id.key).has_full_runway(@free, @block_size)
+  claim @held_size() == (old self).held_size() + bytes.size
+  claim @disk.size - @data_size() == (old self).spare_with(id, bytes.size)
+
+  edit file = @files.at(id.key)
+  if file.start == file.end {
+    _ = @awake.add(id.key)
+    _ = @by_age.put((time, id.key.number()), id.key)
+    is_listed = @first_frees.get(id.key) is some(listed) and listed <= time
+    if not is_listed { @first_frees.set(id.key, time) }
+  }
+
+  file.timeline.extend(file.end, bytes.size, time)
+  @used += file.space_needed(bytes.size, @block_size)
+  old_goal = file.goal
+  file.grow_and_write(edit @free, edit @disk, bytes, @block_size)
+  @goals += file.goal - old_goal
+  proof write_spares_others(old self, id.key, file, @disk)
+  file.last_append = @traffic
+  if file.queued_at is none {
+    file.queued_at = @traffic
+    _ = @idle_queue.put(@traffic, id.key)
+  }
+
+  @traffic += bytes.size
+}
+
+// The rest of this file defines the terms that the claims use, and isn't compiled.
+
+// Whether the disk is large enough for every file's data, if one had `size` more bytes.
+pub spec fn Volume.could_hold(self, id: FileId, size: Size) -> Bool {
+  @files.get(id.key) is some(file) and @data_size() + file.growth(size, @block_size) <= @disk.size
+}
+
+// Whether all that has happened since `before` is that `id` got `bytes` of the time `time`, and so
+// is the least idle.
+pub spec fn Volume.only_appended(self, id: FileId, bytes: [u8], time: Int, before: Volume) -> Bool {
+  before.contents(id) is some(was)
+    and @contents(id) == Contents {
+      start: was.start,
+      history: was.history + bytes,
+      times: was.times + repeated(time, bytes.size),
+      last_append: before.traffic,
+    }
+    and @changed_only(id, before)
+}

@@ -2,7 +2,7 @@
 
 pub module
 
-part appending, reading, times, reclaiming, rounds, terms
+part appending, reading, times, rolling, reclaiming, rounds, terms
 part proofs/rules, proofs/volume, proofs/expiring
 
 import idmap { Id, NamedIdMap }

@@ -1,0 +1,330 @@
+// The rolling appends, which drop the oldest times to make room.
+part of runway
+
+// Where a rolling append put its bytes, and how many it dropped to make room.
+pub data Appended { offset: Size, dropped: Size }
+
+// Appends, but if that would leave under a tenth of the blocks spare, it first expires the oldest
+// times until a fifth would be, or no later one would help. Bytes of time `cutoff` or later are
+// protected. If the append wouldn't fit even without all of the others, it drops nothing.
+pub fn Volume.append_rolling(edit self, id: FileId, bytes: [u8], cutoff: Int) -> ignorable Appended
+    fails Problem {
+  spec is_allowed = (old self).contents(id) is not none and cutoff <= old @time
+
+  claim terminates
+
+  // It's refused only if the data can't fit without a protected byte, and then it drops nothing.
+  claim succeeds == (is_allowed and (old self).spare_after_expiring(id, bytes.size, cutoff) >= 0)
+  claim if fails { @changed_only(none, old self) }
+  claim if not is_allowed { identical(self, old self) }
+  claim if fails and is_allowed {
+    fails :no_space and every other: FileId { @runway_of(other) == 0 }
+  }
+
+  // It adds the bytes at the offset that it returns, and otherwise only drops from files' fronts.
+  claim if succeeds {
+    (old self).contents(id) is some(was)
+      and result.offset == was.history.size
+      and @only_rolled(id, bytes, old @time, old self)
+  }
+
+  claim if succeeds {
+    result.dropped == (old self).held_size() + bytes.size - @held_size()
+  }
+
+  // Each byte that it drops is from before the cutoff, and is older than all that are kept.
+  claim @lost_only_oldest(cutoff, old self)
+  claim every other: FileId, offset: Int {
+    if @time_of_lost(other, offset, old self) is some(time) { @has_nothing_before(time + 1) }
+  }
+
+  // It drops nothing while a tenth is spare. Otherwise it makes a fifth spare, or all that it can.
+  claim if succeeds {
+    if bytes.is_empty() or 10 * (old self).spare_with(id, bytes.size) >= @disk.size {
+      result.dropped == 0 and @has_lost_nothing(old self)
+    } else {
+      5 * (@disk.size - @data_size()) >= @disk.size
+        or @disk.size - @data_size() == (old self).spare_after_expiring(id, bytes.size, cutoff)
+    }
+  }
+
+  claim @lost_no_more_than_needed(id, bytes.size, old self)
+
+  // It never drops a byte if keeping that byte's time and all later ones would leave as much spare.
+  claim @lost_only_to_reach(@disk.size - @data_size(), id, bytes.size, old self)
+
+  @append_rolling_with_time(id, bytes, cutoff, @time)
+}
+
+// Makes a rolling append whose bytes get `time`, as in `append_with_time`. Any bytes that are newer
+// than that are protected too, since older ones would be kept in their place.
+pub fn Volume.append_rolling_with_time(
+  edit self,
+  id: FileId,
+  bytes: [u8],
+  cutoff: Int,
+  time: Int,
+) -> ignorable Appended fails Problem {
+  spec is_allowed = cutoff <= old @time and (old self).allows_time(id, bytes.size, time)
+  spec kept_from = min(cutoff, time + 1)
+
+  claim terminates
+
+  // It's refused only if the data can't fit without a protected byte, and then it drops nothing.
+  claim succeeds == (is_allowed and (old self).spare_after_expiring(id, bytes.size, kept_from) >= 0)
+  claim if fails { @changed_only(none, old self) }
+  claim if not is_allowed { identical(self, old self) }
+  claim if fails and is_allowed {
+    fails :no_space and every other: FileId { @runway_of(other) == 0 }
+  }
+
+  // It adds the bytes at the offset that it returns, and otherwise only drops from files' fronts.
+  claim if succeeds {
+    (old self).contents(id) is some(was)
+      and result.offset == was.history.size
+      and @only_rolled(id, bytes, time, old self)
+  }
+
+  claim if succeeds {
+    result.dropped == (old self).held_size() + bytes.size - @held_size()
+  }
+
+  claim @lost_only_oldest(cutoff, old self)
+
+  // It drops nothing while a tenth is spare. Otherwise it makes a fifth spare, or all that it can.
+  claim if succeeds {
+    if bytes.is_empty() or 10 * (old self).spare_with(id, bytes.size) >= @disk.size {
+      result.dropped == 0 and @has_lost_nothing(old self)
+    } else {
+      5 * (@disk.size - @data_size()) >= @disk.size
+        or @disk.size - @data_size() == (old self).spare_after_expiring(id, bytes.size, kept_from)
+    }
+  }
+
+  claim @lost_no_more_than_needed(id, bytes.size, old self)
+
+  // It never drops a byte if keeping that byte's time and all later ones would leave as much spare.
+  claim @lost_only_to_reach(@disk.size - @data_size(), id, bytes.size, old self)
+
+  if not @files.has(id.key) { fail Problem.no_such_file }
+  if cutoff > @time { fail Problem.future_cutoff(@time) }
+  if time != @time { @check_time(id, bytes.size, time) }
+
+  protected_from = if time < cutoff { time + 1 } else { cutoff }
+  proof expiring_only_helps(self, id, bytes.size, protected_from)
+
+  // Waiting until the volume is full would shred the busy files.
+  is_crowded = not bytes.is_empty() and 10 * @spare_after(id, bytes.size) < @disk.size
+  var dropped = 0
+  if is_crowded {
+    wanted = @spare_within_reach(id, bytes.size, protected_from, most: @disk.size.ceil_div(5))
+    if wanted >= 0 {
+      dropped = @expire_for(id, bytes.size, protected_from, wanted)
+    }
+  }
+
+  Appended { offset: @append_with_time(id, bytes, time), dropped }
+}
+
+// Expires one time after another, until `size` more bytes in a file would leave `wanted` spare.
+// Returns how many bytes it dropped.
+fn Volume.expire_for(edit self, id: FileId, size: Size, cutoff: Int, wanted: Int) -> Size
+    fails Problem {
+  proved require @files.has(id.key) and cutoff <= @time
+  proved require wanted <= @spare_after_expiring(id, size, cutoff)
+  claim succeeds and result == (old self).held_size() - @held_size() and @only_dropped(old self)
+  claim @lost_only_oldest(cutoff, old self) and @lost_only_to_reach(wanted, id, size, old self)
+  claim wanted <= @spare_with(id, size) <= (old self).spare_after_expiring(id, size, cutoff)
+
+  spec var expired_to = Int.min_value()
+  var dropped = 0
+  while @spare_after(id, size) < wanted and @oldest_time() is some(oldest) and oldest < cutoff {
+    decreases cutoff - expired_to
+    invariant dropped == (old self).held_size() - @held_size() and @only_dropped(old self)
+    invariant expired_to <= cutoff and @lost_only_to_reach(wanted, id, size, old self)
+    invariant every other: FileId {
+      if (old self).files.get(other.key) is some(was) {
+        @files.at(other.key).start == was.start_after_expiring(expired_to)
+      }
+    }
+
+    invariant every later: Int {
+      if later >= expired_to {
+        @data_size_after_expiring(later) == (old self).data_size_after_expiring(later)
+      }
+    }
+
+    prove expired_to <= oldest and @has_nothing_before(oldest)
+    proof expiring_only_helps(self, id, size, oldest)
+    prove @spare_with(id, size) == (old self).spare_after_expiring(id, size, oldest)
+    dropped += @expire(oldest + 1)
+    spec expired_to = oldest + 1
+  }
+
+  proof expiring_only_helps(self, id, size, cutoff)
+  dropped
+}
+
+// How much space would hold no data if a file had `size` more bytes. It's negative if they don't
+// fit.
+fn Volume.spare_after(self, id: FileId, size: Size) -> Int {
+  proved require @files.has(id.key)
+  claim result == @spare_with(id, size)
+
+  @disk.size - @used - @files.at(id.key).space_needed(size, @block_size)
+}
+
+// The same, if every byte from before `cutoff` were gone as well, but it only counts up to `most`.
+// Each file that it looks at either has a block to give, or is put off until it might.
+fn Volume.spare_within_reach(edit self, id: FileId, size: Size, cutoff: Int, most: Int) -> Int {
+  proved require @files.has(id.key)
+  claim result == min((old self).spare_after_expiring(id, size, cutoff), most)
+  claim identical(self, Volume { ..old self, first_frees: @first_frees })
+
+  // What each file would free, in the order of their positions, until it has been counted.
+  spec var uncounted = @gains(id, size, cutoff)
+  var spare = @spare_after(id, size), too_early = List<Id<File>>()
+  for entry in @first_frees.in_order.iter() {
+    invariant spare + uncounted.sum() == @spare_after_expiring(id, size, cutoff)
+    invariant uncounted.size == @files.by_id.size() and every gain in uncounted { gain >= 0 }
+    invariant sorted.is_ascending(_rest.entries()) and not _rest.is_reversed()
+    invariant every next in _rest.entries() {
+      @first_frees.in_order.value_of(next.key) == next.value
+        and uncounted[@files.by_id.position_of(next.value)] == @gain(next.value, id, size, cutoff)
+    }
+
+    invariant every i in 0..uncounted.size {
+      uncounted[i] == 0 or any next in _rest.entries() {
+        next.value == @files.by_id.id_at(i) and next.key.0 < cutoff
+      }
+    }
+
+    invariant every key in too_early { @files.has(key) }
+
+    if spare >= most or entry.key.0 >= cutoff { break }
+    file = @files.at(entry.value)
+    more = if entry.value == id.key { size } else { 0 }
+    offset = file.offset_of(cutoff)
+    freed = if offset > file.start { file.space_before(offset, @block_size, more) } else { 0 }
+    spare += freed
+    if freed == 0 { too_early.push(entry.value) }
+
+    // These steps keep the proof quick.
+    spec position = @files.by_id.position_of(entry.value)
+    prove freed == @gain(entry.value, id, size, cutoff)
+    prove freed == uncounted[position]
+    spec uncounted = uncounted.with_item_at(position, 0)
+  }
+
+  for key in too_early {
+    @first_frees.set(key, @files.at(key).first_freeing_time(@block_size))
+  }
+
+  min(spare, most)
+}
+
+// The rest of this file defines the terms that the claims use, and isn't compiled.
+
+// The space that would hold no data, if one file had `size` more bytes.
+pub spec fn Volume.spare_with(self, id: FileId, size: Size) -> Int {
+  file = @files.get(id.key) else return 0
+  @disk.size - @data_size() - file.growth(size, @block_size)
+}
+
+// The same, if every byte from before `cutoff` were gone as well.
+pub spec fn Volume.spare_after_expiring(self, id: FileId, size: Size, cutoff: Int) -> Int {
+  file = @files.get(id.key) else return 0
+  growth = file.data_size_after_expiring(cutoff, size, @block_size)
+    - file.data_size_after_expiring(cutoff, 0, @block_size)
+  @disk.size - @data_size_after_expiring(cutoff) - growth
+}
+
+// Whether all that has happened since `before` is that `id` got `bytes` of the time `time`, and
+// fronts were dropped.
+pub spec fn Volume.only_rolled(self, id: FileId, bytes: [u8], time: Int, before: Volume) -> Bool {
+  every other: FileId {
+    if before.contents(other) is some(was) {
+      @contents(other) is some(file)
+        and was.start <= file.start <= was.history.size
+        and file
+          == if other == id and bytes.size > 0 {
+            Contents {
+              start: file.start,
+              history: was.history + bytes,
+              times: was.times + repeated(time, bytes.size),
+              last_append: before.traffic,
+            }
+          } else {
+            Contents { ..was, start: file.start }
+          }
+    } else {
+      @contents(other) is none
+    }
+  }
+}
+
+// The time of a byte that the volume held `before` and has dropped since, or none for any other.
+pub spec fn Volume.time_of_lost(self, id: FileId, offset: Int, before: Volume) -> Int? {
+  if @contents(id) is some(file) and offset >= file.start {
+    none
+  } else {
+    before.time_of(id, offset)
+  }
+}
+
+pub spec fn Volume.has_lost_nothing(self, before: Volume) -> Bool {
+  every id: FileId, offset: Int { @time_of_lost(id, offset, before) is none }
+}
+
+pub spec fn Volume.has_nothing_before(self, cutoff: Int) -> Bool {
+  every id: FileId, offset: Int {
+    if @time_of(id, offset) is some(time) { time >= cutoff }
+  }
+}
+
+// Whether every byte from before `cutoff` that the volume held `before` is gone.
+pub spec fn Volume.kept_nothing_before(self, cutoff: Int, before: Volume) -> Bool {
+  every id: FileId, offset: Int {
+    if before.time_of(id, offset) is some(time) and time < cutoff { @time_of(id, offset) is none }
+  }
+}
+
+// Whether each byte that has been lost is from before `cutoff`, and no older one is held, even one
+// that was appended since. All the others of its own time have gone with it.
+pub spec fn Volume.lost_only_oldest(self, cutoff: Int, before: Volume) -> Bool {
+  every id: FileId, offset: Int {
+    if @time_of_lost(id, offset, before) is some(time) {
+      time < cutoff and @has_nothing_before(time) and @kept_nothing_before(time + 1, before)
+    }
+  }
+}
+
+// Whether keeping any lost byte's time, and all later ones, would have left less than `spare` once
+// `writer` had `size` more bytes.
+pub spec fn Volume.lost_only_to_reach(
+  self,
+  spare: Int,
+  writer: FileId,
+  size: Size,
+  before: Volume,
+) -> Bool {
+  every id: FileId, offset: Int {
+    if @time_of_lost(id, offset, before) is some(time) {
+      before.spare_after_expiring(writer, size, time) < spare
+    }
+  }
+}
+
+// Whether each byte that has been lost had to be, for `size` more bytes to leave a fifth spare.
+pub spec fn Volume.lost_no_more_than_needed(
+  self,
+  writer: FileId,
+  size: Size,
+  before: Volume,
+) -> Bool {
+  every id: FileId, offset: Int {
+    if @time_of_lost(id, offset, before) is some(time) {
+      5 * before.spare_after_expiring(writer, size, time) < before.disk.size
+    }
+  }
+}

@@ -73,9 +73,9 @@ pub fn File.trim_runway(edit self, edit free: FreeSpace, kept: Size, block_size:
   }
 
   proof aligned_sum(block_end(@end, block_size), kept, block_size)
-  if @layout.cut_back(@end.round_up(block_size) + kept) is some(span) {
-    free.release(span)
-    @room -= span.size
+  if @layout.cut_back(@end.round_up(block_size) + kept) is some(extent) {
+    free.release(extent)
+    @room -= extent.size
   }
 }
 
@@ -188,13 +188,13 @@ pub fn File.grow_and_write(
     prove is_aligned(offset, block_size) and offset <= @end < offset + block_size
     proof aligned_sum(wanted_end, offset, block_size)
     prove free.total > 0  // So the panic below is never reached.
-    span = free.allocate(wanted_end - offset, preferred: @layout.end_address(), is_small)
+    extent = free.allocate(wanted_end - offset, preferred: @layout.end_address(), is_small)
       else panic("the caller checked that there's enough free space")
 
-    @layout.extend(offset, span)
+    @layout.extend(offset, extent)
     skipped = @end - offset  // A file that was dropped to its end may resume in mid-block.
-    @room = span.size - skipped
-    @next_address = span.address + skipped
+    @room = extent.size - skipped
+    @next_address = extent.address + skipped
 
     part = bytes[written..].first_items(@room)
     @write(edit disk, part)
@@ -221,7 +221,7 @@ pub fn File.drop_front(edit self, edit free: FreeSpace, offset: Size, block_size
     @room = 0
   }
 
-  while @layout.cut_front(kept_from) is some(span) {
+  while @layout.cut_front(kept_from) is some(extent) {
     decreases @layout.size()
     invariant @layout.is_aligned(block_size) and free.is_aligned(block_size)
     invariant if offset < @end {
@@ -233,7 +233,7 @@ pub fn File.drop_front(edit self, edit free: FreeSpace, offset: Size, block_size
     invariant @layout.pieces.is_empty() or @layout.last().end_offset() == @end + old @room
     invariant is_trade(old @layout, old free, @layout, free)
 
-    free.release(span)
+    free.release(extent)
   }
 }
 

@@ -3,17 +3,17 @@ import sorted { SortedMap }
 import ./proofs/blocks { aligned_sum, is_aligned }
 
 // Consecutive bytes of the disk.
-pub data Span { address: Size, size: Size }
+pub data Extent { address: Size, size: Size }
 
-pub fn Span.end(self) -> Size { @address + @size }
+pub fn Extent.end(self) -> Size { @address + @size }
 
-pub spec fn Span.has(self, address: Int) -> Bool { @address <= address < @address + @size }
+pub spec fn Extent.has(self, address: Int) -> Bool { @address <= address < @address + @size }
 
-pub spec fn Span.is_aligned(self, block_size: Int) -> Bool {
+pub spec fn Extent.is_aligned(self, block_size: Int) -> Bool {
   is_aligned(@address, block_size) and is_aligned(@address + @size, block_size)
 }
 
-// A gap is a free span with no free neighbor. Each is indexed twice: by address, to merge it with
+// A gap is a free extent with no free neighbor. Each is indexed twice: by address, to merge it with
 // what's released beside it, and by size, to find the largest.
 pub type FreeSpace {
   size_by_address: SortedMap<Size, Size>,
@@ -24,31 +24,31 @@ pub type FreeSpace {
   claim @size_by_address.is_valid() and @by_size.is_valid()
   claim @total == @size_by_address.entries().sum(gap => gap.value)
   // The two indexes have the same gaps, and none is empty.
-  claim every gap: Span { @has_gap(gap) == @by_size.has((gap.size, gap.address)) }
-  claim every gap: Span {
+  claim every gap: Extent { @has_gap(gap) == @by_size.has((gap.size, gap.address)) }
+  claim every gap: Extent {
     if @has_gap(gap) { gap.size > 0 }
   }
   // No two gaps overlap or touch.
-  claim every a: Span, b: Span {
+  claim every a: Extent, b: Extent {
     if @has_gap(a) and @has_gap(b) and a != b { are_apart(a, b) }
   }
 
 // Whether the byte at `address` is free.
 pub spec fn FreeSpace.has(self, address: Int) -> Bool {
-  any gap: Span { @has_gap(gap) and gap.has(address) }
+  any gap: Extent { @has_gap(gap) and gap.has(address) }
 }
 
-pub spec fn FreeSpace.has_gap(self, gap: Span) -> Bool {
+pub spec fn FreeSpace.has_gap(self, gap: Extent) -> Bool {
   @size_by_address.value_of(gap.address) == gap.size
 }
 
 pub spec fn FreeSpace.is_aligned(self, block_size: Int) -> Bool {
-  every gap: Span {
+  every gap: Extent {
     if @has_gap(gap) { gap.is_aligned(block_size) }
   }
 }
 
-spec fn are_apart(a: Span, b: Span) -> Bool {
+spec fn are_apart(a: Extent, b: Extent) -> Bool {
   a.address + a.size < b.address or b.address + b.size < a.address
 }
 
@@ -60,30 +60,32 @@ pub fn FreeSpace.new(disk_size: Size) -> FreeSpace {
   }
 
   var free = FreeSpace { size_by_address: SortedMap(), by_size: SortedMap(), total: 0 }
-  free.release(Span { address: 0, size: disk_size })
+  free.release(Extent { address: 0, size: disk_size })
   free
 }
 
-// Frees a span, no part of which may be free already.
-pub fn FreeSpace.release(edit self, span: Span) {
+// Frees an extent, no part of which may be free already.
+pub fn FreeSpace.release(edit self, extent: Extent) {
   proved require every address: Int {
-    if span.has(address) { not @has(address) }
+    if extent.has(address) { not @has(address) }
   }
 
-  claim @total == old @total + span.size
+  claim @total == old @total + extent.size
   claim every address: Int {
-    @has(address) == ((old self).has(address) or span.has(address))
+    @has(address) == ((old self).has(address) or extent.has(address))
   }
 
   claim every block_size: Int {
-    if (old self).is_aligned(block_size) and span.is_aligned(block_size) { @is_aligned(block_size) }
+    if (old self).is_aligned(block_size) and extent.is_aligned(block_size) {
+      @is_aligned(block_size)
+    }
   }
 
-  if span.size == 0 { return }
+  if extent.size == 0 { return }
 
-  var address = span.address, end = span.end()
+  var address = extent.address, end = extent.end()
   if @last_gap_before(end) is some(before) {
-    if before.end() > address { panic("a span was freed twice") }
+    if before.end() > address { panic("an extent was freed twice") }
     if before.end() == address {
       @remove_gap(before)
       address = before.address
@@ -95,45 +97,47 @@ pub fn FreeSpace.release(edit self, span: Span) {
     end = after.end()
   }
 
-  @add_gap(Span { address, size: end - address })
+  @add_gap(Extent { address, size: end - address })
 }
 
-// Allocates up to `wanted` bytes in one span, or returns none if nothing is free. It uses the gap
+// Allocates up to `wanted` bytes in one extent, or returns none if nothing is free. It uses the gap
 // that starts at `preferred`, however small that is.
 //
-// Otherwise it puts spans of about the same age side by side, since those are freed together and
+// Otherwise it puts extents of about the same age side by side, since those are freed together and
 // leave large gaps. A small allocation takes the first gap on the disk, whatever its size. A large
 // one follows the last large one if there's room, and otherwise takes the largest gap.
-pub fn FreeSpace.allocate(edit self, wanted: Size, preferred: Size?, is_small: Bool) -> Span? {
+pub fn FreeSpace.allocate(edit self, wanted: Size, preferred: Size?, is_small: Bool) -> Extent? {
   require wanted > 0
   claim (result is none) == (old @total == 0)
   claim if result is none { identical(self, old self) }
 
   // It hands out only bytes that were free, and those are the only ones that stop being free.
-  claim if result is some(span) {
-    0 < span.size <= wanted
-      and @total == old @total - span.size
+  claim if result is some(extent) {
+    0 < extent.size <= wanted
+      and @total == old @total - extent.size
       and (every address: Int {
-        if span.has(address) { (old self).has(address) }
+        if extent.has(address) { (old self).has(address) }
       })
       and every address: Int {
-        @has(address) == ((old self).has(address) and not span.has(address))
+        @has(address) == ((old self).has(address) and not extent.has(address))
       }
   }
 
   // It only gives less than was wanted if the gap has no more.
-  claim if result is some(span) and span.size < wanted { not @has(span.address + span.size) }
+  claim if result is some(extent) and extent.size < wanted {
+    not @has(extent.address + extent.size)
+  }
 
   // It takes the preferred gap if there is one. Otherwise a small allocation takes the first gap,
   // and a large one gets all that it wants if any gap has that much.
-  claim every gap: Span {
-    if (old self).has_gap(gap) and result is some(span) {
+  claim every gap: Extent {
+    if (old self).has_gap(gap) and result is some(extent) {
       if gap.address == preferred {
-        span.address == gap.address
+        extent.address == gap.address
       } else if is_small {
-        span.address <= gap.address or span.address == preferred
+        extent.address <= gap.address or extent.address == preferred
       } else if gap.size >= wanted {
-        span.size == wanted or span.address == preferred
+        extent.size == wanted or extent.address == preferred
       }
     }
   }
@@ -141,34 +145,34 @@ pub fn FreeSpace.allocate(edit self, wanted: Size, preferred: Size?, is_small: B
   claim every block_size: Int {
     if (old self).is_aligned(block_size)
         and is_aligned(wanted, block_size)
-        and result is some(span) {
-      @is_aligned(block_size) and span.is_aligned(block_size)
+        and result is some(extent) {
+      @is_aligned(block_size) and extent.is_aligned(block_size)
     }
   }
 
   gap = try @choose_gap(wanted, preferred, is_small)
-  span = Span { address: gap.address, size: min(wanted, gap.size) }
+  extent = Extent { address: gap.address, size: min(wanted, gap.size) }
   prove every block_size: Int {
-    if @is_aligned(block_size) and is_aligned(wanted, block_size) { span.is_aligned(block_size) }
+    if @is_aligned(block_size) and is_aligned(wanted, block_size) { extent.is_aligned(block_size) }
   }
 
   @remove_gap(gap)
-  if gap.size > span.size {
-    @add_gap(Span { address: span.end(), size: gap.size - span.size })
+  if gap.size > extent.size {
+    @add_gap(Extent { address: extent.end(), size: gap.size - extent.size })
   }
 
-  if not is_small { @last_large_end = span.end() }
-  span
+  if not is_small { @last_large_end = extent.end() }
+  extent
 }
 
 // Lists the gaps in order of address.
-pub fn FreeSpace.gaps(self) -> List<Span> {
-  @size_by_address.iter().map((address, size) => Span { address, size })
+pub fn FreeSpace.gaps(self) -> List<Extent> {
+  @size_by_address.iter().map((address, size) => Extent { address, size })
 }
 
-fn FreeSpace.choose_gap(self, wanted: Size, preferred: Size?, is_small: Bool) -> Span? {
+fn FreeSpace.choose_gap(self, wanted: Size, preferred: Size?, is_small: Bool) -> Extent? {
   claim if result is some(gap) { @has_gap(gap) } else { @total == 0 }
-  claim every gap: Span {
+  claim every gap: Extent {
     if @has_gap(gap) and result is some(chosen) {
       if gap.address == preferred {
         chosen == gap
@@ -183,46 +187,46 @@ fn FreeSpace.choose_gap(self, wanted: Size, preferred: Size?, is_small: Bool) ->
   if preferred is some(start) and @gap_at(start) is some(gap) { return gap }
 
   proof if @size_by_address.entries().first() is some(first) {
-    prove @has_gap(Span { address: first.key, size: first.value })
+    prove @has_gap(Extent { address: first.key, size: first.value })
   }
 
   if is_small {
     first = try @size_by_address.first()
-    return Span { address: first.key, size: first.value }
+    return Extent { address: first.key, size: first.value }
   }
 
   if @gap_at(@last_large_end) is some(gap) and gap.size >= wanted { return gap }
   (size, address) = (try @by_size.last()).key
-  Span { address, size }
+  Extent { address, size }
 }
 
-fn FreeSpace.gap_at(self, address: Size) -> Span? {
-  claim every gap: Span {
+fn FreeSpace.gap_at(self, address: Size) -> Extent? {
+  claim every gap: Extent {
     (result == gap) == (@has_gap(gap) and gap.address == address)
   }
 
-  Span { address, size: try @size_by_address.get(address) }
+  Extent { address, size: try @size_by_address.get(address) }
 }
 
-fn FreeSpace.last_gap_before(self, address: Size) -> Span? {
+fn FreeSpace.last_gap_before(self, address: Size) -> Extent? {
   claim if result is some(gap) { @has_gap(gap) and gap.address < address }
-  claim every gap: Span {
+  claim every gap: Extent {
     if @has_gap(gap) and gap.address < address {
       result is some(last) and gap.address <= last.address
     }
   }
 
   entry = try @size_by_address.iter().less_than(address).descending().first()
-  Span { address: entry.key, size: entry.value }
+  Extent { address: entry.key, size: entry.value }
 }
 
-fn FreeSpace.add_gap(edit self, gap: Span) {
+fn FreeSpace.add_gap(edit self, gap: Extent) {
   proved require gap.size > 0
-  proved require every other: Span {
+  proved require every other: Extent {
     if @has_gap(other) { are_apart(gap, other) }
   }
 
-  claim every other: Span {
+  claim every other: Extent {
     @has_gap(other) == (other == gap or (old self).has_gap(other))
   }
 
@@ -233,7 +237,7 @@ fn FreeSpace.add_gap(edit self, gap: Span) {
   claim @total == old @total + gap.size
 
   proof if @size_by_address.value_of(gap.address) is some(size) {
-    prove @has_gap(Span { address: gap.address, size })
+    prove @has_gap(Extent { address: gap.address, size })
   }
 
   prove not @size_by_address.has(gap.address)
@@ -242,9 +246,9 @@ fn FreeSpace.add_gap(edit self, gap: Span) {
   @total += gap.size
 }
 
-fn FreeSpace.remove_gap(edit self, gap: Span) {
+fn FreeSpace.remove_gap(edit self, gap: Extent) {
   proved require @has_gap(gap)
-  claim every other: Span {
+  claim every other: Extent {
     @has_gap(other) == (other != gap and (old self).has_gap(other))
   }
 

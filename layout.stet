@@ -1,6 +1,6 @@
 // Maps a file's offsets to addresses on the disk.
 import ./proofs/blocks { aligned_shift, is_aligned }
-import ./free_space { Span }
+import ./free_space { Extent }
 
 // Consecutive bytes of a file that are also consecutive on the disk, so one seek reads them all.
 pub data Piece { offset: Size, address: Size, size: Size }
@@ -30,48 +30,48 @@ pub fn Layout.end_address(self) -> Size? {
   last.address + last.size
 }
 
-// Gives the offsets from `offset` on a place in `span`.
-pub fn Layout.extend(edit self, offset: Size, span: Span) {
-  require span.size > 0
+// Gives the offsets from `offset` on a place in `extent`.
+pub fn Layout.extend(edit self, offset: Size, extent: Extent) {
+  require extent.size > 0
   require @pieces.is_empty() or @end() == offset
   claim not @pieces.is_empty() and @last().offset <= offset
-  claim @last().end_offset() == offset + span.size
-  claim @last().address + @last().size == span.address + span.size
-  claim @size() == (old self).size() + span.size
+  claim @last().end_offset() == offset + extent.size
+  claim @last().address + @last().size == extent.address + extent.size
+  claim @size() == (old self).size() + extent.size
   claim every address: Int {
-    @uses(address) == (old self).uses(address) + Int(span.has(address))
+    @uses(address) == (old self).uses(address) + Int(extent.has(address))
   }
 
   claim every at: Int, address: Int {
     @maps(at, address)
       == ((old self).maps(at, address)
-        or (span.has(address) and at - offset == address - span.address))
+        or (extent.has(address) and at - offset == address - extent.address))
   }
 
   claim every block_size: Int {
     if (old self).is_aligned(block_size)
         and is_aligned(offset, block_size)
-        and span.is_aligned(block_size) {
+        and extent.is_aligned(block_size) {
       @is_aligned(block_size)
     }
   }
 
   prove every block_size: Int {
-    if is_aligned(offset, block_size) and span.is_aligned(block_size) {
-      is_aligned(offset + span.size, block_size)
+    if is_aligned(offset, block_size) and extent.is_aligned(block_size) {
+      is_aligned(offset + extent.size, block_size)
     }
   }
 
-  if edit @pieces.last() is some(last) and last.address + last.size == span.address {
-    last.size += span.size
+  if edit @pieces.last() is some(last) and last.address + last.size == extent.address {
+    last.size += extent.size
   } else {
-    @pieces.push_back(Piece { offset, address: span.address, size: span.size })
+    @pieces.push_back(Piece { offset, address: extent.address, size: extent.size })
   }
 }
 
 // Removes what the first piece has before `offset`, and returns the space that it took up. Returns
 // none once nothing is left before `offset`.
-pub fn Layout.cut_front(edit self, offset: Size) -> Span? {
+pub fn Layout.cut_front(edit self, offset: Size) -> Extent? {
   claim @agrees_from(offset, old self)
   claim (result is none) == ((old self).pieces.is_empty() or offset <= (old self).pieces[0].offset)
   claim if result is some(cut) { @lost(cut, old self) } else { identical(self, old self) }
@@ -95,7 +95,7 @@ pub fn Layout.cut_front(edit self, offset: Size) -> Span? {
   edit first = try @pieces.first()
   if offset <= first.offset { return none }
 
-  cut = Span { address: first.address, size: min(offset - first.offset, first.size) }
+  cut = Extent { address: first.address, size: min(offset - first.offset, first.size) }
   prove every block_size: Int {
     if first.is_aligned(block_size) and is_aligned(offset, block_size) {
       cut.is_aligned(block_size)
@@ -122,7 +122,7 @@ pub fn Layout.cut_front(edit self, offset: Size) -> Span? {
 
 // Removes the offsets from `offset` on, and returns the space that they took up, if there were any.
 // Part of the last piece has to remain.
-pub fn Layout.cut_back(edit self, offset: Size) -> Span? {
+pub fn Layout.cut_back(edit self, offset: Size) -> Extent? {
   require @pieces.is_empty() or offset > @pieces[@pieces.size - 1].offset
   claim (result is none)
     == ((old self).pieces.is_empty() or offset >= (old self).last().end_offset())
@@ -150,7 +150,7 @@ pub fn Layout.cut_back(edit self, offset: Size) -> Span? {
   kept = offset - last.offset
   if kept >= last.size { return none }
 
-  cut = Span { address: last.address + kept, size: last.size - kept }
+  cut = Extent { address: last.address + kept, size: last.size - kept }
   prove every block_size: Int {
     if last.is_aligned(block_size) and is_aligned(offset, block_size) { cut.is_aligned(block_size) }
   } by {
@@ -271,10 +271,10 @@ pub spec fn Layout.last(self) -> Piece {
   @pieces[@pieces.size - 1]
 }
 
-// Whether this layout takes up the same space as `before`, except for `span`.
-pub spec fn Layout.lost(self, span: Span, before: Layout) -> Bool {
-  span.size > 0 and @size() == before.size() - span.size and every address: Int {
-    @uses(address) == before.uses(address) - Int(span.has(address))
+// Whether this layout takes up the same space as `before`, except for `extent`.
+pub spec fn Layout.lost(self, extent: Extent, before: Layout) -> Bool {
+  extent.size > 0 and @size() == before.size() - extent.size and every address: Int {
+    @uses(address) == before.uses(address) - Int(extent.has(address))
   }
 }
 

@@ -125,13 +125,13 @@ pub fn Volume.append_with_time(edit self, id: FileId, bytes: [u8], time: Int) ->
   if bytes.is_empty() { return offset }
 
   // This file's last mark won't have the present time, so its next append has to look.
-  if time < @time { @time_began = @traffic + bytes.size }
+  if time < @time { @marked_from = @traffic + bytes.size }
 
   if bytes.size <= file.room {
     @used += file.space_needed(bytes.size, @block_size)
     file.write(edit @disk, bytes)
     proof write_spares_others(old self, id.key, file, @disk)
-    file.timeline.extend(offset, bytes.size, time, is_marked: file.last_append >= @time_began)
+    file.timeline.extend(offset, bytes.size, time, is_marked: file.last_append >= @marked_from)
     file.last_append = @traffic
     @traffic += bytes.size
   } else {
@@ -146,7 +146,7 @@ pub fn Volume.append_with_time(edit self, id: FileId, bytes: [u8], time: Int) ->
 // Appends bytes that the file has no room for, and gives it a new runway after them.
 fn Volume.append_past_runway(edit self, id: FileId, bytes: [u8], time: Int) {
   proved require @is_ready_to_grow(id, bytes.size) and @allows_time(id, bytes.size, time)
-  proved require time == @time or @traffic < @time_began
+  proved require time == @time or @traffic < @marked_from
   claim @only_appended(id, bytes, time, old self) and @traffic == old @traffic + bytes.size
   claim every other: FileId {
     other == id or @runway_of(other) == (old self).runway_of(other)

@@ -16,7 +16,7 @@ pub type File {
   pub readonly room: Size = 0,  // How many bytes can be appended before it needs more blocks.
   next_address: Size = 0,       // Where the next byte goes, if there's room.
 
-  // The volume keeps these. The first two go by its traffic, and the timeline by its time.
+  // The volume keeps these. The first two are points in its traffic, and not times.
   pub last_append: Size = 0,
   pub queued_at: Size? = none,  // The file's key in the idle queue.
   pub timeline: Timeline = Timeline(),
@@ -243,10 +243,10 @@ pub fn File.end_round(edit self, edit free: FreeSpace, least_goal: Size, block_s
   claim @is_apart_from(free, block_size) and is_trade(old @layout, old free, @layout, free)
   claim @runway_size(block_size) == min((old self).runway_size(block_size), @goal * block_size)
 
-  claim @least_goal(least_goal, block_size) <= @goal and @is_silent()
-  claim @goal <= max(old @goal, @least_goal(least_goal, block_size))
+  claim @own_least_goal(least_goal, block_size) <= @goal and @is_silent()
+  claim @goal <= max(old @goal, @own_least_goal(least_goal, block_size))
   claim if (old self).is_silent() {
-    @goal == max(old @goal / 2, @least_goal(least_goal, block_size))
+    @goal == max(old @goal / 2, @own_least_goal(least_goal, block_size))
   }
 
   claim @start == old @start and @history == old @history
@@ -254,7 +254,7 @@ pub fn File.end_round(edit self, edit free: FreeSpace, least_goal: Size, block_s
     if @layout.maps(offset, address) { (old @layout).maps(offset, address) }
   }
 
-  least = @least_goal(least_goal, block_size)
+  least = @own_least_goal(least_goal, block_size)
   goal = pace.goal_after_round(@goal, (@end - @end_before_round) / block_size, least)
   if goal < @goal { @trim_runway(edit free, goal * block_size, block_size) }
   @goal = goal
@@ -267,7 +267,7 @@ pub fn File.is_dormant(self) -> Bool { @start == @end and @goal == 0 and @end ==
 
 // The least goal that a round leaves this file, if it leaves others `usual`. Files that have yet to
 // write a block get none, since their runways would scatter the spare space in single blocks.
-pub fn File.least_goal(self, usual: Size, block_size: Size) -> Size {
+pub fn File.own_least_goal(self, usual: Size, block_size: Size) -> Size {
   if @end < block_size { 0 } else { usual }
 }
 

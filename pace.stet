@@ -4,6 +4,14 @@
 // volume has taken a certain amount. So each runway is a share of the spare space, in proportion to
 // the file's share of the traffic. A file's goal is the size of runway that it asks for. Everything
 // here is in whole blocks.
+//
+// Four words say how little a file writes. They all go by the traffic, and not by the time.
+// - It's *quiet* if it wrote less than a quarter of its goal in a round, which halves the goal.
+// - It's *silent* if it has had no append at all in this round.
+// - It's *dormant* if it's silent, and has no bytes and no goal either. The end of a round can
+//   usually skip such a file.
+// - It has been *idle* since its last append, in whatever round that was. This only puts the files
+//   in order, for their runways to be reclaimed.
 
 // Returns the goal of a file that has run out of runway. It doubles if the file is busy.
 pub fn goal_after_running_out(goal: Size, appended: Size) -> Size {

@@ -54,8 +54,8 @@ fn Volume.make_space(edit self, id: FileId, size: Size) fails Problem {
   }
 
   proof space_is_data_or_spare(self)
-  prove every time: Size { @available(time) >= @free.total } by {
-    available_is_free_or_idler(self, time)
+  prove every point: Size { @available(point) >= @free.total } by {
+    available_is_free_or_idler(self, point)
   }
 
   // This step keeps the proof steady.
@@ -103,7 +103,7 @@ fn Volume.reclaim_longest_idle(edit self) -> Bool {
     decreases @files.by_id.values.count(file => file.queued_at != file.last_append)
     invariant @queued_count() == (old self).queued_count()
     invariant @free.total == old @free.total
-    invariant every time: Size { @available(time) == (old self).available(time) }
+    invariant every point: Size { @available(point) == (old self).available(point) }
     invariant @changed_only(none, old self) and @has_totals_of(old self)
     invariant every other: FileId { @runway_of(other) == (old self).runway_of(other) }
 
@@ -120,8 +120,8 @@ fn Volume.reclaim_longest_idle(edit self) -> Bool {
 
       file.queued_at = none
       file.trim_runway(edit @free, 0, @block_size)
-      prove every time: Size {
-        if time > entry.key { @available(time) == (old self).available(time) }
+      prove every point: Size {
+        if point > entry.key { @available(point) == (old self).available(point) }
       }
 
       return true
@@ -154,9 +154,9 @@ spec fn Volume.is_ready_to_grow(self, id: FileId, size: Size) -> Bool {
     and file.growth(size, @block_size) <= @free.total
 }
 
-// The free space, and the runways of the files that have had no append since before `time`.
-spec fn Volume.available(self, time: Int) -> Int {
-  @free.total + @files.by_id.values.sum(file => if file.last_append < time {
+// The free space, and the runways of the files whose last append was before `point` in the traffic.
+spec fn Volume.available(self, point: Int) -> Int {
+  @free.total + @files.by_id.values.sum(file => if file.last_append < point {
     file.runway_size(@block_size)
   } else {
     0

@@ -114,7 +114,7 @@ pub fn Volume.append_rolling_with_time(
   proof expiring_only_helps(self, id, bytes.size, protected_from)
 
   // Waiting until the volume is full would shred the busy files.
-  is_crowded = not bytes.is_empty() and 10 * @spare_after(id, bytes.size) < @disk.size
+  is_crowded = not bytes.is_empty() and 10 * @compute_spare_with(id, bytes.size) < @disk.size
   var dropped = 0
   if is_crowded {
     wanted = @spare_within_reach(id, bytes.size, protected_from, most: @disk.size.ceil_div(5))
@@ -138,7 +138,9 @@ fn Volume.expire_for(edit self, id: FileId, size: Size, cutoff: Int, wanted: Int
 
   spec var expired_to = Int.min_value()
   var dropped = 0
-  while @spare_after(id, size) < wanted and @oldest_time() is some(oldest) and oldest < cutoff {
+  while @compute_spare_with(id, size) < wanted
+      and @oldest_time() is some(oldest)
+      and oldest < cutoff {
     decreases cutoff - expired_to
     invariant dropped == (old self).held_size() - @held_size() and @only_dropped(old self)
     invariant expired_to <= cutoff and @lost_only_to_reach(wanted, id, size, old self)
@@ -165,9 +167,8 @@ fn Volume.expire_for(edit self, id: FileId, size: Size, cutoff: Int, wanted: Int
   dropped
 }
 
-// How much space would hold no data if a file had `size` more bytes. It's negative if they don't
-// fit.
-fn Volume.spare_after(self, id: FileId, size: Size) -> Int {
+// Works out `spare_with` from the running totals.
+fn Volume.compute_spare_with(self, id: FileId, size: Size) -> Int {
   proved require @files.has(id.key)
   claim result == @spare_with(id, size)
 
@@ -183,7 +184,7 @@ fn Volume.spare_within_reach(edit self, id: FileId, size: Size, cutoff: Int, mos
 
   // What each file would free, in the order of their positions, until it has been counted.
   spec var uncounted = @gains(id, size, cutoff)
-  var spare = @spare_after(id, size), too_early = List<Id<File>>()
+  var spare = @compute_spare_with(id, size), too_early = List<Id<File>>()
   for entry in @first_frees.in_order.iter() {
     invariant spare + uncounted.sum() == @spare_after_expiring(id, size, cutoff)
     invariant uncounted.size == @files.by_id.size() and every gain in uncounted { gain >= 0 }
@@ -225,7 +226,8 @@ fn Volume.spare_within_reach(edit self, id: FileId, size: Size, cutoff: Int, mos
 
 // The rest of this file defines the terms that the claims use, and isn't compiled.
 
-// The space that would hold no data, if one file had `size` more bytes.
+// The space that would hold no data, if one file had `size` more bytes. It's negative if they don't
+// fit.
 pub spec fn Volume.spare_with(self, id: FileId, size: Size) -> Int {
   file = @files.get(id.key) else return 0
   @disk.size - @data_size() - file.growth(size, @block_size)

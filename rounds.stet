@@ -42,7 +42,7 @@ fn Volume.halve_quiet_goals(edit self, least_goal: Size) {
 
   claim every key: Id<File> {
     if @files.get(key) is some(file) {
-      file.least_goal(least_goal, @block_size) <= file.goal
+      file.own_least_goal(least_goal, @block_size) <= file.goal
         and file.goal <= max((old self).files.at(key).goal, least_goal)
     }
   }
@@ -64,7 +64,7 @@ fn Volume.halve_quiet_goals(edit self, least_goal: Size) {
     invariant every other: Id<File> {
       if @files.get(other) is some(file) {
         if keys[..position].has(other) {
-          file.least_goal(least_goal, @block_size) <= file.goal
+          file.own_least_goal(least_goal, @block_size) <= file.goal
             and file.goal <= max((old self).files.at(other).goal, least_goal)
             and file.is_silent()
         } else {
@@ -125,6 +125,6 @@ spec fn Volume.only_cut_to_goals(self, before: Volume) -> Bool {
 
 spec fn Volume.has_goals_of_at_least(self, least: Size) -> Bool {
   every key: Id<File> {
-    if @files.get(key) is some(file) { file.goal >= file.least_goal(least, @block_size) }
+    if @files.get(key) is some(file) { file.goal >= file.own_least_goal(least, @block_size) }
   }
 }

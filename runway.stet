@@ -67,12 +67,15 @@ pub type Volume {
   // idleness.
   time: Int = 0,
 
-  // From this point in the traffic on, every append has had the present time. A file that has had
-  // one of those has a mark for the time already, so most appends needn't look at a timeline.
-  time_began: Size = 0,
-
-  // How many bytes have ever been appended. It's the clock for pace and idleness.
+  // How many bytes have ever been appended. Pace and idleness go by this, and one of its values is
+  // called a *point*, and never a time.
   traffic: Size = 0,
+
+  // From this point on, every append has had the present time. A file that has had one of those has
+  // a mark for the time already, so most appends needn't look at a timeline.
+  marked_from: Size = 0,
+
+  // The point at which this round ends.
   round_end: Size,
 
   // How many of this round's appends have had to reclaim a runway, and when it ends if too many do.
@@ -83,7 +86,7 @@ pub type Volume {
   awake: Set<Id<File>> = Set(),
   goals: Size = 0,  // The sum of the files' goals.
 
-  // Has each file that has a runway, under the time of one of its appends. Later appends leave the
+  // Has each file that has a runway, under the point of one of its appends. Later appends leave the
   // entry alone, to stay fast, so it's brought up to date when it reaches the front.
   idle_queue: SortedMap<Size, Id<File>> = SortedMap(),
 
@@ -127,20 +130,20 @@ pub type Volume {
   claim every key: Id<File> {
     if @files.get(key) is some(file) and file.end > 0 { file.last_append < @traffic }
   }
-  // The idle queue has every file that has a runway, at a time no later than its last append.
+  // The idle queue has every file that has a runway, at a point no later than its last append.
   claim @idle_queue.is_valid()
   claim every key: Id<File> {
     if @files.get(key) is some(file) {
-      if file.queued_at is some(time) {
-        @idle_queue.value_of(time) == key and time <= file.last_append < @traffic
+      if file.queued_at is some(point) {
+        @idle_queue.value_of(point) == key and point <= file.last_append < @traffic
       } else {
         file.runway_size(@block_size) == 0
       }
     }
   }
-  claim every time: Size {
-    if @idle_queue.value_of(time) is some(key) {
-      @files.get(key) is some(file) and file.queued_at == time
+  claim every point: Size {
+    if @idle_queue.value_of(point) is some(key) {
+      @files.get(key) is some(file) and file.queued_at == point
     }
   }
   // Bringing an entry up to date never replaces another.
@@ -149,8 +152,8 @@ pub type Volume {
         and @files.get(a) is some(first)
         and @files.get(b) is some(second)
         and first.queued_at is not none
-        and second.queued_at is some(time) {
-      first.last_append != time and first.last_append != second.last_append
+        and second.queued_at is some(point) {
+      first.last_append != point and first.last_append != second.last_append
     }
   }
 
@@ -160,7 +163,7 @@ pub type Volume {
       file.matches_timeline()
         and (file.timeline.newest_dropped else @time) <= @time
         and if file.timeline.times.last() is some(last) {
-          last <= @time and (last == @time or file.last_append < @time_began)
+          last <= @time and (last == @time or file.last_append < @marked_from)
         }
     }
   }

@@ -13,11 +13,11 @@ pub fn Volume.set_time(edit self, time: Int) fails Problem {
   claim if time < old @time {
     fails :past_time(now) and now == @time and identical(self, old self)
   } else {
-    succeeds and identical(self, Volume { ..old self, time, time_began: @time_began })
+    succeeds and identical(self, Volume { ..old self, time, marked_from: @marked_from })
   }
 
   if time < @time { fail Problem.past_time(@time) }
-  if time > @time { @time_began = @traffic }
+  if time > @time { @marked_from = @traffic }
   @time = time
 }
 

@@ -60,18 +60,18 @@ proof fn space_is_data_or_spare(volume: Volume) {
   }
 }
 
-proof fn available_is_free_or_idler(volume: Volume, time: Int) {
-  claim volume.available(time) >= volume.free.total
+proof fn available_is_free_or_idler(volume: Volume, point: Int) {
+  claim volume.available(point) >= volume.free.total
   claim every id: FileId {
-    if volume.files.get(id.key) is some(file) and file.last_append < time {
-      volume.available(time) >= volume.free.total + volume.runway_of(id)
+    if volume.files.get(id.key) is some(file) and file.last_append < point {
+      volume.available(point) >= volume.free.total + volume.runway_of(id)
     }
   }
 
   claim if every id: FileId {
-    volume.runway_of(id) == 0 or volume.files.at(id.key).last_append >= time
+    volume.runway_of(id) == 0 or volume.files.at(id.key).last_append >= point
   } {
-    volume.available(time) == volume.free.total
+    volume.available(point) == volume.free.total
   }
 
   values_are_files(volume)

@@ -7,10 +7,10 @@ const limits = tasks.Limits { memory: 4 << 20 }
 const gap_count = 1000
 const file_count = 400
 
-// Has each of many files in turn take every gap between a volume's quiet files, and then let go.
+// Has each of many files in turn take every gap between a volume's stopped files, and then let go.
 fn churn(let_go: fn(edit Volume, FileId) fails Problem) {
   var volume = Volume(2 * gap_count + file_count, block_size: 2)
-  for number in 0..gap_count { volume.append(volume.create("quiet {number}"), "ab") }
+  for number in 0..gap_count { volume.append(volume.create("stopped {number}"), "ab") }
 
   for number in 0..file_count {
     log = volume.create("busy {number}")

@@ -12,9 +12,9 @@ fn create_logs(edit volume: Volume, count: Size) -> List<FileId> {
 }
 
 // Makes files that have written one byte each.
-fn create_quiet_files(edit volume: Volume, count: Size) -> List<FileId> {
+fn create_small_files(edit volume: Volume, count: Size) -> List<FileId> {
   List.filled_by(count, number => {
-    log = volume.create("quiet {number}")
+    log = volume.create("small {number}")
     volume.append(log, "a")
     log
   })
@@ -49,10 +49,10 @@ test "busy files stay in few pieces after one large append takes most of the spa
   expect most_pieces(volume, logs) <= few_pieces
 }
 
-test "ten busy files stay in few pieces among 40,000 quiet ones, which never have a runway" {
+test "ten busy files stay in few pieces among 40,000 small ones, which never have a runway" {
   var volume = Volume(100_000, 16)
-  quiet = create_quiet_files(edit volume, 40_000)
-  had_runways = has_runways(volume, quiet)
+  small = create_small_files(edit volume, 40_000)
+  had_runways = has_runways(volume, small)
   logs = create_logs(edit volume, 10)
   for data_blocks in 50_000..=90_000 by 10_000 {
     take_turns(edit volume, logs, 10_000)
@@ -61,12 +61,12 @@ test "ten busy files stay in few pieces among 40,000 quiet ones, which never hav
   }
 
   // A file only gets a runway by appending, so none of these can have had one in between.
-  expect not had_runways and not has_runways(volume, quiet)
+  expect not had_runways and not has_runways(volume, small)
 }
 
-test "busy files stay in few pieces when quiet ones have taken most of the volume" {
+test "busy files stay in few pieces when small ones have taken most of the volume" {
   var volume = Volume(100_000, 16)
-  _ = create_quiet_files(edit volume, 70_000)
+  _ = create_small_files(edit volume, 70_000)
   logs = create_logs(edit volume, 30)
   take_turns(edit volume, logs, 20_000)
   expect most_pieces(volume, logs) <= few_pieces
@@ -80,22 +80,22 @@ test "busy files stay in few pieces among more empty files than the volume has b
   expect most_pieces(volume, logs) <= few_pieces
 }
 
-// Draws the volume's size, its busy and quiet files, their order, and a large append at any point.
+// Draws the volume's size, its busy and small files, their order, and a large append at any point.
 // It leaves spare what README.md advises: a tenth of the volume, and a block for each file that
 // wrote a block and then stopped.
 test "busy files stay in few pieces, whatever else the volume holds" {
   var rng = random.new(each(0..60))
   block_count = rng.between(20_000, 40_000)
   var volume = Volume(block_count, block.size)
-  quiet_files = rng.below(2) * rng.below(block_count / 2)
-  _ = create_quiet_files(edit volume, quiet_files)
+  small_files = rng.below(2) * rng.below(block_count / 2)
+  _ = create_small_files(edit volume, small_files)
   stopped_files = rng.below(2) * rng.below(2000)
   for number in 0..stopped_files { volume.append(volume.create("stopped {number}"), block) }
 
   var logs = create_logs(edit volume, rng.between(2, rng.between(2, 60)))
   if rng.below(2) == 0 { logs = List.filled_by(5000, _ => logs[rng.below(logs.size)]) }
 
-  blocks = block_count * 9 / 10 - quiet_files - 2 * stopped_files
+  blocks = block_count * 9 / 10 - small_files - 2 * stopped_files
   imported = rng.below(2) * rng.below(blocks * 3 / 4)
   before_import = rng.below(blocks - imported)
   take_turns(edit volume, logs, before_import)
@@ -114,22 +114,22 @@ fn draw_volume(edit rng: random.Rng, block_count: Size) -> Volume {
   volume
 }
 
-// The quiet files may take nearly all of the space, and arrive at once or between the busy appends.
-test "busy files stay in few pieces, however many quiet ones there are and whenever they come" {
+// The small files may take nearly all of the space, and arrive at once or between the busy appends.
+test "busy files stay in few pieces, however many small ones there are and whenever they come" {
   var rng = random.new(each(0..100))
   block_count = rng.between(5000, 10_000)
   var volume = draw_volume(edit rng, block_count)
   logs = create_logs(edit volume, rng.between(1, rng.between(2, 30)))
 
-  quiet_files = rng.below(block_count * 85 / 100)
-  turns = block_count * 9 / 10 - quiet_files
+  small_files = rng.below(block_count * 85 / 100)
+  turns = block_count * 9 / 10 - small_files
   first_turn = rng.below(2) * rng.below(turns)
   span = 1 + rng.below(2) * rng.below(turns - first_turn)
   var arrivals = List.filled(turns, 0)
-  for _ in 0..quiet_files { arrivals[first_turn + rng.below(span)] += 1 }
+  for _ in 0..small_files { arrivals[first_turn + rng.below(span)] += 1 }
 
   for turn, count in arrivals {
-    for number in 0..count { volume.append(volume.create("quiet {turn} {number}"), "a") }
+    for number in 0..count { volume.append(volume.create("small {turn} {number}"), "a") }
     take_turns(edit volume, [logs[turn % logs.size]], 1)
   }
 
@@ -138,21 +138,21 @@ test "busy files stay in few pieces, however many quiet ones there are and whene
 }
 
 // The volume may have been full just before, so that its round began with nothing spare.
-test "a busy file's day takes few seeks among quiet ones, as old days are dropped" {
+test "a busy file's day takes few seeks among small ones, as old days are dropped" {
   var rng = random.new(each(0..40))
   block_count = rng.between(5000, 10_000)
   var volume = draw_volume(edit rng, block_count)
-  quiet_files = rng.below(block_count * 8 / 10)
-  _ = create_quiet_files(edit volume, quiet_files)
+  small_files = rng.below(block_count * 8 / 10)
+  _ = create_small_files(edit volume, small_files)
   if rng.below(2) == 0 {
     filler = volume.create("filler")
-    volume.append(filler, "b".repeat((block_count - quiet_files) * volume.block_size))
+    volume.append(filler, "b".repeat((block_count - small_files) * volume.block_size))
     volume.remove(filler)
   }
 
   logs = create_logs(edit volume, rng.between(2, 30))
   days_kept = rng.between(1, 4)
-  daily_blocks = (block_count * 9 / 10 - quiet_files) / logs.size / days_kept
+  daily_blocks = (block_count * 9 / 10 - small_files) / logs.size / days_kept
   day_size = daily_blocks * volume.block_size
   for day in 0..10 {
     for log in logs { volume.drop_front(log, (day + 1 - days_kept) * day_size) }
@@ -163,7 +163,7 @@ test "a busy file's day takes few seeks among quiet ones, as old days are droppe
   }
 }
 
-// Has devices send their backlogs one after another and fall quiet. Returns the sum of their goals.
+// Has devices send their backlogs one after another and then stop. Returns the sum of their goals.
 fn send_backlogs(edit volume: Volume, file_count: Size, alarm_count: Size, alarm: Str) -> Int {
   var goals = 0
   for number in 0..file_count {

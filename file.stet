@@ -1,6 +1,6 @@
 // One file: which offsets it has, and the blocks that it owns.
 import ./proofs/blocks { aligned_multiple, aligned_sum, block_end, block_start, is_aligned }
-import ./free_space { FreeSpace }
+import ./free_space { FreeSpace, Need }
 import ./layout { Layout, Piece }
 import ./pace
 import ./timeline { Timeline, end_before }
@@ -152,7 +152,7 @@ pub fn File.grow_and_write(
   new_end = @end + bytes.size
   @goal = pace.goal_after_running_out(@goal, (new_end - @end_before_round) / block_size)
   wanted_end = new_end.round_up(block_size) + @goal * block_size
-  is_small = wanted_end - @first_unplaced(block_size) <= pace.most_small_blocks * block_size
+  need = Need { blocks: (wanted_end - @first_unplaced(block_size)) / block_size }
 
   proof aligned_multiple(@goal, block_size)
   proof aligned_sum(block_end(new_end, block_size), @goal * block_size, block_size)
@@ -188,7 +188,7 @@ pub fn File.grow_and_write(
     prove is_aligned(offset, block_size) and offset <= @end < offset + block_size
     proof aligned_sum(wanted_end, offset, block_size)
     prove free.total > 0  // So the panic below is never reached.
-    extent = free.allocate(wanted_end - offset, preferred: @layout.end_address(), is_small)
+    extent = free.allocate(wanted_end - offset, preferred: @layout.end_address(), need)
       else panic("the caller checked that there's enough free space")
 
     @layout.extend(offset, extent)

@@ -1,4 +1,4 @@
-// Keeps track of the parts of a disk that nobody owns.
+// Keeps track of the parts of a disk that nobody owns, and chooses which of them a file grows into.
 import sorted { SortedMap }
 import ./proofs/blocks { aligned_sum, is_aligned }
 
@@ -12,6 +12,14 @@ pub spec fn Extent.has(self, address: Int) -> Bool { @address <= address < @addr
 pub spec fn Extent.is_aligned(self, block_size: Int) -> Bool {
   is_aligned(@address, block_size) and is_aligned(@address + @size, block_size)
 }
+
+// How many blocks an append needs for its new data and its file's goal together. It may take
+// several allocations to get them, and each is given the whole need.
+pub data Need { blocks: Size }
+
+const most_small_blocks = 4
+
+pub fn Need.is_small(self) -> Bool { @blocks <= most_small_blocks }
 
 // A gap is a free extent with no free neighbor. Each is indexed twice: by address, to merge it with
 // what's released beside it, and by size, to find the largest.
@@ -100,13 +108,8 @@ pub fn FreeSpace.release(edit self, extent: Extent) {
   @add_gap(Extent { address, size: end - address })
 }
 
-// Allocates up to `wanted` bytes in one extent, or returns none if nothing is free. It uses the gap
-// that starts at `preferred`, however small that is.
-//
-// Otherwise it puts extents of about the same age side by side, since those are freed together and
-// leave large gaps. A small allocation takes the first gap on the disk, whatever its size. A large
-// one follows the last large one if there's room, and otherwise takes the largest gap.
-pub fn FreeSpace.allocate(edit self, wanted: Size, preferred: Size?, is_small: Bool) -> Extent? {
+// Allocates up to `wanted` bytes from the start of one gap, or returns none if nothing is free.
+pub fn FreeSpace.allocate(edit self, wanted: Size, preferred: Size?, need: Need) -> Extent? {
   require wanted > 0
   claim (result is none) == (old @total == 0)
   claim if result is none { identical(self, old self) }
@@ -134,7 +137,7 @@ pub fn FreeSpace.allocate(edit self, wanted: Size, preferred: Size?, is_small: B
     if (old self).has_gap(gap) and result is some(extent) {
       if gap.address == preferred {
         extent.address == gap.address
-      } else if is_small {
+      } else if need.is_small() {
         extent.address <= gap.address or extent.address == preferred
       } else if gap.size >= wanted {
         extent.size == wanted or extent.address == preferred
@@ -150,7 +153,7 @@ pub fn FreeSpace.allocate(edit self, wanted: Size, preferred: Size?, is_small: B
     }
   }
 
-  gap = try @choose_gap(wanted, preferred, is_small)
+  gap = try @choose_gap(wanted, preferred, need)
   extent = Extent { address: gap.address, size: min(wanted, gap.size) }
   prove every block_size: Int {
     if @is_aligned(block_size) and is_aligned(wanted, block_size) { extent.is_aligned(block_size) }
@@ -161,22 +164,23 @@ pub fn FreeSpace.allocate(edit self, wanted: Size, preferred: Size?, is_small: B
     @add_gap(Extent { address: extent.end(), size: gap.size - extent.size })
   }
 
-  if not is_small { @last_large_end = extent.end() }
+  if not need.is_small() { @last_large_end = extent.end() }
   extent
 }
 
-// Lists the gaps in order of address.
-pub fn FreeSpace.gaps(self) -> List<Extent> {
-  @size_by_address.iter().map((address, size) => Extent { address, size })
-}
-
-fn FreeSpace.choose_gap(self, wanted: Size, preferred: Size?, is_small: Bool) -> Extent? {
+// Chooses the gap that starts at `preferred`, however small that is.
+//
+// Otherwise it puts extents of about the same age side by side, since those are freed together and
+// leave large gaps. A small need takes the first gap on the disk, whatever its size. That costs its
+// file a seek or so a day, and keeps the large gaps for busier files. A large need follows the last
+// large one if there's room, and otherwise takes the largest gap, or the last of those that tie.
+fn FreeSpace.choose_gap(self, wanted: Size, preferred: Size?, need: Need) -> Extent? {
   claim if result is some(gap) { @has_gap(gap) } else { @total == 0 }
   claim every gap: Extent {
     if @has_gap(gap) and result is some(chosen) {
       if gap.address == preferred {
         chosen == gap
-      } else if is_small {
+      } else if need.is_small() {
         chosen.address <= gap.address or chosen.address == preferred
       } else if gap.size >= wanted {
         chosen.size >= wanted or chosen.address == preferred
@@ -190,7 +194,7 @@ fn FreeSpace.choose_gap(self, wanted: Size, preferred: Size?, is_small: Bool) ->
     prove @has_gap(Extent { address: first.key, size: first.value })
   }
 
-  if is_small {
+  if need.is_small() {
     first = try @size_by_address.first()
     return Extent { address: first.key, size: first.value }
   }

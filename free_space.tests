@@ -1,5 +1,13 @@
 fn extent_of(address: Size, size: Size) -> Extent { Extent { address, size } }
 
+const small = Need { blocks: 4 }
+const large = Need { blocks: 5 }
+
+// Lists the gaps in order of address.
+fn FreeSpace.gaps(self) -> List<Extent> {
+  @size_by_address.iter().map((address, size) => Extent { address, size })
+}
+
 fn free_space_with(gaps: [Extent]) -> FreeSpace {
   var free = FreeSpace.new(0)
   for gap in gaps { free.release(gap) }
@@ -14,17 +22,17 @@ test "a released extent merges with the gaps on both sides" {
 
 test "a small allocation takes the preferred gap, or else the first" {
   var free = free_space_with([extent_of(0, 2), extent_of(10, 1), extent_of(20, 4)])
-  expect free.allocate(4, preferred: 10, is_small: true) == extent_of(10, 1)
-  expect free.allocate(4, preferred: 11, is_small: true) == extent_of(0, 2)
+  expect free.allocate(4, preferred: 10, need: small) == extent_of(10, 1)
+  expect free.allocate(4, preferred: 11, need: small) == extent_of(0, 2)
 }
 
 test "a large one takes the preferred gap, or else follows the last, or else takes the largest" {
   var free =
     free_space_with([extent_of(1, 9), extent_of(11, 1), extent_of(20, 4), extent_of(30, 7)])
-  expect free.allocate(4, preferred: 11, is_small: false) == extent_of(11, 1)
-  expect free.allocate(4, preferred: 12, is_small: false) == extent_of(1, 4)
-  expect free.allocate(4, preferred: none, is_small: false) == extent_of(5, 4)
-  expect free.allocate(50, preferred: none, is_small: false) == extent_of(30, 7)
+  expect free.allocate(4, preferred: 11, need: large) == extent_of(11, 1)
+  expect free.allocate(4, preferred: 12, need: large) == extent_of(1, 4)
+  expect free.allocate(4, preferred: none, need: large) == extent_of(5, 4)
+  expect free.allocate(50, preferred: none, need: large) == extent_of(30, 7)
 }
 
 // The plain version has a flag for each byte, and searches them from the start.
@@ -61,7 +69,7 @@ test "it agrees with a flag for each byte" (steps: List<Step>) {
       :allocate(wanted, preferred, is_small) => {
         follows: Size? = if is_small { none } else { last_large_end }
         expected = plain_choice(is_free, wanted, preferred, follows)
-        expect free.allocate(wanted, preferred, is_small) == expected
+        expect free.allocate(wanted, preferred, if is_small { small } else { large }) == expected
         extent = expected else continue
         if not is_small { last_large_end = extent.end() }
         is_free[extent.address..extent.end()].fill(false)

@@ -24,13 +24,8 @@ pub fn goal_after_running_out(goal: Size, appended: Size) -> Size {
   if appended >= max(goal, 1) { max(goal * 2, 1) } else { goal }
 }
 
-// A file that needs at most this many blocks, for its new data and its goal together, takes
-// whatever gaps come first. That costs it a seek or so a day, and keeps the large gaps for busier
-// files.
-pub const most_small_blocks = 4
-
-// Returns a file's goal for the next round. It halves if the file was quiet. The gap between this
-// threshold and the one above keeps a steady writer's goal from going up and down.
+// Returns a file's goal for the next round. It halves if the file was quiet. A file has to write
+// four times that much to be busy, so a steady writer's goal doesn't go up and down.
 pub fn goal_after_round(goal: Size, appended: Size, least: Size) -> Size {
   claim if appended * 4 < goal { result == max(goal / 2, least) }
 

@@ -159,9 +159,10 @@ fn Volume.append_past_runway(edit self, id: FileId, bytes: [u8], time: Int) {
   edit file = @files.at(id.key)
   if file.start == file.end {
     _ = @awake.add(id.key)
-    _ = @by_age.put((time, id.key.number()), id.key)
-    is_listed = @first_frees.get(id.key) is some(listed) and listed <= time
-    if not is_listed { @first_frees.set(id.key, time) }
+    @by_age.move(id.key, from: none, to: time)
+    frees_from = min(time, file.frees_from else time)
+    @first_frees.move(id.key, from: file.frees_from, to: frees_from)
+    file.frees_from = frees_from
   }
 
   file.timeline.extend(file.end, bytes.size, time)

@@ -20,6 +20,7 @@ pub type File {
   pub last_append: Size = 0,
   pub queued_at: Size? = none,  // The file's key in the idle queue.
   pub timeline: Timeline = Timeline(),
+  pub frees_from: Int? = none,  // The file's time in `first_frees`.
 
   pub readonly layout: Layout = Layout(),
   pub readonly goal: Size = 0,  // In blocks.

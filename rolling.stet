@@ -180,45 +180,49 @@ fn Volume.compute_spare_with(self, id: FileId, size: Size) -> Int {
 fn Volume.spare_within_reach(edit self, id: FileId, size: Size, cutoff: Int, most: Int) -> Int {
   proved require @files.has(id.key)
   claim result == min((old self).spare_after_expiring(id, size, cutoff), most)
-  claim identical(self, Volume { ..old self, first_frees: @first_frees })
+  claim @only_relisted(old self)
 
   // What each file would free, in the order of their positions, until it has been counted.
   spec var uncounted = @gains(id, size, cutoff)
   var spare = @compute_spare_with(id, size), too_early = List<Id<File>>()
-  for entry in @first_frees.in_order.iter() {
+  for listing in @first_frees.before(cutoff) {
     invariant spare + uncounted.sum() == @spare_after_expiring(id, size, cutoff)
     invariant uncounted.size == @files.by_id.size() and every gain in uncounted { gain >= 0 }
-    invariant sorted.is_ascending(_rest.entries()) and not _rest.is_reversed()
-    invariant every next in _rest.entries() {
-      @first_frees.in_order.value_of(next.key) == next.value
-        and uncounted[@files.by_id.position_of(next.value)] == @gain(next.value, id, size, cutoff)
+    invariant every key: Id<File>, time: Int {
+      if _rest.has(key, time) {
+        @first_frees.has(key, time)
+          and uncounted[@files.by_id.position_of(key)] == @gain(key, id, size, cutoff)
+      }
     }
 
     invariant every i in 0..uncounted.size {
-      uncounted[i] == 0 or any next in _rest.entries() {
-        next.value == @files.by_id.id_at(i) and next.key.0 < cutoff
-      }
+      uncounted[i] == 0
+        or (@files.by_id.values[i].frees_from is some(time)
+          and _rest.has(@files.by_id.id_at(i), time))
     }
 
     invariant every key in too_early { @files.has(key) }
 
-    if spare >= most or entry.key.0 >= cutoff { break }
-    file = @files.at(entry.value)
-    more = if entry.value == id.key { size } else { 0 }
+    if spare >= most { break }
+    file = @files.at(listing.key)
+    more = if listing.key == id.key { size } else { 0 }
     offset = file.offset_of(cutoff)
     freed = if offset > file.start { file.space_before(offset, @block_size, more) } else { 0 }
     spare += freed
-    if freed == 0 { too_early.push(entry.value) }
+    if freed == 0 { too_early.push(listing.key) }
 
     // These steps keep the proof quick.
-    spec position = @files.by_id.position_of(entry.value)
-    prove freed == @gain(entry.value, id, size, cutoff)
+    spec position = @files.by_id.position_of(listing.key)
+    prove freed == @gain(listing.key, id, size, cutoff)
     prove freed == uncounted[position]
     spec uncounted = uncounted.with_item_at(position, 0)
   }
 
   for key in too_early {
-    @first_frees.set(key, @files.at(key).first_freeing_time(@block_size))
+    edit file = @files.at(key)
+    frees_from = file.first_freeing_time(@block_size)
+    @first_frees.move(key, from: file.frees_from, to: frees_from)
+    file.frees_from = frees_from
   }
 
   min(spare, most)
@@ -239,6 +243,16 @@ pub spec fn Volume.spare_after_expiring(self, id: FileId, size: Size, cutoff: In
   growth = file.data_size_after_expiring(cutoff, size, @block_size)
     - file.data_size_after_expiring(cutoff, 0, @block_size)
   @disk.size - @data_size_after_expiring(cutoff) - growth
+}
+
+// Whether the volume is as it was `before`, in all that a rolling append's claims speak of.
+spec fn Volume.only_relisted(self, before: Volume) -> Bool {
+  @changed_only(none, before)
+    and @has_totals_of(before)
+    and @traffic == before.traffic
+    and every cutoff: Int {
+      @data_size_after_expiring(cutoff) == before.data_size_after_expiring(cutoff)
+    }
 }
 
 // Whether all that has happened since `before` is that `id` got `bytes` of the time `time`, and

@@ -90,8 +90,8 @@ pub type Volume {
   // entry alone, to stay fast, so it's brought up to date when it reaches the front.
   idle_queue: SortedMap<Size, Id<File>> = SortedMap(),
 
-  // Has each file that holds a byte, under the time of its oldest and the number of its id.
-  by_age: SortedMap<(Int, u64), Id<File>> = SortedMap(),
+  // Has each file that holds a byte, under the time of its oldest.
+  by_age: Timetable = Timetable(),
 
   // Has each file that holds a byte, under a time no later than the first whose expiry would free
   // one of its blocks. Appends and drops only make that later, so they leave the entry alone, and
@@ -168,24 +168,16 @@ pub type Volume {
     }
   }
   // The index by age has just the files that hold a byte, each under the time of its oldest.
-  claim @by_age.is_valid()
-  claim every key: Id<File> {
-    if @files.get(key) is some(file) and file.oldest_time() is some(time) {
-      @by_age.value_of((time, key.number())) == key
-    }
-  }
-  claim every time: Int, number: u64 {
-    if @by_age.value_of((time, number)) is some(key) {
-      key.number() == number and @files.get(key) is some(file) and file.oldest_time() == time
-    }
+  claim every key: Id<File>, time: Int {
+    @by_age.has(key, time) == (@files.get(key) is some(file) and file.oldest_time() == time)
   }
   // No file would free a block by losing its bytes from before its time in `first_frees`.
+  claim every key: Id<File>, time: Int {
+    @first_frees.has(key, time) == (@files.get(key) is some(file) and file.frees_from == time)
+  }
   claim every key: Id<File> {
-    if @files.get(key) is some(file) {
-      file.start == file.end
-        or (@first_frees.get(key) is some(time) and file.keeps_first_block(time, @block_size))
-    } else {
-      @first_frees.get(key) is none
+    if @files.get(key) is some(file) and file.start < file.end {
+      file.frees_from is some(time) and file.keeps_first_block(time, @block_size)
     }
   }
 
@@ -256,8 +248,8 @@ pub fn Volume.remove(edit self, id: FileId) fails Problem {
   @goals -= file.goal
   _ = @awake.swap_remove(id.key)
   if file.queued_at is some(time) { _ = @idle_queue.remove(time) }
-  if file.timeline.oldest() is some(time) { _ = @by_age.remove((time, id.key.number())) }
-  @first_frees.set(id.key, none)
+  @by_age.move(id.key, from: file.timeline.oldest(), to: none)
+  @first_frees.move(id.key, from: file.frees_from, to: none)
 }
 
 pub fn Volume.status(self, id: FileId) -> Status fails Problem {
@@ -346,8 +338,5 @@ pub fn Volume.drop_front(edit self, id: FileId, offset: Int) fails Problem {
   @used -= file.space_before(offset, @block_size)
   file.drop_front(edit @free, offset, @block_size)
   file.timeline.drop_front(offset, file.end)
-  if file.timeline.oldest() == was_oldest { return }
-
-  if was_oldest is some(time) { _ = @by_age.remove((time, id.key.number())) }
-  if file.timeline.oldest() is some(time) { _ = @by_age.put((time, id.key.number()), id.key) }
+  @by_age.move(id.key, from: was_oldest, to: file.timeline.oldest())
 }

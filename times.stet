@@ -33,10 +33,10 @@ pub fn Volume.oldest_time(self) -> Int? {
     }
   }
 
-  first = try @by_age.first()
-  spec oldest_file = FileId { key: first.value }
-  prove @contents(oldest_file) is some(file) and @time_of(oldest_file, file.start) == first.key.0
-  first.key.0
+  first = try @by_age.earliest()
+  spec oldest_file = FileId { key: first.key }
+  prove @contents(oldest_file) is some(file) and @time_of(oldest_file, file.start) == first.time
+  first.time
 }
 
 // Finds a file's bytes whose time is at least `from` and less than `to`. If there are none, the
@@ -101,7 +101,7 @@ pub fn Volume.expire(edit self, cutoff: Int) -> ignorable Size fails Problem {
   if cutoff > @time { fail Problem.future_cutoff(@time) }
 
   var dropped = 0
-  while @by_age.first() is some(oldest) and oldest.key.0 < cutoff {
+  while @by_age.earliest() is some(oldest) and oldest.time < cutoff {
     decreases @held_size()
     invariant dropped == (old self).held_size() - @held_size() and @only_dropped(old self)
     invariant every id: FileId {
@@ -117,7 +117,7 @@ pub fn Volume.expire(edit self, cutoff: Int) -> ignorable Size fails Problem {
       }
     }
 
-    id = FileId { key: oldest.value }
+    id = FileId { key: oldest.key }
     file = @files.at(id.key)
     offset = file.offset_of(cutoff)
     prove offset > file.start

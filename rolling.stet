@@ -117,9 +117,10 @@ pub fn Volume.append_rolling_with_time(
   is_crowded = not bytes.is_empty() and 10 * @compute_spare_with(id, bytes.size) < @disk.size
   var dropped = 0
   if is_crowded {
-    wanted = @spare_within_reach(id, bytes.size, protected_from, most: @disk.size.ceil_div(5))
-    if wanted >= 0 {
-      dropped = @expire_for(id, bytes.size, protected_from, wanted)
+    survey = @survey(id, bytes.size, protected_from, most: @disk.size.ceil_div(5))
+    @put_off(survey.too_early)
+    if survey.spare >= 0 {
+      dropped = @expire_for(id, bytes.size, protected_from, survey.spare)
     }
   }
 
@@ -175,12 +176,14 @@ fn Volume.compute_spare_with(self, id: FileId, size: Size) -> Int {
   @disk.size - @used - @files.at(id.key).space_needed(size, @block_size)
 }
 
-// The same, if every byte from before `cutoff` were gone as well, but it only counts up to `most`.
-// Each file that it looks at either has a block to give, or is put off until it might.
-fn Volume.spare_within_reach(edit self, id: FileId, size: Size, cutoff: Int, most: Int) -> Int {
+// The space that expiring would leave spare, and the files that were found to have none to give.
+data Survey { spare: Int, too_early: List<Id<File>> }
+
+// Works out `spare_after_expiring`, but only counts up to `most`.
+fn Volume.survey(self, id: FileId, size: Size, cutoff: Int, most: Int) -> Survey {
   proved require @files.has(id.key)
-  claim result == min((old self).spare_after_expiring(id, size, cutoff), most)
-  claim @only_relisted(old self)
+  claim result.spare == min(@spare_after_expiring(id, size, cutoff), most)
+  claim every key in result.too_early { @files.has(key) }
 
   // What each file would free, in the order of their positions, until it has been counted.
   spec var uncounted = @gains(id, size, cutoff)
@@ -218,14 +221,23 @@ fn Volume.spare_within_reach(edit self, id: FileId, size: Size, cutoff: Int, mos
     spec uncounted = uncounted.with_item_at(position, 0)
   }
 
-  for key in too_early {
+  Survey { spare: min(spare, most), too_early }
+}
+
+// Brings some files' times in `first_frees` up to date, so that no survey looks at them again until
+// they might have a block to give.
+fn Volume.put_off(edit self, keys: [Id<File>]) {
+  proved require every key in keys { @files.has(key) }
+  claim @only_relisted(old self)
+
+  for key in keys {
+    invariant @only_relisted(old self)
+
     edit file = @files.at(key)
     frees_from = file.first_freeing_time(@block_size)
     @first_frees.move(key, from: file.frees_from, to: frees_from)
     file.frees_from = frees_from
   }
-
-  min(spare, most)
 }
 
 // The rest of this file defines the terms that the claims use, and isn't compiled.

@@ -90,16 +90,12 @@ pub fn File.space_needed(self, size: Size, block_size: Size) -> Size {
   (@end + size).round_up(block_size) - first_new
 }
 
-// How much space would stop holding data if the bytes before `offset` were dropped, once `more` had
-// been appended.
-pub fn File.space_before(self, offset: Size, block_size: Size, more: Size = 0) -> Size {
+// How much space would stop holding data if the bytes before `offset` were dropped.
+pub fn File.space_before(self, offset: Size, block_size: Size) -> Size {
   proved require @is_valid(block_size) and @start < offset <= @end
-  claim result
-    == space_touched(@start, @end + more, block_size)
-      - space_touched(offset, @end + more, block_size)
+  claim result == @data_size(block_size) - space_touched(offset, @end, block_size)
 
-  is_emptied = offset == @end and more == 0
-  kept_from = if is_emptied { @end.round_up(block_size) } else { offset - offset % block_size }
+  kept_from = if offset == @end { @end.round_up(block_size) } else { offset - offset % block_size }
   kept_from - (@start - @start % block_size)
 }
 

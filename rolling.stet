@@ -207,21 +207,30 @@ fn Volume.survey(self, id: FileId, size: Size, cutoff: Int, most: Int) -> Survey
     invariant every key in too_early { @files.has(key) }
 
     if spare >= most { break }
-    file = @files.at(listing.key)
-    more = if listing.key == id.key { size } else { 0 }
-    offset = file.offset_of(cutoff)
-    freed = if offset > file.start { file.space_before(offset, @block_size, more) } else { 0 }
+    freed = @compute_gain(listing.key, id, size, cutoff)
     spare += freed
     if freed == 0 { too_early.push(listing.key) }
 
     // These steps keep the proof quick.
     spec position = @files.by_id.position_of(listing.key)
-    prove freed == @gain(listing.key, id, size, cutoff)
     prove freed == uncounted[position]
     spec uncounted = uncounted.with_item_at(position, 0)
   }
 
   Survey { spare: min(spare, most), too_early }
+}
+
+// Works out `gain`, which is the space that one file would free by expiring.
+fn Volume.compute_gain(self, key: Id<File>, writer: FileId, size: Size, cutoff: Int) -> Size {
+  proved require @files.has(key)
+  claim result == @gain(key, writer, size, cutoff)
+
+  file = @files.at(key)
+  var offset = file.offset_of(cutoff)
+
+  // Even if the writer is emptied, it needs the block that its new bytes start in.
+  if key == writer.key and size > 0 { offset = min(offset, file.end - file.end % @block_size) }
+  if offset > file.start { file.space_before(offset, @block_size) } else { 0 }
 }
 
 // Brings some files' times in `first_frees` up to date, so that no survey looks at them again until

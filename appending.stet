@@ -119,7 +119,7 @@ pub fn Volume.append_with_time(edit self, id: FileId, bytes: [u8], time: Int) ->
 
   // The present time is always allowed, so most appends needn't look at the timeline.
   if time != @time { @check_time(id, bytes.size, time) }
-  edit file = @files.get(id.key) else fail Problem.no_such_file
+  file = @files.get(id.key) else fail Problem.no_such_file
   offset = file.end
   proof room_is_enough(old self, id, bytes.size)
   if bytes.is_empty() { return offset }
@@ -127,57 +127,66 @@ pub fn Volume.append_with_time(edit self, id: FileId, bytes: [u8], time: Int) ->
   // This file's last mark won't have the present time, so its next append has to look.
   if time < @time { @marked_from = @traffic + bytes.size }
 
+  // With a call of its own, the usual case doesn't look the file up again.
   if bytes.size <= file.room {
-    @used += file.space_needed(bytes.size, @block_size)
-    file.write(edit @disk, bytes)
-    proof write_spares_others(old self, id.key, file, @disk)
-    file.timeline.extend(offset, bytes.size, time, is_marked: file.last_append >= @marked_from)
-    file.last_append = @traffic
-    @traffic += bytes.size
+    @write(id, bytes, time)
   } else {
     @make_space(id, bytes.size)
-    @append_past_runway(id, bytes, time)
+    @write(id, bytes, time)
   }
 
   if @traffic >= @round_end { @end_round() }
   offset
 }
 
-// Appends bytes that the file has no room for, and gives it a new runway after them.
-fn Volume.append_past_runway(edit self, id: FileId, bytes: [u8], time: Int) {
-  proved require @is_ready_to_grow(id, bytes.size) and @allows_time(id, bytes.size, time)
+// Adds bytes that there's space for, and does all of an append's bookkeeping. If they don't fit in
+// the file's room, it gets a new runway after them.
+inline fn Volume.write(edit self, id: FileId, bytes: [u8], time: Int) {
+  proved require bytes.size > 0 and @allows_time(id, bytes.size, time)
+  proved require bytes.size <= @files.at(id.key).room or @is_ready_to_grow(id, bytes.size)
   proved require time == @time or @traffic < @marked_from
   claim @only_appended(id, bytes, time, old self) and @traffic == old @traffic + bytes.size
   claim every other: FileId {
     other == id or @runway_of(other) == (old self).runway_of(other)
   }
 
-  claim @files.at(id.key).has_full_runway(@free, @block_size)
+  claim if bytes.size > (old self).files.at(id.key).room {
+    @files.at(id.key).has_full_runway(@free, @block_size)
+  }
+
   claim @held_size() == (old self).held_size() + bytes.size
   claim @disk.size - @data_size() == (old self).spare_with(id, bytes.size)
 
   edit file = @files.at(id.key)
-  if file.start == file.end {
-    _ = @awake.add(id.key)
-    @by_age.move(id.key, from: none, to: time)
-    frees_from = min(time, file.frees_from else time)
-    @first_frees.move(id.key, from: file.frees_from, to: frees_from)
-    file.frees_from = frees_from
-  }
-
-  file.timeline.extend(file.end, bytes.size, time)
+  has_room = bytes.size <= file.room
   @used += file.space_needed(bytes.size, @block_size)
-  old_goal = file.goal
-  file.grow_and_write(edit @free, edit @disk, bytes, @block_size)
-  @goals += file.goal - old_goal
-  proof write_spares_others(old self, id.key, file, @disk)
+  is_marked = has_room and file.last_append >= @marked_from
+  file.timeline.extend(file.end, bytes.size, time, is_marked)
   file.last_append = @traffic
-  if file.queued_at is none {
-    file.queued_at = @traffic
-    _ = @idle_queue.put(@traffic, id.key)
+  @traffic += bytes.size
+
+  if has_room {
+    file.write(edit @disk, bytes)
+  } else {
+    if file.start == file.end {
+      _ = @awake.add(id.key)
+      @by_age.move(id.key, from: none, to: time)
+      frees_from = min(time, file.frees_from else time)
+      @first_frees.move(id.key, from: file.frees_from, to: frees_from)
+      file.frees_from = frees_from
+    }
+
+    if file.queued_at is none {
+      file.queued_at = file.last_append
+      _ = @idle_queue.put(file.last_append, id.key)
+    }
+
+    old_goal = file.goal
+    file.grow_and_write(edit @free, edit @disk, bytes, @block_size)
+    @goals += file.goal - old_goal
   }
 
-  @traffic += bytes.size
+  proof write_spares_others(old self, id.key, file, @disk)
 }
 
 // The rest of this file defines the terms that the claims use, and isn't compiled.

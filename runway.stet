@@ -239,16 +239,16 @@ pub fn Volume.remove(edit self, id: FileId) fails Problem {
     other == id or @runway_of(other) == (old self).runway_of(other)
   }
 
+  end = @files.get(id.key)?.end else fail Problem.no_such_file
+  @drop_front(id, end)
+
   spec before = @files.by_id
-  var file = @files.remove(id.key) else fail Problem.no_such_file
+  file = @files.remove(id.key) else panic("dropping leaves the file there")
   prove identical(@files.by_id.values, before.values.swap_removed(before.position_of(id.key)))
 
-  if file.start < file.end { @used -= file.space_before(file.end, @block_size) }
-  file.drop_front(edit @free, file.end, @block_size)
   @goals -= file.goal
   _ = @awake.swap_remove(id.key)
-  if file.queued_at is some(time) { _ = @idle_queue.remove(time) }
-  @by_age.move(id.key, from: file.timeline.oldest(), to: none)
+  if file.queued_at is some(point) { _ = @idle_queue.remove(point) }
   @first_frees.move(id.key, from: file.frees_from, to: none)
 }
 

@@ -99,6 +99,13 @@ pub fn Timeline.drop_front(edit self, offset: Size, end: Size) {
   proved require @start() <= offset <= end and end == @times.size
   claim @start() == offset and @times == old @times
 
+  // Emptying or removing a file doesn't cost a step for each of its times.
+  if offset == end and @newest() is some(newest) {
+    @newest_dropped = max(newest, @newest_dropped else newest)
+    @marks_cut += @marks.size
+    @marks.clear()
+  }
+
   while @marks.first() is some(first) and first.offset < offset {
     decreases offset - @start()
     invariant @has_right_marks() and (old self).start() <= @start() <= offset

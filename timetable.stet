@@ -21,8 +21,9 @@ pub fn Timetable.new() -> Timetable {
   Timetable {}
 }
 
-// Moves a file from one time to another. None means that it isn't listed.
-pub fn Timetable.move(edit self, key: Id<File>, from: Int?, to: Int?) {
+// Moves a file from one time to another. None means that it isn't listed. It's inline because
+// most drops leave a file where it is.
+pub inline fn Timetable.move(edit self, key: Id<File>, from: Int?, to: Int?) {
   proved require every time: Int { @has(key, time) == (time == from) }
   claim every other: Id<File>, time: Int {
     @has(other, time) == if other == key { time == to } else { (old self).has(other, time) }

@@ -3,56 +3,14 @@ part of runway
 
 // Adds all of `bytes` to the end of a file, or none of them. Returns the offset where they start.
 pub fn Volume.append(edit self, id: FileId, bytes: [u8]) -> ignorable Size fails Problem {
-  spec ends_round = (old self).would_end_round(id, bytes.size)
-
   claim terminates
-
-  // It's refused only if the data can't fit, and only after every runway has been reclaimed.
-  claim succeeds == (old self).could_hold(id, bytes.size)
-  claim if (old self).contents(id) is none { identical(self, old self) }
-  claim if fails and (old self).contents(id) is not none { fails :no_space }
-  claim if fails :no_space {
-    every other: FileId { @runway_of(other) == 0 }
-  }
-
-  // It adds the bytes at the offset that it returns, and changes no other byte of any file.
-  claim if succeeds {
-    (old self).contents(id) is some(was) and result == was.history.size
-  }
-
-  claim if succeeds and bytes.size > 0 {
-    @only_appended(id, bytes, old @time, old self)
+  claim if (old self).contents(id) is none {
+    fails and not fails :no_space and identical(self, old self)
+  } else if (old self).could_hold(id, bytes.size) {
+    succeeds and @accepted_append(id, bytes, old @time, result, old self)
   } else {
-    @changed_only(none, old self)
+    fails :no_space and @refused_for_space(old self)
   }
-
-  claim if succeeds {
-    @held_size() == (old self).held_size() + bytes.size
-      and @disk.size - @data_size() == (old self).spare_with(id, bytes.size)
-  }
-
-  // Another file loses its runway just when those of all the idler files wouldn't be enough.
-  // Otherwise it keeps all of it, unless a round ends and its goal shrinks.
-  claim every other: FileId {
-    if succeeds and other != id and @files.get(other.key) is some(file) {
-      @runway_of(other)
-        == if (old self).needs_runway_of(other, id, bytes.size) {
-          0
-        } else if not ends_round {
-          (old self).runway_of(other)
-        } else {
-          min((old self).runway_of(other), file.goal * @block_size)
-        }
-    }
-  }
-
-  // A new runway is as large as the goal, unless its gap ends first or the round does.
-  claim if succeeds and bytes.size > (old self).files.at(id.key).room and not ends_round {
-    @files.at(id.key).has_full_runway(@free, @block_size)
-  }
-
-  // If it ends a round, there's space for every file's goal at once.
-  claim if succeeds and bytes.size > 0 and ends_round { @can_meet_every_goal() }
 
   @append_with_time(id, bytes, @time)
 }
@@ -62,60 +20,14 @@ pub fn Volume.append(edit self, id: FileId, bytes: [u8]) -> ignorable Size fails
 // port that shares a volume would make every caller pass it.
 pub fn Volume.append_with_time(edit self, id: FileId, bytes: [u8], time: Int) -> ignorable Size
     fails Problem {
-  spec is_allowed = (old self).allows_time(id, bytes.size, time)
-  spec ends_round = (old self).would_end_round(id, bytes.size)
-
   claim terminates
-
-  // A refusal for its file or its time changes nothing at all.
-  claim if not is_allowed { identical(self, old self) }
-
-  // Otherwise it's refused only if the data can't fit, and only after every runway has been
-  // reclaimed.
-  claim succeeds == (is_allowed and (old self).could_hold(id, bytes.size))
-  claim if fails and is_allowed { fails :no_space }
-  claim if fails :no_space {
-    every other: FileId { @runway_of(other) == 0 }
-  }
-
-  // It adds the bytes at the offset that it returns, and changes no other byte of any file.
-  claim if succeeds {
-    (old self).contents(id) is some(was) and result == was.history.size
-  }
-
-  claim if succeeds and bytes.size > 0 {
-    @only_appended(id, bytes, time, old self)
+  claim if not (old self).allows_time(id, bytes.size, time) {
+    fails and not fails :no_space and identical(self, old self)
+  } else if (old self).could_hold(id, bytes.size) {
+    succeeds and @accepted_append(id, bytes, time, result, old self)
   } else {
-    @changed_only(none, old self)
+    fails :no_space and @refused_for_space(old self)
   }
-
-  claim if succeeds {
-    @held_size() == (old self).held_size() + bytes.size
-      and @disk.size - @data_size() == (old self).spare_with(id, bytes.size)
-  }
-
-  // Another file loses its runway just when those of all the idler files wouldn't be enough.
-  // Otherwise it keeps all of it, unless a round ends and its goal shrinks.
-  claim every other: FileId {
-    if succeeds and other != id and @files.get(other.key) is some(file) {
-      @runway_of(other)
-        == if (old self).needs_runway_of(other, id, bytes.size) {
-          0
-        } else if not ends_round {
-          (old self).runway_of(other)
-        } else {
-          min((old self).runway_of(other), file.goal * @block_size)
-        }
-    }
-  }
-
-  // A new runway is as large as the goal, unless its gap ends first or the round does.
-  claim if succeeds and bytes.size > (old self).files.at(id.key).room and not ends_round {
-    @files.at(id.key).has_full_runway(@free, @block_size)
-  }
-
-  // If it ends a round, there's space for every file's goal at once.
-  claim if succeeds and bytes.size > 0 and ends_round { @can_meet_every_goal() }
 
   // The present time is always allowed, so most appends needn't look at the timeline.
   if time != @time { @check_time(id, bytes.size, time) }
@@ -190,6 +102,56 @@ inline fn Volume.write(edit self, id: FileId, bytes: [u8], time: Int) {
 }
 
 // The rest of this file defines the terms that the claims use, and isn't compiled.
+
+// Whether the volume is as an ordinary append has to leave it, if that was accepted at `offset`.
+pub spec fn Volume.accepted_append(
+  self,
+  id: FileId,
+  bytes: [u8],
+  time: Int,
+  offset: Size,
+  before: Volume,
+) -> Bool {
+  was = before.files.get(id.key) else return false
+  size = Size.of(bytes.size) else return false
+  ends_round = before.would_end_round(id, size)
+
+  // It adds the bytes at the offset that it returns, and changes no other byte of any file.
+  has_right_bytes = offset == was.history.size
+    and if size > 0 { @only_appended(id, bytes, time, before) } else { @changed_only(none, before) }
+  has_right_totals = @held_size() == before.held_size() + size
+    and @disk.size - @data_size() == before.spare_with(id, size)
+
+  // Another file loses its runway just when those of all the idler files wouldn't be enough.
+  // Otherwise it keeps all of it, unless a round ends and its goal shrinks.
+  reclaimed_in_order = every other: FileId {
+    if other != id and @files.get(other.key) is some(file) {
+      @runway_of(other)
+        == if before.needs_runway_of(other, id, size) {
+          0
+        } else if not ends_round {
+          before.runway_of(other)
+        } else {
+          min(before.runway_of(other), file.goal * @block_size)
+        }
+    }
+  }
+
+  // A new runway is as large as the goal, unless its gap ends first or the round does.
+  has_right_runway = if size > was.room and not ends_round {
+    @files.get(id.key) is some(file) and file.has_full_runway(@free, @block_size)
+  }
+
+  // If it ends a round, there's space for every file's goal at once.
+  goals_fit = if size > 0 and ends_round { @can_meet_every_goal() }
+
+  has_right_bytes and has_right_totals and reclaimed_in_order and has_right_runway and goals_fit
+}
+
+// Whether no byte has been written or dropped since `before`, and every runway has been reclaimed.
+pub spec fn Volume.refused_for_space(self, before: Volume) -> Bool {
+  @changed_only(none, before) and every id: FileId { @runway_of(id) == 0 }
+}
 
 // Whether the disk is large enough for every file's data, if one had `size` more bytes.
 pub spec fn Volume.could_hold(self, id: FileId, size: Size) -> Bool {

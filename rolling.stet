@@ -9,49 +9,19 @@ pub data Appended { offset: Size, dropped: Size }
 // protected. If the append wouldn't fit even without all of the others, it drops nothing.
 pub fn Volume.append_rolling(edit self, id: FileId, bytes: [u8], cutoff: Int) -> ignorable Appended
     fails Problem {
-  spec is_allowed = (old self).contents(id) is not none and cutoff <= old @time
-
   claim terminates
-
-  // It's refused only if the data can't fit without a protected byte, and then it drops nothing.
-  claim succeeds == (is_allowed and (old self).spare_after_expiring(id, bytes.size, cutoff) >= 0)
-  claim if fails { @changed_only(none, old self) }
-  claim if not is_allowed { identical(self, old self) }
-  claim if fails and is_allowed {
-    fails :no_space and every other: FileId { @runway_of(other) == 0 }
+  claim if (old self).contents(id) is none or cutoff > old @time {
+    fails and identical(self, old self)
+  } else if (old self).spare_after_expiring(id, bytes.size, cutoff) >= 0 {
+    succeeds and @accepted_rolling(id, bytes, cutoff, old @time, result, old self)
+  } else {
+    fails :no_space and @refused_for_space(old self)
   }
 
-  // It adds the bytes at the offset that it returns, and otherwise only drops from files' fronts.
-  claim if succeeds {
-    (old self).contents(id) is some(was)
-      and result.offset == was.history.size
-      and @only_rolled(id, bytes, old @time, old self)
-  }
-
-  claim if succeeds {
-    result.dropped == (old self).held_size() + bytes.size - @held_size()
-  }
-
-  // Each byte that it drops is from before the cutoff, and is older than all that are kept.
-  claim @lost_only_oldest(cutoff, old self)
+  // Unlike a late one, it never appends bytes of a time that it drops.
   claim every other: FileId, offset: Int {
     if @time_of_lost(other, offset, old self) is some(time) { @has_nothing_before(time + 1) }
   }
-
-  // It drops nothing while a tenth is spare. Otherwise it makes a fifth spare, or all that it can.
-  claim if succeeds {
-    if bytes.is_empty() or 10 * (old self).spare_with(id, bytes.size) >= @disk.size {
-      result.dropped == 0 and @has_lost_nothing(old self)
-    } else {
-      5 * (@disk.size - @data_size()) >= @disk.size
-        or @disk.size - @data_size() == (old self).spare_after_expiring(id, bytes.size, cutoff)
-    }
-  }
-
-  claim @lost_no_more_than_needed(id, bytes.size, old self)
-
-  // It never drops a byte if keeping that byte's time and all later ones would leave as much spare.
-  claim @lost_only_to_reach(@disk.size - @data_size(), id, bytes.size, old self)
 
   @append_rolling_with_time(id, bytes, cutoff, @time)
 }
@@ -65,46 +35,16 @@ pub fn Volume.append_rolling_with_time(
   cutoff: Int,
   time: Int,
 ) -> ignorable Appended fails Problem {
-  spec is_allowed = cutoff <= old @time and (old self).allows_time(id, bytes.size, time)
   spec kept_from = min(cutoff, time + 1)
 
   claim terminates
-
-  // It's refused only if the data can't fit without a protected byte, and then it drops nothing.
-  claim succeeds == (is_allowed and (old self).spare_after_expiring(id, bytes.size, kept_from) >= 0)
-  claim if fails { @changed_only(none, old self) }
-  claim if not is_allowed { identical(self, old self) }
-  claim if fails and is_allowed {
-    fails :no_space and every other: FileId { @runway_of(other) == 0 }
+  claim if not (old self).allows_time(id, bytes.size, time) or cutoff > old @time {
+    fails and identical(self, old self)
+  } else if (old self).spare_after_expiring(id, bytes.size, kept_from) >= 0 {
+    succeeds and @accepted_rolling(id, bytes, kept_from, time, result, old self)
+  } else {
+    fails :no_space and @refused_for_space(old self)
   }
-
-  // It adds the bytes at the offset that it returns, and otherwise only drops from files' fronts.
-  claim if succeeds {
-    (old self).contents(id) is some(was)
-      and result.offset == was.history.size
-      and @only_rolled(id, bytes, time, old self)
-  }
-
-  claim if succeeds {
-    result.dropped == (old self).held_size() + bytes.size - @held_size()
-  }
-
-  claim @lost_only_oldest(cutoff, old self)
-
-  // It drops nothing while a tenth is spare. Otherwise it makes a fifth spare, or all that it can.
-  claim if succeeds {
-    if bytes.is_empty() or 10 * (old self).spare_with(id, bytes.size) >= @disk.size {
-      result.dropped == 0 and @has_lost_nothing(old self)
-    } else {
-      5 * (@disk.size - @data_size()) >= @disk.size
-        or @disk.size - @data_size() == (old self).spare_after_expiring(id, bytes.size, kept_from)
-    }
-  }
-
-  claim @lost_no_more_than_needed(id, bytes.size, old self)
-
-  // It never drops a byte if keeping that byte's time and all later ones would leave as much spare.
-  claim @lost_only_to_reach(@disk.size - @data_size(), id, bytes.size, old self)
 
   if not @files.has(id.key) { fail Problem.no_such_file }
   if cutoff > @time { fail Problem.future_cutoff(@time) }
@@ -251,6 +191,42 @@ fn Volume.put_off(edit self, keys: [Id<File>]) {
 
 // The rest of this file defines the terms that the claims use, and isn't compiled.
 
+// Whether the volume is as an accepted rolling append has to leave it, if the bytes of the time
+// `kept_from` or later were protected.
+pub spec fn Volume.accepted_rolling(
+  self,
+  id: FileId,
+  bytes: [u8],
+  kept_from: Int,
+  time: Int,
+  appended: Appended,
+  before: Volume,
+) -> Bool {
+  was = before.contents(id) else return false
+  size = Size.of(bytes.size) else return false
+  spare = @disk.size - @data_size()
+
+  // It adds the bytes at the offset that it returns, and otherwise only drops the oldest ones.
+  has_right_bytes = appended.offset == was.history.size
+    and appended.dropped == before.held_size() + size - @held_size()
+    and @only_rolled(id, bytes, time, before)
+    and @lost_only_oldest(kept_from, before)
+
+  // It drops nothing while a tenth is spare. Otherwise it makes a fifth spare, or all that it can.
+  has_right_spare = if size == 0 or 10 * before.spare_with(id, size) >= @disk.size {
+    appended.dropped == 0 and @has_lost_nothing(before)
+  } else {
+    5 * spare >= @disk.size or spare == before.spare_after_expiring(id, size, kept_from)
+  }
+
+  // It never drops a byte if keeping that byte's time and all later ones would leave a fifth spare,
+  // or as much as it does leave.
+  dropped_none_in_vain = @lost_only_to_reach((@disk.size + 4) / 5, id, size, before)
+    and @lost_only_to_reach(spare, id, size, before)
+
+  has_right_bytes and has_right_spare and dropped_none_in_vain
+}
+
 // The space that would hold no data, if one file had `size` more bytes. It's negative if they don't
 // fit.
 pub spec fn Volume.spare_with(self, id: FileId, size: Size) -> Int {
@@ -348,20 +324,6 @@ pub spec fn Volume.lost_only_to_reach(
   every id: FileId, offset: Int {
     if @time_of_lost(id, offset, before) is some(time) {
       before.spare_after_expiring(writer, size, time) < spare
-    }
-  }
-}
-
-// Whether each byte that has been lost had to be, for `size` more bytes to leave a fifth spare.
-pub spec fn Volume.lost_no_more_than_needed(
-  self,
-  writer: FileId,
-  size: Size,
-  before: Volume,
-) -> Bool {
-  every id: FileId, offset: Int {
-    if @time_of_lost(id, offset, before) is some(time) {
-      5 * before.spare_after_expiring(writer, size, time) < before.disk.size
     }
   }
 }

@@ -59,12 +59,29 @@ pub fn Volume.append_rolling_with_time(
   if is_crowded {
     survey = @survey(id, bytes.size, protected_from, most: @disk.size.ceil_div(5))
     @put_off(survey.too_early)
+    prove @contents(id) == (old self).contents(id)
+    prove @spare_with(id, bytes.size) == (old self).spare_with(id, bytes.size)
+    prove every from: Int {
+      @spare_after_expiring(id, bytes.size, from)
+        == (old self).spare_after_expiring(id, bytes.size, from)
+    }
+
     if survey.spare >= 0 {
       dropped = @expire_for(id, bytes.size, protected_from, survey.spare)
     }
   }
 
-  Appended { offset: @append_with_time(id, bytes, time), dropped }
+  prove @allows_time(id, bytes.size, time)
+  prove @could_hold(id, bytes.size)
+    == ((old self).spare_after_expiring(id, bytes.size, kept_from) >= 0)
+  prove @only_dropped(old self)
+  prove @lost_only_oldest(kept_from, old self)
+  offset = @append_with_time(id, bytes, time)
+  prove @only_rolled(id, bytes, time, old self)
+  prove @lost_only_oldest(kept_from, old self)
+  prove @lost_only_to_reach((@disk.size + 4) / 5, id, bytes.size, old self)
+  prove @lost_only_to_reach(@disk.size - @data_size(), id, bytes.size, old self)
+  Appended { offset, dropped }
 }
 
 // Expires one time after another, until `size` more bytes in a file would leave `wanted` spare.

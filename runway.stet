@@ -168,8 +168,11 @@ pub type Volume {
     }
   }
   // The index by age has just the files that hold a byte, each under the time of its oldest.
+  claim every key: Id<File> {
+    if @files.get(key) is some(file) and file.oldest_time() is some(time) { @by_age.has(key, time) }
+  }
   claim every key: Id<File>, time: Int {
-    @by_age.has(key, time) == (@files.get(key) is some(file) and file.oldest_time() == time)
+    if @by_age.has(key, time) { @files.get(key) is some(file) and file.oldest_time() == time }
   }
   // No file would free a block by losing its bytes from before its time in `first_frees`.
   claim every key: Id<File>, time: Int {

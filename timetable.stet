@@ -46,7 +46,7 @@ pub fn Timetable.earliest(self) -> Listing? {
 
 // An iterator over the files that are listed before a cutoff, from the earliest on.
 pub type Earlier { rest: sorted.Iter<Place, Id<File>>, cutoff: Int }
-  claim sorted.is_ascending(@rest.entries()) and not @rest.is_reversed()
+  claim @rest.is_valid() and sorted.is_ascending(@rest.entries()) and not @rest.is_reversed()
   claim every entry in @rest.entries() { entry.key.1 == entry.value.number() }
 
 pub fn Timetable.before(self, cutoff: Int) -> Earlier {

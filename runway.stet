@@ -242,11 +242,10 @@ pub fn Volume.remove(edit self, id: FileId) fails Problem {
     other == id or @runway_of(other) == (old self).runway_of(other)
   }
 
-  end = @files.get(id.key)?.end else fail Problem.no_such_file
-  @drop_front(id, end)
+  if @files.get(id.key)?.end is some(end) { @drop_front(id, end) }
 
   spec before = @files.by_id
-  file = @files.remove(id.key) else panic("dropping leaves the file there")
+  file = @files.remove(id.key) else fail Problem.no_such_file
   prove identical(@files.by_id.values, before.values.swap_removed(before.position_of(id.key)))
 
   @goals -= file.goal

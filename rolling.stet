@@ -59,6 +59,8 @@ pub fn Volume.append_rolling_with_time(
   if is_crowded {
     survey = @survey(id, bytes.size, protected_from, most: @disk.size.ceil_div(5))
     @put_off(survey.too_early)
+
+    // Putting files off changes nothing that the survey counted.
     prove @contents(id) == (old self).contents(id)
     prove @spare_with(id, bytes.size) == (old self).spare_with(id, bytes.size)
     prove every from: Int {
@@ -77,6 +79,8 @@ pub fn Volume.append_rolling_with_time(
   prove @only_dropped(old self)
   prove @lost_only_oldest(kept_from, old self)
   offset = @append_with_time(id, bytes, time)
+
+  // The parts of `accepted_rolling` are too slow to prove all at once.
   prove @only_rolled(id, bytes, time, old self)
   prove @lost_only_oldest(kept_from, old self)
   prove @lost_only_to_reach((@disk.size + 4) / 5, id, bytes.size, old self)

@@ -39,43 +39,34 @@ pub fn Volume.append_with_time(edit self, id: FileId, bytes: [u8], time: Int) ->
   // This file's last mark won't have the present time, so its next append has to look.
   if time < @time { @marked_from = @traffic + bytes.size }
 
-  // With a call of its own, the usual case doesn't look the file up again.
   if bytes.size <= file.room {
     @write(id, bytes, time)
   } else {
     @make_space(id, bytes.size)
-    @write(id, bytes, time)
+    @write_past_runway(id, bytes, time)
   }
 
   if @traffic >= @round_end { @end_round() }
   offset
 }
 
+// Keeps the rare case of `write` out of the usual append, which is a fifth slower with it inline.
+fn Volume.write_past_runway(edit self, id: FileId, bytes: [u8], time: Int) {
+  proved require @is_ready_to_write(id, bytes.size, time)
+  claim @has_written(id, bytes, time, old self)
+
+  @write(id, bytes, time)
+}
+
 // Adds bytes that there's space for, and does all of an append's bookkeeping. If they don't fit in
 // the file's room, it gets a new runway after them.
 inline fn Volume.write(edit self, id: FileId, bytes: [u8], time: Int) {
-  proved require bytes.size > 0 and @allows_time(id, bytes.size, time)
-  proved require bytes.size <= @files.at(id.key).room or @is_ready_to_grow(id, bytes.size)
-  proved require time == @time or @traffic < @marked_from
-  claim @only_appended(id, bytes, time, old self) and @traffic == old @traffic + bytes.size
-  claim every other: FileId {
-    other == id or @runway_of(other) == (old self).runway_of(other)
-  }
-
-  claim if bytes.size > (old self).files.at(id.key).room {
-    @files.at(id.key).has_full_runway(@free, @block_size)
-  }
-
-  claim @held_size() == (old self).held_size() + bytes.size
-  claim @disk.size - @data_size() == (old self).spare_with(id, bytes.size)
+  proved require @is_ready_to_write(id, bytes.size, time)
+  claim @has_written(id, bytes, time, old self)
 
   edit file = @files.at(id.key)
-  has_room = bytes.size <= file.room
+  (offset, has_room) = (file.end, bytes.size <= file.room)
   @used += file.space_needed(bytes.size, @block_size)
-  is_marked = has_room and file.last_append >= @marked_from
-  file.timeline.extend(file.end, bytes.size, time, is_marked)
-  file.last_append = @traffic
-  @traffic += bytes.size
 
   if has_room {
     file.write(edit @disk, bytes)
@@ -89,8 +80,8 @@ inline fn Volume.write(edit self, id: FileId, bytes: [u8], time: Int) {
     }
 
     if file.queued_at is none {
-      file.queued_at = file.last_append
-      _ = @idle_queue.put(file.last_append, id.key)
+      file.queued_at = @traffic
+      _ = @idle_queue.put(@traffic, id.key)
     }
 
     old_goal = file.goal
@@ -99,6 +90,10 @@ inline fn Volume.write(edit self, id: FileId, bytes: [u8], time: Int) {
   }
 
   proof write_spares_others(old self, id.key, file, @disk)
+  is_marked = has_room and file.last_append >= @marked_from
+  file.timeline.extend(offset, bytes.size, time, is_marked)
+  file.last_append = @traffic
+  @traffic += bytes.size
 }
 
 // The rest of this file defines the terms that the claims use, and isn't compiled.
@@ -169,4 +164,27 @@ pub spec fn Volume.only_appended(self, id: FileId, bytes: [u8], time: Int, befor
       last_append: before.traffic,
     }
     and @changed_only(id, before)
+}
+
+// Whether `size` bytes of the time `time` are allowed in a file, and have space waiting for them.
+spec fn Volume.is_ready_to_write(self, id: FileId, size: Size, time: Int) -> Bool {
+  @files.get(id.key) is some(file)
+    and (0 < size <= file.room or @is_ready_to_grow(id, size))
+    and @allows_time(id, size, time)
+    and (time == @time or @traffic < @marked_from)
+}
+
+// Whether `id` has got `bytes` since `before`, and a new runway if it had no room for them, while
+// the other files have kept theirs.
+spec fn Volume.has_written(self, id: FileId, bytes: [u8], time: Int, before: Volume) -> Bool {
+  was = before.files.get(id.key) else return false
+  file = @files.get(id.key) else return false
+  size = Size.of(bytes.size) else return false
+
+  @only_appended(id, bytes, time, before)
+    and @traffic == before.traffic + size
+    and @held_size() == before.held_size() + size
+    and @disk.size - @data_size() == before.spare_with(id, size)
+    and (size <= was.room or file.has_full_runway(@free, @block_size))
+    and every other: FileId { other == id or @runway_of(other) == before.runway_of(other) }
 }
